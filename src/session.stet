@@ -1,0 +1,128 @@
+// One engineer's work on one opened board. It sees the store as it was when the board was opened,
+// along with its own drafts, and nobody else sees those until they're committed.
+import graph
+import ./catalog { Catalog }
+import ./integrity { Flaw }
+import ./parts { Commit, Link, PartsList, Proposal, Quantity, Stamp }
+
+pub type Session {
+  pub readonly board: Text,
+  pub readonly opened_at: Stamp,
+  pub readonly drafts: Map<Text, PartsList>,
+  // Each list that the board has reached through unpinned links at some point in the session.
+  editable: Set<Text>,
+}
+
+pub type Edit =
+  | set_part(part: Text, Quantity)
+  | remove_part(part: Text)
+  | add_subassembly(child: Text, Quantity)  // Creates an empty list, and follows it.
+  | set_link(child: Text, Link)
+  | remove_link(child: Text)
+  | pin(child: Text, revision: Stamp?)  // With none, it's the revision that the session sees.
+  | unpin(child: Text)
+
+pub type EditError =
+  | name_taken(Text)
+  | not_beneath(list: Text, board: Text)
+  | no_part(list: Text, part: Text)
+  | no_link(list: Text, child: Text)
+  | nothing_to_pin(Text)
+
+pub fn Session.open(catalog: Catalog, board: Str) -> Session {
+  var session = Session.empty(catalog, board)
+  session.reach(catalog, board)
+  session
+}
+
+// Opens a board that doesn't exist yet.
+pub fn Session.create(catalog: Catalog, board: Str) -> Session {
+  var session = Session.empty(catalog, board)
+  session.add_list(catalog, board)
+  session
+}
+
+pub fn Session.apply(edit self, catalog: Catalog, list: Str, change: Edit) {
+  if not @editable.has(list) { fail EditError.not_beneath(list, @board) }
+
+  match change {
+    :set_part(part, quantity) => @draft(catalog, list).parts[part] = quantity
+    :remove_part(part) => {
+      _ = @draft(catalog, list).parts.swap_remove(part) else fail EditError.no_part(list, part)
+    }
+    :add_subassembly(child, quantity) => {
+      @add_list(catalog, child)
+      @set_link(catalog, list, child, Link { quantity })
+    }
+    :set_link(child, link) => @set_link(catalog, list, child, link)
+    :remove_link(child) => {
+      _ = @draft(catalog, list).links.swap_remove(child) else fail EditError.no_link(list, child)
+    }
+    :pin(child, revision) => {
+      link = @link(catalog, list, child)
+      seen = catalog.revisions.as_of(child, @opened_at)
+      pin = revision else link.pin else seen else fail EditError.nothing_to_pin(child)
+      @set_link(catalog, list, child, Link { ..link, pin })
+    }
+    :unpin(child) => {
+      link = @link(catalog, list, child)
+      @set_link(catalog, list, child, Link { ..link, pin: none })
+    }
+  }
+}
+
+// Ends the session. A draft that has come back to what was opened isn't a change.
+pub fn Session.into_proposal(take self, catalog: Catalog, engineer: Str) -> Proposal {
+  Session { board, opened_at, drafts, .. } = take self
+  var lists = drafts
+  lists.retain((name, draft) => catalog.versions.at(name, opened_at) != draft)
+  Proposal { board, opened_at, commit: Commit { engineer, lists } }
+}
+
+fn Session.empty(catalog: Catalog, board: Str) -> Session {
+  Session { board, opened_at: catalog.versions.last_commit(), drafts: Map(), editable: Set() }
+}
+
+fn Session.add_list(edit self, catalog: Catalog, name: Str) {
+  if @drafts.has(name) or catalog.versions.at(name, @opened_at) is not none {
+    fail EditError.name_taken(name)
+  }
+
+  @drafts[name] = PartsList {}
+  @editable.add(name)
+}
+
+// Makes `top` editable, with all that it follows.
+fn Session.reach(edit self, catalog: Catalog, top: Str) {
+  if @editable.has(top) { return }
+  if catalog.versions.at(top, @opened_at) is none { fail Flaw.no_list(top) }
+
+  found = graph.reachable<Text>([top], name => {
+    if @editable.has(name) { [] } else { committed(catalog, name, @opened_at).followed() }
+  })
+
+  @editable.add_all(found)
+}
+
+fn Session.draft(edit self, catalog: Catalog, name: Str) -> edit PartsList {
+  @drafts.get_or_insert_by(name, () => copy committed(catalog, name, @opened_at))
+}
+
+fn Session.link(self, catalog: Catalog, list: Str, child: Str) -> Link {
+  contents = @drafts.get(list) else committed(catalog, list, @opened_at)
+  contents.links.get(child) else fail EditError.no_link(list, child)
+}
+
+fn Session.set_link(edit self, catalog: Catalog, list: Str, child: Str, link: Link) {
+  if link.pin is some(revision) {
+    if not catalog.revisions.has(child, revision) { fail Flaw.no_revision(child, revision) }
+  } else {
+    @reach(catalog, child)
+  }
+
+  @draft(catalog, list).links[child] = link
+}
+
+fn committed(catalog: Catalog, name: Str, stamp: Stamp) -> read PartsList {
+  catalog.versions.at(name, stamp) else panic("a list that's reached is a draft or is committed")
+}
