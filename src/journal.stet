@@ -1,0 +1,37 @@
+// The format of the store's file, which has one line for each commit:
+//
+//     CHECKSUM {"number":1,"commit":{…}}
+//
+// The newline is the line's seal. It's written only once the rest is on the disk, so a line that
+// has one and can't be read is damage, and never just a write that a crash cut short.
+import crc
+import json { Json }
+import ./parts { Commit, Stamp }
+
+pub const seal: u8 = '\n'
+
+// The number shows up a line that was lost, repeated or moved.
+pub data Record { number: Stamp, commit: Commit }
+
+Record is Json { is_saved = true }
+
+// The record's line, without its seal.
+pub fn encode(record: Record) -> Text {
+  body = json.encode(record)
+  "{checksum(body)} {body}"
+}
+
+pub fn decode(line: [u8]) -> Record? {
+  (sum, some(body)) = line.cut(' ') else return none
+  if sum != checksum(body).bytes { return none }
+  json.decode_saved<Record>(body) catch _ { none }
+}
+
+// Whether a crash can have left this after the last seal. A seal that didn't reach the disk is
+// missing or zero, so a whole record followed by any other byte is a commit with a damaged seal.
+pub fn is_unfinished(tail: [u8]) -> Bool {
+  last = tail.last() else return true
+  last == 0 or decode(tail[..tail.size - 1]) is none
+}
+
+fn checksum(body: [u8]) -> Text { Int(crc.crc32c(0, body)).hex(8) }

@@ -1,0 +1,76 @@
+import io
+import system { FakeDisk }
+import ./parts { PartsList }
+import ./samples { commit_of, following, holding }
+
+with Fs, Disk, FileInfo, FileControl = FakeDisk.new()
+
+fn Store.put(edit self, name: Str, list: PartsList, opened_at: Stamp) -> Outcome {
+  @commit(Proposal { board: name, opened_at, commit: commit_of([(name, list)]) })
+}
+
+fn two_commits() -> Store {
+  var store = Store.open("db")
+  expect store.put("vrm", holding("cap", 4), 0) is :committed(1, _)
+  expect store.put("vrm", holding("cap", 6), 1) is :committed(2, _)
+  store
+}
+
+test "commits survive a power cut" {
+  _ = two_commits()
+  Disk.restart(each(0..10))
+  catalog = load("db")
+  expect catalog.versions.at("vrm", 1) == holding("cap", 4)
+  expect catalog.versions.at("vrm", 2) == holding("cap", 6)
+}
+
+test "a commit is judged against what other processes saved, and a refused one saves nothing" {
+  var behind = Store.open("db")
+  _ = two_commits()
+  saved = io.read("db/journal")
+  expect behind.put("vrm", holding("fet", 1), 0) is :refused(_)
+  expect behind.put("vrm", following(["vrm"]), 2) is :invalid(:cycle(_))
+  expect io.read("db/journal") == saved
+}
+
+test "a line that was cut short is ignored, and the next commit replaces it" {
+  _ = two_commits()
+  saved = io.read("db/journal")
+  second_line = (saved.find('\n') else panic("there are two lines")) + 1
+  for size in second_line..saved.size {
+    io.save("db/journal", concat([saved[..size], List.filled(size % 3, u8(0))]))
+    var store = Store.open("db"), other = Store.open("db")
+    expect store.put("vrm", holding("fet", 1), 1) is :committed(2, _)
+    other.refresh()
+    expect other.catalog.versions.latest("vrm") == holding("fet", 1)
+  }
+}
+
+test "a flipped bit anywhere is reported, even in the last commit" {
+  _ = two_commits()
+  saved = io.read("db/journal")
+  bit = u8(1) << each(0..8)
+  for at in 0..saved.size {
+    var damaged = copy saved
+    damaged[at] ^= bit
+    io.save("db/journal", damaged)
+    expect load("db") fails Damage.unreadable(_)
+  }
+}
+
+test "a line that's out of place or makes no sense is damage, whatever its checksum" {
+  _ = two_commits()
+  record = each(
+    Record { number: 2, commit: commit_of([("vrm", holding("cap", 6))]) },
+    Record { number: 4, commit: commit_of([("vrm", holding("cap", 6))]) },
+    Record { number: 3, commit: commit_of([("vrm", following(["missing"]))]) },
+  )
+  io.append_lines("db/journal", "{journal.encode(record)}\n")
+  expect Store.open("db") fails Damage.unreadable(3)
+}
+
+test "a journal that's replaced under an open store isn't added to" {
+  var store = two_commits()
+  io.save("db/journal", "")
+  expect store.put("vrm", holding("fet", 1), 2) fails Damage.rewritten
+}
