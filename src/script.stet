@@ -1,0 +1,102 @@
+// Reads the lines of a script, such as "ann: part power cap-10uF 4".
+import ./parts { Link, Quantity, Stamp }
+import ./session { Edit }
+
+pub data Step { engineer: Text, action: Action }
+
+pub type Action =
+  | open(board: Text)
+  | create(board: Text)
+  | change(list: Text, Edit)
+  | review
+  | commit
+  | abort
+
+// NAME, or NAME@REVISION.
+pub data Reference { name: Text, revision: Stamp? }
+
+pub type SyntaxError =
+  | not_text
+  | no_engineer
+  | unknown_verb(Text)
+  | usage(Verb)
+  | bad_name(Text)
+  | bad_reference(Text)
+  | bad_quantity(Text)
+
+pub table Verb | usage: Str {
+  create       | "create BOARD"
+  open         | "open BOARD"
+  part         | "part LIST PART QUANTITY"
+  remove       | "remove LIST PART"
+  subassembly  | "subassembly LIST NEW QUANTITY"
+  link         | "link LIST CHILD[@REVISION] QUANTITY"
+  unlink       | "unlink LIST CHILD"
+  pin          | "pin LIST CHILD[@REVISION]"
+  unpin        | "unpin LIST CHILD"
+  review       | "review"
+  commit       | "commit"
+  abort        | "abort"
+}
+
+// Returns none for a line that's blank or only a comment.
+pub fn parse_line(line: [u8]) -> Step? {
+  text = line.utf8() else fail SyntaxError.not_text
+
+  // Only a whole word starts a comment, since part numbers such as LT3045#PBF have a # in them.
+  var words = text.words().list()
+  if words.find_where(word => word.starts_with("#")) is some(comment) { words.truncate(comment) }
+  if words.is_empty() { return none }
+  if words.any(word => word.chars.any(c => c.is_unsafe_to_print())) { fail SyntaxError.not_text }
+
+  [label, verb_name, ..] = words else fail SyntaxError.no_engineer
+  engineer = label.strip_suffix(":") else fail SyntaxError.no_engineer
+  if engineer.is_empty() { fail SyntaxError.no_engineer }
+  verb = Verb.from_name(verb_name) else fail SyntaxError.unknown_verb(verb_name)
+  Step { engineer, action: parse_action(verb, words[2..]) }
+}
+
+pub fn parse_reference(word: Str) -> Reference {
+  (name, suffix) = word.cut('@')
+  if name.is_empty() { fail SyntaxError.bad_reference(word) }
+  digits = suffix else return Reference { name, revision: none }
+  number = digits.parse_digits(10) else fail SyntaxError.bad_reference(word)
+  revision = Stamp.of(number) else fail SyntaxError.bad_reference(word)
+  Reference { name, revision }
+}
+
+fn parse_action(verb: Verb, operands: [Str]) -> Action {
+  match (verb, operands) {
+    (:create, [board]) => :create(parse_name(board))
+    (:open, [board]) => :open(parse_name(board))
+    (:part, [list, part, quantity]) => :change(list, :set_part(part, parse_quantity(quantity)))
+    (:remove, [list, part]) => :change(list, :remove_part(part))
+    (:subassembly, [list, child, quantity]) => {
+      :change(list, :add_subassembly(parse_name(child), parse_quantity(quantity)))
+    }
+    (:link, [list, child, quantity]) => {
+      Reference { name, revision } = parse_reference(child)
+      :change(list, :set_link(name, Link { quantity: parse_quantity(quantity), pin: revision }))
+    }
+    (:unlink, [list, child]) => :change(list, :remove_link(parse_name(child)))
+    (:pin, [list, child]) => {
+      Reference { name, revision } = parse_reference(child)
+      :change(list, :pin(name, revision))
+    }
+    (:unpin, [list, child]) => :change(list, :unpin(parse_name(child)))
+    (:review, []) => :review
+    (:commit, []) => :commit
+    (:abort, []) => :abort
+    else => fail SyntaxError.usage(verb)
+  }
+}
+
+fn parse_name(word: Str) -> Text {
+  if word.has('@') { fail SyntaxError.bad_name(word) }
+  word
+}
+
+fn parse_quantity(word: Str) -> Quantity {
+  number = word.parse_digits(10) else fail SyntaxError.bad_quantity(word)
+  Quantity.of(number) else fail SyntaxError.bad_quantity(word)
+}
