@@ -1,0 +1,52 @@
+// The words for each way that a run can fail.
+import ./integrity { Flaw }
+import ./runner { OrderError }
+import ./script { SyntaxError, Verb }
+import ./session { EditError }
+import ./store { Damage }
+
+pub fn of_syntax(error: SyntaxError) -> Text {
+  match error {
+    :not_text => "the line isn't printable UTF-8"
+    :no_engineer => "expected ENGINEER: ACTION"
+    :unknown_verb(word) => {
+      "{word} isn't one of the actions: {Verb.all.map(verb => verb.name).join(", ")}"
+    }
+    :usage(verb) => "expected ENGINEER: {verb.usage}"
+    :bad_name(word) => "expected a name with no @, but found {word}"
+    :bad_reference(word) => "expected NAME or NAME@REVISION, but found {word}"
+    :bad_quantity(word) => "expected a quantity from 1 to {Int.max_value()}, but found {word}"
+  }
+}
+
+pub fn of_order(error: OrderError) -> Text {
+  match error {
+    :already_open(engineer, board) => "{engineer} already has {board} open"
+    :nothing_open(engineer) => "{engineer} has no board open"
+  }
+}
+
+pub fn of_edit(error: EditError) -> Text {
+  match error {
+    :name_taken(name) => "there's already a list named {name}"
+    :not_beneath(list, board) => "{board} doesn't reach {list} through unpinned links"
+    :no_part(list, part) => "{list} has no part {part}"
+    :no_link(list, child) => "{list} has no link to {child}"
+    :nothing_to_pin(name) => "{name} has no committed revision to pin"
+  }
+}
+
+pub fn of_flaw(flaw: Flaw) -> Text {
+  match flaw {
+    :no_list(name) => "there's no list named {name}"
+    :no_revision(name, revision) => "there's no revision {name}@{revision}"
+    :cycle(names) => "{names[0]} would contain itself: {names.join(" -> ")} -> {names[0]}"
+  }
+}
+
+pub fn of_damage(damage: Damage) -> Text {
+  match damage {
+    :unreadable(commit) => "the store's journal is damaged at commit {commit}"
+    :rewritten => "the store's journal was replaced or edited during this run"
+  }
+}

@@ -1,0 +1,35 @@
+// Everything that the command prints on standard output. Each report ends with a newline.
+import ./conflicts { Conflict }
+import ./expansion { Totals }
+import ./parts { Stamp }
+import ./versions { Versions }
+
+pub fn committed(engineer: Str, number: Stamp, revised: Set<Text>) -> Text {
+  names = revised.keys().sorted().map(name => "{name}@{number}")
+  "{engineer}: committed {names.join(" ")}\n"
+}
+
+pub fn shifted(engineer: Str, board: Str) -> Text {
+  "  this shifts {board}, which {engineer} has open\n"
+}
+
+pub fn unchanged(engineer: Str, board: Str) -> Text {
+  "{engineer}: nothing to commit, and {board} hasn't shifted\n"
+}
+
+pub fn refused(engineer: Str, board: Str, conflicts: [Conflict], versions: Versions) -> Text {
+  section("{engineer}: refused, because {board} has shifted", conflicts.map(conflict => {
+    authors = conflict.commits.map(number => "{versions.engineer(number)} in commit {number}")
+    "{conflict.path.join(" -> ")}: changed by {authors.join(", ")}"
+  }))
+}
+
+pub fn totals(heading: Str, by_part: Totals) -> Text {
+  section(heading, by_part.keys().sorted().map(part => "{part} {by_part[part]}"))
+}
+
+fn section(heading: Str, lines: [Text]) -> Text {
+  var text = "{heading}\n"
+  for line in lines { text.add("  {line}\n") }
+  text
+}

@@ -1,0 +1,75 @@
+// Plays a script's steps against a store. Any number of engineers can each have a board open.
+import ./expansion
+import ./reports
+import ./script { Step }
+import ./session { Session }
+import ./store { Store }
+
+pub type Runner {
+  store: Store,
+  pub readonly sessions: Map<Text, Session> = Map(),  // by engineer
+  pub readonly has_refusals: Bool = false,
+}
+
+pub type OrderError = already_open(engineer: Text, board: Text) | nothing_open(engineer: Text)
+
+pub fn Runner.new(take store: Store) -> Runner { Runner { store } }
+
+// Returns what the step prints.
+pub fn Runner.play(edit self, step: Step) -> Text {
+  engineer = step.engineer
+  match step.action {
+    :open(board) => {
+      @prepare_to_open(engineer)
+      @sessions[engineer] = Session.open(@store.catalog, board)
+    }
+    :create(board) => {
+      @prepare_to_open(engineer)
+      @sessions[engineer] = Session.create(@store.catalog, board)
+    }
+    :change(list, change) => {
+      edit work = @sessions.get(engineer) else fail OrderError.nothing_open(engineer)
+      work.apply(@store.catalog, list, change)
+    }
+    :review => return @review(engineer)
+    :commit => return @commit(engineer)
+    :abort => _ = @close(engineer)
+  }
+
+  ""
+}
+
+fn Runner.prepare_to_open(edit self, engineer: Str) {
+  if @sessions.get(engineer) is some(work) { fail OrderError.already_open(engineer, work.board) }
+  @store.refresh()
+}
+
+fn Runner.close(edit self, engineer: Str) -> Session {
+  @sessions.swap_remove(engineer) else fail OrderError.nothing_open(engineer)
+}
+
+fn Runner.review(self, engineer: Str) -> Text {
+  work = @sessions.get(engineer) else fail OrderError.nothing_open(engineer)
+  totals = expansion.expand(@store.catalog.versions, work.board, work.opened_at, work.drafts)
+  reports.totals("{engineer}: reviewed {work.board}", totals)
+}
+
+fn Runner.commit(edit self, engineer: Str) -> Text {
+  proposal = @close(engineer).into_proposal(@store.catalog, engineer)
+  board = proposal.board
+  match @store.commit(proposal) {
+    :committed(number, revised) => {
+      shifted = @sessions.filter_map((other, work) => {
+        if revised.has(work.board) { reports.shifted(other, work.board) } else { none }
+      })
+
+      reports.committed(engineer, number, revised) + shifted.sorted().join("")
+    }
+    :unchanged => reports.unchanged(engineer, board)
+    :refused(conflicts) => {
+      @has_refusals = true
+      reports.refused(engineer, board, conflicts, @store.catalog.versions)
+    }
+    :invalid(flaw) => fail flaw
+  }
+}
