@@ -4,6 +4,7 @@ import io
 import system
 import ./integrity { Flaw }
 import ./messages
+import ./queries
 import ./runner { OrderError, Runner }
 import ./script { SyntaxError }
 import ./session { EditError }
@@ -14,6 +15,10 @@ data Options { folder: cli.File, command: Command }
 
 type Command =
   | run(script: cli.File?)  // play a script of engineers' edits, or standard input
+  | list                    // print the latest revision of each parts list
+  | show(name: Text)        // print the parts and links of NAME, or of NAME@REVISION
+  | expand(name: Text)      // print the total of each part in NAME, or in NAME@REVISION
+  | history(name: Text)     // print the revisions of NAME, and what caused each
 
 Options is cli.Cli { folder as "STORE", command as "COMMAND" }
 
@@ -21,7 +26,7 @@ const refused_code: u8 = 1
 const mistake_code: u8 = 2
 const io_failure_code: u8 = 3
 
-// Something that's wrong in a script or on the command line.
+// Something that's wrong in a script.
 type Mistake { message: Text }
 
 fn main() -> u8 {
@@ -29,6 +34,8 @@ fn main() -> u8 {
   perform(options.folder.path(), options.command) catch failure {
     match failure {
       Mistake(mistake) => report(mistake_code, mistake.message)
+      SyntaxError(e) => report(mistake_code, messages.of_syntax(e))
+      Flaw(flaw) => report(mistake_code, messages.of_flaw(flaw))
       Damage(damage) => report(io_failure_code, messages.of_damage(damage))
       io.Error(e) => report(io_failure_code, "{e}")
     }
@@ -36,9 +43,16 @@ fn main() -> u8 {
 }
 
 fn perform(folder: Path, command: Command) -> u8 {
-  match command {
-    :run(file) => run_script(folder, io.reader_or_stdin(file?.path()))
+  answer = match command {
+    :run(file) => return run_script(folder, io.reader_or_stdin(file?.path()))
+    :list => queries.list(store.load(folder))
+    :show(name) => queries.show(store.load(folder), script.parse_reference(name))
+    :expand(name) => queries.expand(store.load(folder), script.parse_reference(name))
+    :history(name) => queries.history(store.load(folder), script.parse_reference(name))
   }
+
+  io.write_stdout(answer)
+  0
 }
 
 // Each line is played as it arrives, so a script on a pipe can keep a board open for a while.

@@ -105,3 +105,46 @@ test "a file that's missing or damaged exits with 3" with scenarios {
     expect play("") == failed(3, "the store's journal is damaged at commit 1")
   })
 }
+
+test "a board's old revision keeps its parts, and its new one has the change" with scenarios {
+  with_boards(() => {
+    old_atlas =
+      printed(["atlas@1", "  atx-24pin 1", "  cap-10uF 8", "  mosfet 4", "  socket-am5 1"])
+    expect run_command("db expand atlas") == old_atlas
+    _ = play(conflict)
+    expect run_command("db expand atlas@1") == old_atlas
+    expect run_command("db expand borealis")
+      == printed(["borealis@4", "  atx-24pin 2", "  cap-10uF 24", "  mosfet 8", "  socket-sp5 2"])
+    expect run_command("db expand legacy")
+      == printed(["legacy@5", "  atx-24pin 1", "  cap-10uF 8", "  fan-header 1", "  mosfet 4"])
+  })
+}
+
+test "list, show and history" with scenarios {
+  with_boards(() => {
+    _ = play(conflict)
+    expect run_command("db list")
+      == printed(["atlas@4", "borealis@4", "legacy@5", "power@4", "vrm@4"])
+    expect run_command("db show borealis@2")
+      == printed(["borealis@2", "  part socket-sp5 2", "  link power@1 2 following"])
+    expect run_command("db show legacy")
+      == printed(["legacy@5", "  part fan-header 1", "  link power@1 1 pinned"])
+    expect run_command("db history borealis")
+      == printed(["borealis@2 by bob: created", "borealis@4 by ann: followed power"])
+    expect run_command("db history legacy")
+      == printed(["legacy@3 by cy: created", "legacy@5 by cy: edited"])
+    expect run_command("db history legacy@3") == printed(["legacy@3 by cy: created"])
+  })
+}
+
+test "a query for what isn't there says so" with scenarios {
+  with_boards(() => {
+    query = each("show", "expand", "history")
+    expect run_command("db {query} comet") == failed(2, "there's no list named comet")
+    expect run_command("db {query} atlas@2") == failed(2, "there's no revision atlas@2")
+    expect run_command("db {query} atlas@9") == failed(2, "there's no revision atlas@9")
+    expect run_command("db {query} a@") == failed(2, "expected NAME or NAME@REVISION, but found a@")
+    expect run_command("typo {query} atlas")
+      == failed(3, "\"typo/journal\": no such file or folder")
+  })
+}

@@ -1,4 +1,4 @@
-// Everything that the command prints on standard output. Each report ends with a newline.
+// What a script prints, and the layout that queries share. Each report ends with a newline.
 import ./conflicts { Conflict }
 import ./expansion { Totals }
 import ./parts { Stamp }
@@ -28,7 +28,7 @@ pub fn totals(heading: Str, by_part: Totals) -> Text {
   section(heading, by_part.keys().sorted().map(part => "{part} {by_part[part]}"))
 }
 
-fn section(heading: Str, lines: [Text]) -> Text {
+pub fn section(heading: Str, lines: [Text]) -> Text {
   var text = "{heading}\n"
   for line in lines { text.add("  {line}\n") }
   text

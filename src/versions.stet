@@ -12,6 +12,8 @@ pub fn Versions.new() -> Versions { Versions { engineers: [], by_name: Map() } }
 
 pub fn Versions.last_commit(self) -> Stamp { @engineers.size }
 
+pub fn Versions.names(self) -> List<Text> { @by_name.keys() }
+
 pub fn Versions.engineer(self, stamp: Stamp) -> Str {
   require 1 <= stamp <= @last_commit()
 

@@ -1,0 +1,63 @@
+// The commands that only read. Each returns what it prints.
+import ./catalog { Catalog }
+import ./expansion
+import ./integrity { Flaw }
+import ./parts { Stamp }
+import ./reports
+import ./script { Reference }
+
+// Each list's latest revision.
+pub fn list(catalog: Catalog) -> Text {
+  catalog.versions.names().sorted().map(name => "{name}@{catalog.revisions.stamp(name)}\n").join("")
+}
+
+pub fn expand(catalog: Catalog, wanted: Reference) -> Text {
+  revision = resolve(catalog, wanted)
+  totals = expansion.expand(catalog.versions, wanted.name, revision)
+  reports.totals("{wanted.name}@{revision}", totals)
+}
+
+// A revision's own parts and links, with the revision that each link leads to.
+pub fn show(catalog: Catalog, wanted: Reference) -> Text {
+  revision = resolve(catalog, wanted)
+  contents = catalog.versions.at(wanted.name, revision) else panic("a revision has contents")
+  var lines = contents.parts.keys().sorted().map(part => "part {part} {contents.parts[part]}")
+  for child in contents.links.keys().sorted() {
+    link = contents.links[child]
+    target = catalog.revisions.as_of(child, link.pin else revision) else panic("no link dangles")
+    kind = if link.pin is none { "following" } else { "pinned" }
+    lines.push("link {child}@{target} {link.quantity} {kind}")
+  }
+
+  reports.section("{wanted.name}@{revision}", lines)
+}
+
+// The revisions up to the one that's wanted, with who made each, and how it reached this list.
+pub fn history(catalog: Catalog, wanted: Reference) -> Text {
+  last = resolve(catalog, wanted)
+  var text = ""
+  for revision in catalog.revisions.of(wanted.name) {
+    if revision > last { break }
+    engineer = catalog.versions.engineer(revision)
+    text.add("{wanted.name}@{revision} by {engineer}: {cause(catalog, wanted.name, revision)}\n")
+  }
+
+  text
+}
+
+fn cause(catalog: Catalog, name: Str, revision: Stamp) -> Text {
+  before = catalog.versions.at(name, revision - 1) else return "created"
+  if catalog.versions.at(name, revision) != before { return "edited" }
+
+  revised = before.followed().filter(child => catalog.revisions.has(child, revision))
+  "followed {revised.sorted().join(", ")}"
+}
+
+fn resolve(catalog: Catalog, wanted: Reference) -> Stamp {
+  name = wanted.name
+  if catalog.versions.latest(name) is none { fail Flaw.no_list(name) }
+
+  revision = wanted.revision else catalog.revisions.stamp(name)
+  if not catalog.revisions.has(name, revision) { fail Flaw.no_revision(name, revision) }
+  revision
+}
