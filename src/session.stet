@@ -28,6 +28,7 @@ pub type EditError =
   | no_part(list: Text, part: Text)
   | no_link(list: Text, child: Text)
   | nothing_to_pin(Text)
+  | too_new(name: Text, revision: Stamp)
 
 pub fn Session.open(catalog: Catalog, board: Str) -> Session {
   var session = Session.empty(catalog, board)
@@ -115,6 +116,7 @@ fn Session.link(self, catalog: Catalog, list: Str, child: Str) -> Link {
 
 fn Session.set_link(edit self, catalog: Catalog, list: Str, child: Str, link: Link) {
   if link.pin is some(revision) {
+    if revision > @opened_at { fail EditError.too_new(child, revision) }
     if not catalog.revisions.has(child, revision) { fail Flaw.no_revision(child, revision) }
   } else {
     @reach(catalog, child)

@@ -1,0 +1,62 @@
+// A slow, plain model of SPEC.md, which shares no code with the engine. It has no stamps and no
+// index. It keeps a whole copy of the world for each commit, and always searches downward.
+
+// With no pin, `pin` is 0.
+pub data Use { quantity: Int, pin: Int }
+
+pub data Sheet { parts: Map<Text, Int> = Map(), uses: Map<Text, Use> = Map() }
+pub type World = Map<Text, Sheet>
+
+// `worlds[n]` is everything as commit n left it.
+pub data Model { worlds: List<World> }
+
+pub fn Model.new() -> Model { Model { worlds: [Map()] } }
+
+pub fn Model.now(self) -> Int { @worlds.size - 1 }
+
+pub fn follows(world: World, parent: Str, child: Str) -> Bool {
+  world.get(parent) is some(sheet) and sheet.uses.get(child) is some(use) and use.pin == 0
+}
+
+// All that `top` reaches through unpinned links, and itself.
+pub fn reach(world: World, top: Str) -> Set<Text> {
+  var found = Set<Text>()
+  found.add(top)
+  for _ in 0..world.size {
+    for name, _ in world {
+      if found.any(parent => follows(world, parent, name)) { found.add(name) }
+    }
+  }
+
+  found
+}
+
+pub fn has_cycle(world: World) -> Bool {
+  world.any((name, _) => reach(world, name).any(below => follows(world, below, name)))
+}
+
+// The commits after `since` that edited the list.
+pub fn Model.edits(self, name: Str, since: Int) -> List<Int> {
+  var numbers = List<Int>()
+  for n in since + 1..@worlds.size {
+    if @worlds[n].get(name) != @worlds[n - 1].get(name) { numbers.push(n) }
+  }
+
+  numbers
+}
+
+// The lists whose assemblies commit n changed.
+pub fn Model.revised(self, n: Int) -> List<Text> {
+  world = @worlds[n]
+  world.keys().filter(top => reach(world, top).any(name => @edits(name, 0).has(n))).sorted()
+}
+
+pub fn Model.total(self, world: World, name: Str, part: Str) -> Int {
+  sheet = world[name]
+  var total = sheet.parts.get(part) else 0
+  for child, use in sheet.uses {
+    total += use.quantity * @total(if use.pin == 0 { world } else { @worlds[use.pin] }, child, part)
+  }
+
+  total
+}
