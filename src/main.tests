@@ -1,5 +1,9 @@
 // These tests run the real main on a simulated machine.
-import server/scenarios { CommandResult, run_command, write_file }
+import tasks
+import server/scenarios {
+  CommandResult, becomes_true, check_all_or_nothing, check_concurrent, power_loss, run_command,
+  start_command, write_file,
+}
 
 const boards: [u8] = embed "../examples/boards.txt"
 const conflict: [u8] = embed "../examples/conflict.txt"
@@ -146,5 +150,68 @@ test "a query for what isn't there says so" with scenarios {
     expect run_command("db {query} a@") == failed(2, "expected NAME or NAME@REVISION, but found a@")
     expect run_command("typo {query} atlas")
       == failed(3, "\"typo/journal\": no such file or folder")
+  })
+}
+
+const edit_two_lists = "ann: open atlas\nann: part vrm mosfet 3\nann: part atlas led 1\nann: commit"
+
+test "a board that's open in one process is shifted by a commit in another" with scenarios {
+  with_boards(() => {
+    bob = start_command("db run")
+    bob.type_text("bob: open borealis\nbob: part vrm mosfet 9\nbob: review\n")
+    expect becomes_true(1s, () => bob.stdout().contains("reviewed"))
+
+    expect play(edit_two_lists).exit_code == 0
+    bob.type_text("bob: commit\n")
+    bob.close_input()
+    expect bob.wait_for_exit(1s) == 1
+    expect bob.stdout().ends_with("  borealis -> power -> vrm: changed by ann in commit 4\n")
+  })
+}
+
+test "two commands at once act as if one ran after the other" with scenarios {
+  with_boards(() => {
+    write_file("ann", edit_two_lists)
+    write_file("cy", "cy: open legacy\ncy: part legacy led 2\ncy: commit")
+    (first, second) =
+      each(("run ann", "run cy"), ("run ann", "expand atlas"), ("expand atlas", "run ann"))
+    check_concurrent("db {first}", "db {second}", reads: ["db list", "db expand atlas"])
+  })
+}
+
+test "whatever fails, a commit is saved whole or not at all" with scenarios {
+  with_boards(() => {
+    check_all_or_nothing("db run", input: edit_two_lists, reads: [
+      "db list", "db expand atlas", "db expand atlas@1",
+    ])
+  })
+}
+
+test "whatever fails, a new store keeps a first commit that it reported" with scenarios {
+  scenarios.run(main, autostart: false, () => {
+    outcome = simulate(() => play("ann: create atlas\nann: commit"))
+    power_loss()
+    expect play("").exit_code == 0
+    if outcome.stdout.contains("committed") {
+      expect run_command("db list") == printed(["atlas@1"])
+    }
+  })
+}
+
+test "whatever fails, racing engineers lose nothing that was reported or read" with scenarios {
+  with_boards(() => {
+    outcomes = simulate(() => {
+      tasks.map_index(3, i => play("e{i}: open atlas\ne{i}: part vrm part{i} 1\ne{i}: commit"))
+    })
+
+    seen = run_command("db show vrm")
+    expect seen.exit_code == 0
+    for i, outcome in outcomes {
+      if outcome.stdout.contains("committed") { expect seen.stdout.contains("part{i}") }
+      if outcome.stdout.contains("refused") { expect not seen.stdout.contains("part{i}") }
+    }
+
+    power_loss()
+    expect run_command("db show vrm") == seen
   })
 }
