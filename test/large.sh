@@ -1,0 +1,39 @@
+#!/bin/sh
+# Runs a wide store and a deep one through each command. Set SCALE to multiply their sizes.
+set -eu
+boards=1000
+edits=$((500 * ${SCALE:-1}))
+depth=$((50000 * ${SCALE:-1}))
+
+# Half of the boards follow a power section of 100 parts, and half pin it.
+awk -v boards=$boards -v edits=$edits 'BEGIN {
+  print "e: create power"
+  for (p = 0; p < 100; p++) print "e: part power p" p " 1"
+  print "e: commit\ne: create all"
+  for (b = 0; b < boards; b++) {
+    print "e: subassembly all b" b " 1\ne: link b" b (b % 2 ? " power" : " power@1") " 1"
+    for (p = 0; p < 100; p++) print "e: part b" b " q" p " 1"
+  }
+  print "e: commit"
+  for (n = 1; n <= edits; n++) print "e: open b1\ne: part power cap " n "\ne: commit"
+}' | "$PROGRAM" wide run > /dev/null
+
+[ "$("$PROGRAM" wide expand all | grep cap)" = "  cap $((edits * boards / 2))" ]
+[ "$("$PROGRAM" wide expand all@3 | grep cap)" = "  cap $((boards / 2))" ]
+[ "$("$PROGRAM" wide history b1 | grep -c followed)" = $edits ]
+[ "$("$PROGRAM" wide history b0)" = "b0@2 by e: created" ]
+[ "$("$PROGRAM" wide show all | grep -c following)" = $boards ]
+
+# A change at the bottom of a long chain shifts the top.
+code=0
+awk -v depth=$depth 'BEGIN {
+  print "e: create n0"
+  for (n = 1; n <= depth; n++) print "e: subassembly n" (n - 1) " n" n " 1"
+  print "e: commit\ntop: open n0\ne: open n" depth "\ne: part n" depth " cap 7"
+  print "e: commit\ntop: commit"
+}' | "$PROGRAM" deep run > out || code=$?
+
+[ $code = 1 ]
+[ "$(tail -n 1 out | tr ' ' '\n' | grep -c '>')" = $depth ]
+[ "$("$PROGRAM" deep expand n0 | grep cap)" = "  cap 7" ]
+[ "$("$PROGRAM" deep list | grep -c @2)" = $((depth + 1)) ]
