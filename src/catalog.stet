@@ -1,7 +1,7 @@
 // Everything that has been committed, in memory. Adding a commit carries its stamp upward, so one
 // number tells whether anything in a whole assembly has changed.
 import ./followers { Followers }
-import ./parts { Commit, PartsList }
+import ./parts { Commit, PartsList, Stamp }
 import ./revisions { Revisions }
 import ./versions { Versions }
 
@@ -10,14 +10,48 @@ pub type Catalog {
   pub readonly revisions: Revisions,
   pub readonly followers: Followers,
 }
+  // The index has exactly the latest unpinned links.
+  claim every parent: Text {
+    every child: Text {
+      @followers.has(parent, child) == @versions.follows(parent, child, @versions.last_commit())
+    }
+  }
+  // A list's stamp covers its own edits, and the stamps of all that it follows.
+  claim every name: Text {
+    @versions.edited_at(name) <= @revisions.stamp(name) <= @versions.last_commit()
+  }
+  claim every parent: Text {
+    every child: Text {
+      if @followers.has(parent, child) { @revisions.stamp(parent) >= @revisions.stamp(child) }
+    }
+  }
+  // It covers nothing else: if no unpinned link leaves a group, only its own edits move its stamps.
+  claim every group: Set<Text> {
+    every since: Stamp {
+      if @followers.is_closed(group) and @versions.is_unedited(group, since) {
+        every name in group { @revisions.stamp(name) <= since }
+      }
+    }
+  }
 
 pub fn Catalog.new() -> Catalog {
   Catalog { versions: Versions(), revisions: Revisions(), followers: Followers() }
 }
 
 // Returns the lists that got a new revision: those in the commit, and all that follow them.
-pub fn Catalog.add(edit self, take commit: Commit) -> ignorable Set<Text> {
+pub fn Catalog.add(edit self, commit: Commit) -> ignorable Set<Text> {
   for name, list in commit.lists {
+    invariant every parent: Text {
+      every child: Text {
+        @followers.has(parent, child)
+          == if commit.lists.get(parent) is some(new) and not _rest.has(parent) {
+            new.follows(child)
+          } else {
+            (old @followers).has(parent, child)
+          }
+      }
+    }
+
     @followers.relink(name, @versions.latest(name) else PartsList {}, list)
   }
 

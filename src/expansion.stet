@@ -25,6 +25,8 @@ pub fn expand(
   stamp: Stamp,
   drafts: Map<Text, PartsList> = Map(),
 ) -> Totals {
+  require drafts.has(root) or versions.at(root, stamp) is not none
+
   view = View { versions, stamp, drafts }
   top = Member { name: root, pin: none }
   var copies = Map.of_pairs([(top, Nat.from_u64(1))]), totals: Totals = Map()

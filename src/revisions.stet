@@ -23,5 +23,9 @@ pub fn Revisions.has(self, name: Str, revision: Stamp) -> Bool {
 }
 
 pub fn Revisions.add(edit self, names: Set<Text>, stamp: Stamp) {
+  claim every name: Text {
+    @stamp(name) == if names.has(name) { stamp } else { (old self).stamp(name) }
+  }
+
   for name in names { @by_name.get_or_insert(name, []).push(stamp) }
 }

@@ -7,6 +7,28 @@ pub type Versions {
   engineers: List<Text>,              // who made each commit, in order
   by_name: Map<Text, List<Version>>,  // oldest first
 }
+  claim every _, history in @by_name { is_in_order(history, @engineers.size) }
+
+spec fn is_in_order(history: [Version], last_commit: Int) -> Bool {
+  every j, version in history {
+    1 <= version.stamp <= last_commit and every i in 0..j { history[i].stamp <= version.stamp }
+  }
+}
+
+// The last commit that edited the list itself, or 0 if none has.
+pub spec fn Versions.edited_at(self, name: Str) -> Int {
+  history = @by_name.get(name) else return 0
+  history.last()?.stamp else 0
+}
+
+// Whether `parent` had an unpinned link to `child` after that commit.
+pub spec fn Versions.follows(self, parent: Str, child: Str, stamp: Stamp) -> Bool {
+  @at(parent, stamp) is some(list) and list.follows(child)
+}
+
+pub spec fn Versions.is_unedited(self, group: Set<Text>, since: Stamp) -> Bool {
+  every name in group { @edited_at(name) <= since }
+}
 
 pub fn Versions.new() -> Versions { Versions { engineers: [], by_name: Map() } }
 
@@ -36,11 +58,39 @@ pub fn Versions.edits_after(self, name: Str, since: Stamp) -> List<Stamp> {
   history[first..].map(version => version.stamp)
 }
 
-pub fn Versions.add(edit self, take commit: Commit) {
-  Commit { engineer, lists } = take commit
-  @engineers.push(engineer)
+pub fn Versions.add(edit self, commit: Commit) {
+  claim @last_commit() == (old self).last_commit() + 1
+
+  // Whatever is committed, each list still reads as every earlier commit left it.
+  claim every name: Text {
+    every earlier: Stamp {
+      if earlier < @last_commit() { identical(@at(name, earlier), (old self).at(name, earlier)) }
+    }
+  }
+
+  claim every name: Text {
+    if commit.lists.get(name) is some(list) {
+      identical(@latest(name), some(list)) and @edited_at(name) == @last_commit()
+    } else {
+      identical(@latest(name), (old self).latest(name))
+        and @edited_at(name) == (old self).edited_at(name)
+    }
+  }
+
+  @engineers.push(commit.engineer)
   stamp = @engineers.size
-  for name, list in take lists {
+  for name, list in commit.lists {
+    invariant every other: Text {
+      if commit.lists.get(other) is some(new) and not _rest.has(other) {
+        @by_name.get(other) is some(history)
+          and history.last() is some(version)
+          and version.stamp == stamp
+          and identical(version.list, new)
+      } else {
+        identical(@by_name.get(other), (old @by_name).get(other))
+      }
+    }
+
     @by_name.get_or_insert(name, []).push(Version { stamp, list })
   }
 }
