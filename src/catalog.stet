@@ -33,6 +33,8 @@ pub type Catalog {
       }
     }
   }
+  // Whatever is done to a catalog, each list still reads as every earlier commit left it.
+  claim every method { @versions.keeps(old @versions) }
 
 pub fn Catalog.new() -> Catalog {
   Catalog { versions: Versions(), revisions: Revisions(), followers: Followers() }

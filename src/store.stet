@@ -56,6 +56,17 @@ pub fn Store.commit(edit self, take proposal: Proposal) -> Outcome {
 fn Store.unread(folder: Path) -> Store { Store { catalog: Catalog(), path: "{folder}/journal" } }
 
 fn Store.decide(edit self, edit turn: io.Appender, take proposal: Proposal) -> Outcome {
+  spec is_stale = conflicts.is_stale(old @catalog, old proposal)
+  claim if succeeds { (result is :refused(_)) == is_stale }
+  claim if is_stale {
+    io.Appender.add never called and identical(@catalog, old @catalog)
+  }
+
+  // A commit is only reported once all that was written has been synced.
+  claim if succeeds and result is :committed(_, _) {
+    turn.synced_size == turn.size and turn.size > old turn.size
+  }
+
   if conflicts.is_stale(@catalog, proposal) {
     return :refused(conflicts.explain(@catalog, proposal))
   }

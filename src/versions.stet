@@ -30,6 +30,15 @@ pub spec fn Versions.is_unedited(self, group: Set<Text>, since: Stamp) -> Bool {
   every name in group { @edited_at(name) <= since }
 }
 
+// Whether each list reads just as it did in `earlier`, at every commit that was made by then.
+pub spec fn Versions.keeps(self, earlier: Versions) -> Bool {
+  @last_commit() >= earlier.last_commit() and every name: Text {
+    every stamp: Stamp {
+      if stamp <= earlier.last_commit() { identical(@at(name, stamp), earlier.at(name, stamp)) }
+    }
+  }
+}
+
 pub fn Versions.new() -> Versions { Versions { engineers: [], by_name: Map() } }
 
 pub fn Versions.last_commit(self) -> Stamp { @engineers.size }
@@ -60,14 +69,7 @@ pub fn Versions.edits_after(self, name: Str, since: Stamp) -> List<Stamp> {
 
 pub fn Versions.add(edit self, commit: Commit) {
   claim @last_commit() == (old self).last_commit() + 1
-
-  // Whatever is committed, each list still reads as every earlier commit left it.
-  claim every name: Text {
-    every earlier: Stamp {
-      if earlier < @last_commit() { identical(@at(name, earlier), (old self).at(name, earlier)) }
-    }
-  }
-
+  claim @keeps(old self)
   claim every name: Text {
     if commit.lists.get(name) is some(list) {
       identical(@latest(name), some(list)) and @edited_at(name) == @last_commit()
@@ -92,5 +94,11 @@ pub fn Versions.add(edit self, commit: Commit) {
     }
 
     @by_name.get_or_insert(name, []).push(Version { stamp, list })
+  }
+}
+
+pub proof fn Versions.unedited_is_latest(self, since: Stamp) {
+  claim every name: Text {
+    if @edited_at(name) <= since { identical(@at(name, since), @latest(name)) }
   }
 }

@@ -1,0 +1,67 @@
+// SPEC.md's rules about conflicts, in terms of links and edits alone. They don't mention the stamps
+// or the index that the engine decides by.
+import ./catalog { Catalog }
+import ./conflicts { is_stale }
+import ./parts { Proposal, Stamp }
+import ./versions { Versions }
+
+// The opened board, each list in the commit, and each list that one of those would follow.
+spec fn is_relied_on(proposal: Proposal, name: Str) -> Bool {
+  name == proposal.board
+    or proposal.commit.lists.has(name)
+    or any _, list in proposal.commit.lists { list.follows(name) }
+}
+
+// Whether each list had an unpinned link to the next, after that commit.
+spec fn is_unpinned_path(versions: Versions, path: [Text], stamp: Stamp) -> Bool {
+  path.size > 0 and every i in 1..path.size { versions.follows(path[i - 1], path[i], stamp) }
+}
+
+// An edit at the end of any unpinned path, however long, makes the proposal stale.
+pub proof fn a_reachable_change_is_noticed(catalog: Catalog, proposal: Proposal, path: [Text]) {
+  require is_unpinned_path(catalog.versions, path, proposal.opened_at)
+  require is_relied_on(proposal, path[0])
+  require catalog.versions.edited_at(path[path.size - 1]) > proposal.opened_at
+  claim is_stale(catalog, proposal)
+
+  stamp_covers_path(catalog, path, proposal.opened_at, path.size - 1)
+}
+
+// Take a group of lists that holds all that the proposal relies on, and that only pinned links
+// leave. No edit outside it makes the proposal stale.
+pub proof fn no_other_change_disturbs(catalog: Catalog, proposal: Proposal, group: Set<Text>) {
+  require every name: Text {
+    if is_relied_on(proposal, name) { group.has(name) }
+  }
+
+  require every parent in group {
+    every child: Text {
+      if catalog.versions.follows(parent, child, proposal.opened_at) { group.has(child) }
+    }
+  }
+
+  require catalog.versions.is_unedited(group, proposal.opened_at)
+  claim not is_stale(catalog, proposal)
+
+  prove catalog.followers.is_closed(group) by {
+    catalog.versions.unedited_is_latest(proposal.opened_at)
+  }
+}
+
+// A commit only replaces contents that its engineer has seen.
+pub proof fn no_unseen_work_is_overwritten(catalog: Catalog, proposal: Proposal, name: Text) {
+  require proposal.commit.lists.has(name) and not is_stale(catalog, proposal)
+  claim identical(catalog.versions.latest(name), catalog.versions.at(name, proposal.opened_at))
+
+  catalog.versions.unedited_is_latest(proposal.opened_at)
+}
+
+proof fn stamp_covers_path(catalog: Catalog, path: [Text], since: Stamp, depth: Int) {
+  require is_unpinned_path(catalog.versions, path, since) and 0 <= depth < path.size
+  claim if catalog.revisions.stamp(path[0]) <= since {
+    catalog.revisions.stamp(path[depth]) <= since
+  }
+
+  catalog.versions.unedited_is_latest(since)
+  if depth > 0 { stamp_covers_path(catalog, path, since, depth - 1) }
+}
