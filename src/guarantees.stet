@@ -52,8 +52,6 @@ pub proof fn no_other_change_disturbs(catalog: Catalog, proposal: Proposal, grou
 pub proof fn no_unseen_work_is_overwritten(catalog: Catalog, proposal: Proposal, name: Text) {
   require proposal.commit.lists.has(name) and not is_stale(catalog, proposal)
   claim identical(catalog.versions.latest(name), catalog.versions.at(name, proposal.opened_at))
-
-  catalog.versions.unedited_is_latest(proposal.opened_at)
 }
 
 proof fn stamp_covers_path(catalog: Catalog, path: [Text], since: Stamp, depth: Int) {
