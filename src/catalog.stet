@@ -42,6 +42,16 @@ pub fn Catalog.new() -> Catalog {
 
 // Returns the lists that got a new revision: those in the commit, and all that follow them.
 pub fn Catalog.add(edit self, commit: Commit) -> ignorable Set<Text> {
+  // The rules above go by when each list was edited, so exactly the commit's edits are recorded.
+  claim every name: Text {
+    @versions.edited_at(name)
+      == if commit.lists.has(name) {
+        (old @versions).last_commit() + 1
+      } else {
+        (old @versions).edited_at(name)
+      }
+  }
+
   for name, list in commit.lists {
     invariant every parent: Text {
       every child: Text {

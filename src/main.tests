@@ -215,3 +215,20 @@ test "whatever fails, racing engineers lose nothing that was reported or read" w
     expect run_command("db show vrm") == seen
   })
 }
+
+test "a revision that was shown after its writer crashed survives a power cut" with scenarios {
+  with_boards(() => {
+    _ = simulate(() => play(edit_two_lists))
+    seen = run_command("db expand atlas")
+    expect seen.exit_code == 0
+    power_loss()
+    expect run_command("db expand atlas") == seen
+  })
+}
+
+test "a commit that spans many disk blocks is saved whole or not at all" with scenarios {
+  edits = List.filled_by(600, i => "ann: part vrm resistor-{i} 1\n").join("")
+  with_boards(() => {
+    check_all_or_nothing("db run", input: "ann: open vrm\n{edits}ann: commit", reads: ["db list"])
+  })
+}
