@@ -20,3 +20,28 @@
    not at all, and a refused one changes nothing.
 5. A refusal shows me each list that changed, and a real path of unpinned links that leads to it.
 6. No assembly contains itself, or links to something that isn't there.
+
+## Other rules
+- A pin freezes everything beneath it, including the lists that the pinned revision follows.
+- A session can only link to lists that it created, or to lists and revisions that were committed
+  before it opened. So a pin never includes the session's own edits.
+- `pin` with no revision leaves a link that's already pinned as it is.
+- A list stays editable for the rest of a session, and its edits are committed, even if the engineer
+  then pins or unlinks it. A conflict's path starts at that list if the board doesn't lead to it.
+- A change counts as a conflict even if a later commit undid it.
+- Edits that cancel out make no revision. A commit with no changes is still refused if the board has
+  shifted, so it can serve to confirm a review.
+- A refusal closes the board and discards its edits, and the script goes on. It shows one shortest
+  path for each changed list.
+- "This shifts" names only boards that are open in the same script, and that the commit revised.
+- A mistake stops the script, and earlier commits stay. Committing a cycle of unpinned links is a
+  mistake, and so is ending with a board open. A list may pin its own earlier revision.
+- An engineer has one board open at a time in a script.
+- Names are single words, and case matters. A list's name has no `@`. Parts and lists have separate
+  names. A list is never deleted or renamed.
+- A quantity is a whole number from 1 to 2^63 - 1. Totals are exact at any size.
+- `run` creates a store that's missing, and the other commands don't.
+- A commit that was in progress at a crash, or at an exit with 3, may have been saved. `history` tells.
+- A damaged journal stops every command, and is never repaired. A last line with no newline is an
+  unfinished commit, and is dropped. So a journal whose end has been cut off or zeroed reads as an
+  older store.
