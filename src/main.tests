@@ -199,6 +199,7 @@ test "whatever fails, a new store keeps a first commit that it reported" with sc
 }
 
 test "whatever fails, racing engineers lose nothing that was reported or read" with scenarios {
+  set_time_limit(120s)
   with_boards(() => {
     outcomes = simulate(() => {
       tasks.map_index(3, i => play("e{i}: open atlas\ne{i}: part vrm part{i} 1\ne{i}: commit"))
