@@ -60,7 +60,7 @@ The exit code is 1 if a commit was refused, 2 for a mistake in the script or on 
 
 `STORE/journal` has a checksummed line for each commit, with the whole of each list that it edited.
 Every command replays it into memory, so time and memory grow with the store's history. With 1,000
-boards and 5 million revisions, a command took 0.5 s and 170 MB.
+boards and 5 million revisions, a command took 0.5 s and 150 MB.
 
 ## What's proved
 
