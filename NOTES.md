@@ -27,12 +27,14 @@
   before it opened. So a pin never includes the session's own edits.
 - `pin` with no revision leaves a link that's already pinned as it is.
 - A list stays editable for the rest of a session, and its edits are committed, even if the engineer
-  then pins or unlinks it. A conflict's path starts at that list if the board doesn't lead to it.
+  then pins or unlinks it.
+- A conflict's path is whole in the lists as they were opened, or whole in them with the engineer's
+  edits, and never a mix. It starts at the board if there's such a path, and otherwise at an edited
+  list, and it's a shortest one from there. Paths from the board come first, and then the shorter.
 - A change counts as a conflict even if a later commit undid it.
 - Edits that cancel out make no revision. A commit with no changes is still refused if the board has
   shifted, so it can serve to confirm a review.
-- A refusal closes the board and discards its edits, and the script goes on. It shows one shortest
-  path for each changed list.
+- A refusal closes the board and discards its edits, and the script goes on.
 - "This shifts" names only boards that are open in the same script, and that the commit revised.
 - A mistake stops the script, and earlier commits stay. Committing a cycle of unpinned links is a
   mistake, and so is ending with a board open. A list may pin its own earlier revision.

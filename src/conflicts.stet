@@ -1,6 +1,8 @@
 // Decides whether the assembly that an engineer reviewed has shifted, and if so, shows where.
 import ./catalog { Catalog }
 import ./parts { Proposal, Stamp }
+import ./trails { Side, Trails }
+import ./versions { Versions }
 
 // A list that others have edited. `path` leads down to it through unpinned links.
 pub data Conflict { path: List<Text>, commits: List<Stamp> }
@@ -16,44 +18,43 @@ pub fn is_stale(catalog: Catalog, proposal: Proposal) -> Bool {
   })
 }
 
-// Every list that makes the proposal stale, nearest first, each with a shortest path. A path starts
-// at the board, unless the engineer edited a list and then cut it off from the board.
+// Every list that makes the proposal stale, each with a shortest path. A path starts at the board,
+// or if there's no such path, at a list that the engineer edited. The board's come first, and then
+// the nearest.
 pub fn explain(catalog: Catalog, proposal: Proposal) -> List<Conflict> {
-  var parents = Map<Text, Text?>()
-  search(catalog, proposal, proposal.board, edit parents)
-  for name, _ in proposal.commit.lists { search(catalog, proposal, name, edit parents) }
+  var best = Map<Text, Conflict>()
+  search_side(catalog.versions, proposal, :opened, edit best)
+  if trails.sides_differ(catalog.versions, proposal) {
+    search_side(catalog.versions, proposal, :drafted, edit best)
+  }
 
-  parents.filter_map((name, _) => {
-    commits = catalog.versions.edits_after(name, proposal.opened_at)
-    if commits.is_empty() { none } else { Conflict { path: path_to(name, parents), commits } }
-  })
+  best.values().sorted_by(conflict => rank(conflict.path, proposal.board))
 }
 
-// Searches breadth first from `top`, and notes the parent through which each list was first found.
-fn search(catalog: Catalog, proposal: Proposal, top: Str, edit parents: Map<Text, Text?>) {
-  if parents.has(top) { return }
+fn search_side(versions: Versions, proposal: Proposal, side: Side, edit best: Map<Text, Conflict>) {
+  beneath = Trails.search(versions, proposal, side, [proposal.board])
+  cut_off = proposal.commit.lists.keys().filter(name => not beneath.has(name))
+  note_changes(versions, proposal, beneath, edit best)
+  note_changes(versions, proposal, Trails.search(versions, proposal, side, cut_off), edit best)
+}
 
-  parents[top] = none
-  var waiting = Deque<Text>()
-  waiting.push_back(top)
-  while waiting.pop_front() is some(name) {
-    for child in reviewed_children(catalog, proposal, name) {
-      if parents.has(child) { continue }
-      parents[child] = name
-      waiting.push_back(child)
-    }
+// Keeps the best path so far to each changed list.
+fn note_changes(
+  versions: Versions,
+  proposal: Proposal,
+  found: Trails,
+  edit best: Map<Text, Conflict>,
+) {
+  for name in found.names() {
+    commits = versions.edits_after(name, proposal.opened_at)
+    if commits.is_empty() { continue }
+
+    path = found.path_to(name)
+    is_beaten = best.get(name) is some(other)
+      and rank(other.path, proposal.board) <= rank(path, proposal.board)
+    if not is_beaten { best[name] = Conflict { path, commits } }
   }
 }
 
-// What a list followed when the board was opened, and what the engineer would have it follow.
-fn reviewed_children(catalog: Catalog, proposal: Proposal, name: Str) -> List<Text> {
-  opened = catalog.versions.at(name, proposal.opened_at)?.followed() else []
-  proposed = proposal.commit.lists.get(name)?.followed() else []
-  opened + proposed
-}
-
-fn path_to(name: Str, parents: Map<Text, Text?>) -> List<Text> {
-  var path: List<Text> = [name]
-  while parents[path[path.size - 1]] is some(parent) { path.push(parent) }
-  path.reversed()
-}
+// Lower is better.
+fn rank(path: [Text], board: Str) -> (Bool, Int) { (path.first() != board, path.size) }

@@ -39,6 +39,27 @@ test "an edited list counts, even if the board doesn't follow it" {
   expect paths("legacy", edits_of(["vrm"]), edits_of(["vrm"])) == ["vrm"]
 }
 
+test "a path doesn't join a link that the engineer removed to one that they added" {
+  mine: List<(Text, PartsList)> = [("atlas", following([])), ("power", following(["legacy"]))]
+  expect paths("atlas", mine, edits_of(["legacy"])) == ["power>legacy"]
+}
+
+test "a path doesn't join a link that the engineer added to one that they removed" {
+  mine: List<(Text, PartsList)> = [("audio", following(["power"])), ("power", following([]))]
+  expect paths("audio", mine, edits_of(["vrm"])) == ["power>vrm"]
+}
+
+test "the shorter of the paths before and after the edits is shown" {
+  expect paths("atlas", [("atlas", following(["vrm"]))], edits_of(["vrm"])) == ["atlas>vrm"]
+  mine: List<(Text, PartsList)> = [("atlas", following(["borealis"]))]
+  expect paths("atlas", mine, edits_of(["vrm"])) == ["atlas>power>vrm"]
+}
+
+test "a path that the board doesn't lead to starts at the nearest edited list" {
+  mine: List<(Text, PartsList)> = [("atlas", following(["power"])), ("power", following(["vrm"]))]
+  expect paths("legacy", mine, edits_of(["vrm"])) == ["power>vrm"]
+}
+
 test "two engineers can't create the same name" {
   expect paths("comet", edits_of(["comet"]), edits_of(["comet"])) == ["comet"]
 }

@@ -31,6 +31,21 @@ pub fn reach(world: World, top: Str) -> Set<Text> {
   found
 }
 
+// The fewest lists in a path of unpinned links from `top` to `bottom`, counting both.
+pub fn distance(world: World, top: Str, bottom: Str) -> Int? {
+  var level: List<Text> = [top]
+  for size in 1..=world.size + 1 {
+    if level.has(bottom) { return size }
+    level = world.keys().filter(child => level.any(parent => follows(world, parent, child)))
+  }
+
+  none
+}
+
+pub fn is_path(world: World, path: [Str]) -> Bool {
+  every i in 1..path.size { follows(world, path[i - 1], path[i]) }
+}
+
 pub fn has_cycle(world: World) -> Bool {
   world.any((name, _) => reach(world, name).any(below => follows(world, below, name)))
 }

@@ -2,7 +2,7 @@
 import random
 import system { FakeDisk }
 import ./integrity
-import ./model { Model, Sheet, Use, World, follows, has_cycle, reach }
+import ./model { Model, Sheet, Use, World, distance, has_cycle, is_path, reach }
 import ./queries
 
 with Fs, Disk, FileInfo, FileControl = FakeDisk.new()
@@ -88,7 +88,7 @@ fn Trial.commit(edit self, who: Int, desk: Desk) {
 
   if not changed.is_empty() {
     @refusals += 1
-    check_refusal(@say(who, "commit"), desk, opened, changed)
+    check_refusal(@say(who, "commit"), desk, opened, edited, changed)
   } else if edited.is_empty() {
     expect @say(who, "commit").contains("nothing to commit")
   } else if has_cycle(merged) {
@@ -101,20 +101,25 @@ fn Trial.commit(edit self, who: Int, desk: Desk) {
   }
 }
 
-// There's one real path to each changed list, and it starts at the board if the board reaches it.
-fn check_refusal(report: Str, desk: Desk, opened: World, changed: [Text]) {
+// Each changed list has one shortest path, which is whole before the edits or whole after them. It
+// starts at the board if there's such a path, and otherwise at an edited list.
+fn check_refusal(report: Str, desk: Desk, opened: World, edited: [Text], changed: [Text]) {
   lines = report.lines()
   expect lines[0].contains("refused")
   paths = lines[1..].map(line => line.cut(':').0.trim().split_text(" -> ").list())
   expect paths.map(path => path[path.size - 1]).sorted().join(" ") == changed.sorted().join(" ")
 
-  beneath = reach(opened, desk.board).union(reach(desk.world, desk.board))
+  worlds: List<World> = [opened, desk.world]
   for path in paths {
-    if beneath.has(path[path.size - 1]) { expect path[0] == desk.board }
-    for i in 1..path.size {
-      expect follows(opened, path[i - 1], path[i]) or follows(desk.world, path[i - 1], path[i])
-    }
+    end = path[path.size - 1]
+    is_beneath = worlds.any(world => reach(world, desk.board).has(end))
+    tops: List<Text> = if is_beneath { [desk.board] } else { edited }
+    expect tops.has(path[0]) and worlds.any(world => is_path(world, path))
+    expect path.size
+      == worlds.flat_map(world => tops.filter_map(top => distance(world, top, end))).min()
   }
+
+  expect paths.map(path => (path[0] != desk.board, path.size)).is_sorted()
 }
 
 // Reads the store afresh, and expands every revision that was ever committed.
