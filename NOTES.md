@@ -27,7 +27,7 @@
   before it opened. So a pin never includes the session's own edits.
 - `pin` with no revision leaves a link that's already pinned as it is.
 - A list stays editable for the rest of a session, and its edits are committed, even if the engineer
-  then pins or unlinks it.
+  then pins or unlinks it. What it's made to follow after that is editable too.
 - A conflict's path is whole in the lists as they were opened, or whole in them with the engineer's
   edits, and never a mix. It starts at the board if there's such a path, and otherwise at an edited
   list, and it's a shortest one from there. Paths from the board come first, and then the shorter.

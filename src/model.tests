@@ -50,11 +50,15 @@ pub fn has_cycle(world: World) -> Bool {
   world.any((name, _) => reach(world, name).any(below => follows(world, below, name)))
 }
 
+pub fn Model.is_edited_by(self, name: Str, n: Int) -> Bool {
+  @worlds[n].get(name) != @worlds[n - 1].get(name)
+}
+
 // The commits after `since` that edited the list.
 pub fn Model.edits(self, name: Str, since: Int) -> List<Int> {
   var numbers = List<Int>()
   for n in since + 1..@worlds.size {
-    if @worlds[n].get(name) != @worlds[n - 1].get(name) { numbers.push(n) }
+    if @is_edited_by(name, n) { numbers.push(n) }
   }
 
   numbers
@@ -63,7 +67,17 @@ pub fn Model.edits(self, name: Str, since: Int) -> List<Int> {
 // The lists whose assemblies commit n changed.
 pub fn Model.revised(self, n: Int) -> List<Text> {
   world = @worlds[n]
-  world.keys().filter(top => reach(world, top).any(name => @edits(name, 0).has(n))).sorted()
+  world.keys().filter(top => reach(world, top).any(name => @is_edited_by(name, n))).sorted()
+}
+
+// The numbers of a list's revisions, up to commit `last`.
+pub fn Model.revisions(self, name: Str, last: Int) -> List<Int> {
+  var numbers = List<Int>()
+  for n in 1..=last {
+    if reach(@worlds[n], name).any(below => @is_edited_by(below, n)) { numbers.push(n) }
+  }
+
+  numbers
 }
 
 pub fn Model.total(self, world: World, name: Str, part: Str) -> Int {

@@ -1,9 +1,10 @@
 // Random, interleaved engineers work on the real store and on the model, and have to see the same.
 import random
 import system { FakeDisk }
-import ./integrity
+import ./integrity { Flaw }
 import ./model { Model, Sheet, Use, World, distance, has_cycle, is_path, reach }
 import ./queries
+import ./session { EditError }
 
 with Fs, Disk, FileInfo, FileControl = FakeDisk.new()
 
@@ -13,23 +14,27 @@ const part_names: List<Text> = ["cap", "fet"]
 // An engineer's private copy of the world.
 data Desk { board: Text, opened_at: Int, world: World, editable: Set<Text> }
 
-// Each engineer has a runner of their own, as if in a separate process.
+// Each runner stands for a process. An engineer picks one for each board, and may share it.
 type Trial {
   rng: random.Rng,
   runners: List<Runner>,
+  runner_of: List<Int> = [0, 1, 2],
   model: Model = Model(),
   desks: Map<Int, Desk> = Map(),
-  refusals: Int = 0,
+  counts: Map<Text, Int> = Map(),  // of each verb that succeeded, and of the rarer outcomes
 }
 
 fn Trial.say(edit self, who: Int, action: Str) -> Text {
   step = script.parse_line("{engineers[who]}: {action}") else panic("the line isn't blank")
-  @runners[who].play(step)
+  printed = @runners[@runner_of[who]].play(step)
+  @counts.increment(action.cut(' ').0)
+  printed
 }
 
 fn Trial.any_name(edit self) -> Text { "list{@rng.below(7)}" }
 
 fn Trial.open(edit self, who: Int) -> Desk {
+  @runner_of[who] = @rng.below(@runners.size)
   board = @any_name()
   var world = @model.worlds[@model.now()]
   _ = @say(who, if world.has(board) { "open {board}" } else { "create {board}" })
@@ -44,13 +49,13 @@ fn Trial.change(edit self, who: Int, edit desk: Desk) {
   quantity = 1 + @rng.below(2)
   pin = @rng.below(@model.now() + 1)
   is_linked = desk.world[list].uses.has(child)
-  match @rng.below(6) {
+  match @rng.below(9) {
     0 if is_linked => {
       _ = @say(who, "unlink {list} {child}")
       _ = desk.world[list].uses.swap_remove(child)
     }
     1 | 2 if pin > desk.opened_at => {
-      expect @say(who, "link {list} {child}@{pin} 1") fails session.EditError.too_new(_, _)
+      expect @say(who, "link {list} {child}@{pin} 1") fails EditError.too_new(_, _)
     }
     1 | 2 if pin > 0 and @model.revised(pin).has(child) => {
       _ = @say(who, "link {list} {child}@{pin} {quantity}")
@@ -66,13 +71,55 @@ fn Trial.change(edit self, who: Int, edit desk: Desk) {
       if not desk.world.has(child) { desk.world[child] = Sheet {} }
       desk.world[list].uses[child] = Use { quantity, pin: 0 }
     }
+    5 | 6 if not desk.world[list].uses.is_empty() => @pin(who, edit desk, list)
+    7 if desk.world[list].parts.has(part) => {
+      _ = @say(who, "remove {list} {part}")
+      _ = desk.world[list].parts.swap_remove(part)
+    }
+    7 => expect @say(who, "remove {list} {part}") fails EditError.no_part(_, _)
+    8 if not desk.editable.has(child) => {
+      expect @say(who, "part {child} {part} 1") fails EditError.not_beneath(_, _)
+    }
     else => {
       _ = @say(who, "part {list} {part} {quantity}")
       desk.world[list].parts[part] = quantity
     }
   }
 
-  desk.editable.add_all(reach(desk.world, desk.board))
+  desk.editable.add_all(reach(desk.world, list))
+}
+
+// Pins one of the list's links, either by default or to a number that may be no revision of it.
+fn Trial.pin(edit self, who: Int, edit desk: Desk, list: Str) {
+  edit uses = desk.world[list].uses
+  child = copy uses.keys()[@rng.below(uses.size)]
+  number = @rng.below(@model.now() + 2)
+  revisions = @model.revisions(child, desk.opened_at)
+  if @rng.below(2) == 0 {
+    if revisions.last() is some(opened) {
+      _ = @say(who, "pin {list} {child}")
+      if uses[child].pin == 0 { uses[child].pin = opened }
+    } else {
+      expect @say(who, "pin {list} {child}") fails EditError.nothing_to_pin(_)
+    }
+  } else if number > desk.opened_at {
+    expect @say(who, "pin {list} {child}@{number}") fails EditError.too_new(_, _)
+  } else if revisions.has(number) {
+    _ = @say(who, "pin {list} {child}@{number}")
+    uses[child].pin = number
+  } else {
+    expect @say(who, "pin {list} {child}@{number}") fails Flaw.no_revision(_, _)
+  }
+}
+
+fn Trial.review(edit self, who: Int, desk: Desk) {
+  beneath = reach(desk.world, desk.board)
+  if has_cycle(Map.of(beneath.keys(), name => (name, desk.world[name]))) {
+    expect @say(who, "review") fails Flaw.cycle(_)
+  } else {
+    totals = total_lines(@model, desk.world, desk.board)
+    expect @say(who, "review") == "{engineers[who]}: reviewed {desk.board}\n{totals}"
+  }
 }
 
 fn Trial.commit(edit self, who: Int, desk: Desk) {
@@ -87,18 +134,32 @@ fn Trial.commit(edit self, who: Int, desk: Desk) {
   changed = reviewed.keys().filter(name => not @model.edits(name, desk.opened_at).is_empty())
 
   if not changed.is_empty() {
-    @refusals += 1
+    @counts.increment("refusal")
     check_refusal(@say(who, "commit"), desk, opened, edited, changed)
   } else if edited.is_empty() {
-    expect @say(who, "commit").contains("nothing to commit")
+    expect @say(who, "commit")
+      == "{engineers[who]}: nothing to commit, and {desk.board} hasn't shifted\n"
   } else if has_cycle(merged) {
-    expect @say(who, "commit") fails integrity.Flaw.cycle(_)
+    expect @say(who, "commit") fails Flaw.cycle(_)
   } else {
     @model.worlds.push(merged)
     number = @model.now()
     revisions = @model.revised(number).map(name => "{name}@{number}")
-    expect @say(who, "commit") == "{engineers[who]}: committed {revisions.join(" ")}\n"
+    expect @say(who, "commit")
+      == "{engineers[who]}: committed {revisions.join(" ")}\n" + @shift_lines(who)
   }
+}
+
+// The boards that the last commit revised, and that are open in its process.
+fn Trial.shift_lines(edit self, who: Int) -> Text {
+  revised = @model.revised(@model.now())
+  lines = @desks.filter_map((other, desk) => {
+    if @runner_of[other] != @runner_of[who] or not revised.has(desk.board) { return none }
+    "  this shifts {desk.board}, which {engineers[other]} has open\n"
+  })
+
+  if not lines.is_empty() { @counts.increment("shift") }
+  lines.sorted().join("")
 }
 
 // Each changed list has one shortest path, which is whole before the edits or whole after them. It
@@ -122,17 +183,22 @@ fn check_refusal(report: Str, desk: Desk, opened: World, edited: [Text], changed
   expect paths.map(path => (path[0] != desk.board, path.size)).is_sorted()
 }
 
+fn total_lines(model: Model, world: World, name: Str) -> Text {
+  var lines = ""
+  for part in part_names {
+    total = model.total(world, name, part)
+    if total > 0 { lines.add("  {part} {total}\n") }
+  }
+
+  lines
+}
+
 // Reads the store afresh, and expands every revision that was ever committed.
 fn check_expansions(model: Model) {
   catalog = store.load("db")
   for number in 1..=model.now() {
     for name in model.revised(number) {
-      var expected = "{name}@{number}\n"
-      for part in part_names {
-        total = model.total(model.worlds[number], name, part)
-        if total > 0 { expected.add("  {part} {total}\n") }
-      }
-
+      expected = "{name}@{number}\n{total_lines(model, model.worlds[number], name)}"
       expect queries.expand(catalog, script.Reference { name, revision: number }) == expected
     }
   }
@@ -140,14 +206,20 @@ fn check_expansions(model: Model) {
 
 fn run_trial(seed: u64) -> Trial {
   var trial = Trial { rng: random.new(seed), runners: engineers.map(_ => Runner(Store.open("db"))) }
-  for _ in 0..200 {
+  for _ in 0..300 {
     who = trial.rng.below(engineers.size)
     var desk = trial.desks.swap_remove(who) else trial.open(who)
-    if trial.rng.below(4) == 0 {
-      trial.commit(who, desk)
-    } else {
-      trial.change(who, edit desk)
-      trial.desks[who] = desk
+    match trial.rng.below(30) {
+      0..=5 => trial.commit(who, desk)
+      6 => expect trial.say(who, "abort") == ""
+      7..=9 => {
+        trial.review(who, desk)
+        trial.desks[who] = desk
+      }
+      else => {
+        trial.change(who, edit desk)
+        trial.desks[who] = desk
+      }
     }
   }
 
@@ -157,7 +229,8 @@ fn run_trial(seed: u64) -> Trial {
 
 test "the engine agrees with a plain model" (seed: u64) { _ = run_trial(seed) }
 
-test "a trial has plenty of commits and of refusals" {
+test "a trial has plenty of commits and of refusals, and every kind of step" {
   trial = run_trial(1)
-  expect trial.model.now() >= 10 and trial.refusals >= 10
+  expect trial.model.now() >= 10 and trial.counts["refusal"] >= 10 and trial.counts.has("shift")
+  expect script.Verb.all.filter(verb => not trial.counts.has(verb.name)) == []
 }

@@ -9,7 +9,7 @@ pub type Session {
   pub readonly board: Text,
   pub readonly opened_at: Stamp,
   pub readonly drafts: Map<Text, PartsList>,
-  // Each list that the board has reached through unpinned links at some point in the session.
+  // The board, and each list that an editable one has followed at some point in the session.
   editable: Set<Text>,
 }
 

@@ -21,6 +21,15 @@ test "a list beneath a pin has to be unpinned first" {
     == commit_of([("legacy", following(["power"])), ("vrm", holding("cap", 6))]).lists
 }
 
+test "a list that's been unlinked stays editable, and so is what it then follows" {
+  edits: List<(Text, Edit)> = [
+    ("atlas", :remove_link("audio")),
+    ("audio", :set_link("legacy", Link { quantity: 1 })),
+    ("legacy", :set_part("led", 1)),
+  ]
+  expect changes("atlas", edits).keys() == ["atlas", "audio", "legacy"]
+}
+
 test "edits that cancel out change nothing" {
   expect changes("atlas", [("vrm", :remove_part("cap")), ("vrm", :set_part("cap", 4))]).is_empty()
 }
