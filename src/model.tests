@@ -7,8 +7,8 @@ pub data Use { quantity: Int, pin: Int }
 pub data Sheet { parts: Map<Text, Int> = Map(), uses: Map<Text, Use> = Map() }
 pub type World = Map<Text, Sheet>
 
-// `worlds[n]` is everything as commit n left it.
-pub data Model { worlds: List<World> }
+// `worlds[n]` is everything as commit n left it, and `engineers[n - 1]` made that commit.
+pub data Model { worlds: List<World>, engineers: List<Text> = [] }
 
 pub fn Model.new() -> Model { Model { worlds: [Map()] } }
 

@@ -2,8 +2,9 @@
 import random
 import system { FakeDisk }
 import ./integrity { Flaw }
-import ./model { Model, Sheet, Use, World, distance, has_cycle, is_path, reach }
+import ./model { Model, Sheet, Use, World, distance, follows, has_cycle, is_path, reach }
 import ./queries
+import ./script { Reference }
 import ./session { EditError }
 
 with Fs, Disk, FileInfo, FileControl = FakeDisk.new()
@@ -135,7 +136,7 @@ fn Trial.commit(edit self, who: Int, desk: Desk) {
 
   if not changed.is_empty() {
     @counts.increment("refusal")
-    check_refusal(@say(who, "commit"), desk, opened, edited, changed)
+    check_refusal(@say(who, "commit"), @model, desk, edited, changed)
   } else if edited.is_empty() {
     expect @say(who, "commit")
       == "{engineers[who]}: nothing to commit, and {desk.board} hasn't shifted\n"
@@ -143,6 +144,7 @@ fn Trial.commit(edit self, who: Int, desk: Desk) {
     expect @say(who, "commit") fails Flaw.cycle(_)
   } else {
     @model.worlds.push(merged)
+    @model.engineers.push(engineers[who])
     number = @model.now()
     revisions = @model.revised(number).map(name => "{name}@{number}")
     expect @say(who, "commit")
@@ -164,15 +166,18 @@ fn Trial.shift_lines(edit self, who: Int) -> Text {
 
 // Each changed list has one shortest path, which is whole before the edits or whole after them. It
 // starts at the board if there's such a path, and otherwise at an edited list.
-fn check_refusal(report: Str, desk: Desk, opened: World, edited: [Text], changed: [Text]) {
+fn check_refusal(report: Str, model: Model, desk: Desk, edited: [Text], changed: [Text]) {
   lines = report.lines()
-  expect lines[0].contains("refused")
+  expect lines[0].ends_with(": refused, because {desk.board} has shifted")
   paths = lines[1..].map(line => line.cut(':').0.trim().split_text(" -> ").list())
   expect paths.map(path => path[path.size - 1]).sorted().join(" ") == changed.sorted().join(" ")
 
-  worlds: List<World> = [opened, desk.world]
-  for path in paths {
+  worlds: List<World> = [model.worlds[desk.opened_at], desk.world]
+  for i, path in paths {
     end = path[path.size - 1]
+    authors = model.edits(end, desk.opened_at).map(n => "{model.engineers[n - 1]} in commit {n}")
+    expect lines[i + 1].ends_with("{end}: changed by {authors.join(", ")}")
+
     is_beneath = worlds.any(world => reach(world, desk.board).has(end))
     tops: List<Text> = if is_beneath { [desk.board] } else { edited }
     expect tops.has(path[0]) and worlds.any(world => is_path(world, path))
@@ -193,15 +198,63 @@ fn total_lines(model: Model, world: World, name: Str) -> Text {
   lines
 }
 
-// Reads the store afresh, and expands every revision that was ever committed.
-fn check_expansions(model: Model) {
-  catalog = store.load("db")
-  for number in 1..=model.now() {
-    for name in model.revised(number) {
-      expected = "{name}@{number}\n{total_lines(model, model.worlds[number], name)}"
-      expect queries.expand(catalog, script.Reference { name, revision: number }) == expected
-    }
+fn show_lines(model: Model, name: Str, number: Int) -> Text {
+  sheet = model.worlds[number][name]
+  parts = sheet.parts.map((part, quantity) => "  part {part} {quantity}\n")
+  links = sheet.uses.map((child, use) => {
+    if use.pin > 0 { return "  link {child}@{use.pin} {use.quantity} pinned\n" }
+    target = model.revisions(child, number).last() else panic("what's followed has a revision")
+    "  link {child}@{target} {use.quantity} following\n"
+  })
+
+  (parts.sorted() + links.sorted()).join("")
+}
+
+fn history_line(model: Model, name: Str, number: Int) -> Text {
+  cause = if not model.worlds[number - 1].has(name) {
+    "created"
+  } else if model.is_edited_by(name, number) {
+    "edited"
+  } else {
+    children = model.revised(number).filter(child => follows(model.worlds[number], name, child))
+    "followed {children.join(", ")}"
   }
+
+  "{name}@{number} by {model.engineers[number - 1]}: {cause}\n"
+}
+
+// Reads the store afresh, and asks it about every list, at every number that a commit has had.
+fn check_queries(model: Model) {
+  catalog = store.load("db")
+  now = model.worlds[model.now()]
+  var listing = ""
+  for name in now.keys().sorted() {
+    revisions = model.revisions(name, model.now())
+    var history = "", heading = ""
+    for number in 0..=model.now() + 1 {
+      wanted = Reference { name, revision: number }
+      if not revisions.has(number) {
+        expect queries.expand(catalog, wanted) fails Flaw.no_revision(_, _)
+        continue
+      }
+
+      heading = "{name}@{number}\n"
+      history.add(history_line(model, name, number))
+      expect queries.expand(catalog, wanted)
+        == heading + total_lines(model, model.worlds[number], name)
+      expect queries.show(catalog, wanted) == heading + show_lines(model, name, number)
+      expect queries.history(catalog, wanted) == history
+    }
+
+    // The latest revision may be an old one, but it has the parts that the list has now.
+    latest = Reference { name, revision: none }
+    expect queries.expand(catalog, latest) == heading + total_lines(model, now, name)
+    expect queries.show(catalog, latest) == heading + show_lines(model, name, model.now())
+    expect queries.history(catalog, latest) == history
+    listing.add(heading)
+  }
+
+  expect queries.list(catalog) == listing
 }
 
 fn run_trial(seed: u64) -> Trial {
@@ -223,7 +276,7 @@ fn run_trial(seed: u64) -> Trial {
     }
   }
 
-  check_expansions(trial.model)
+  check_queries(trial.model)
   trial
 }
 
