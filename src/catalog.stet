@@ -26,10 +26,12 @@ pub type Catalog {
     }
   }
   // It covers nothing else: if no unpinned link leaves a group, only its own edits move its stamps.
-  claim every group: Set<Text> {
+  claim every group: SpecSet<Text> {
     every since: Stamp {
       if @followers.is_closed(group) and @versions.is_unedited(group, since) {
-        every name in group { @revisions.stamp(name) <= since }
+        every name: Text {
+          if group.has(name) { @revisions.stamp(name) <= since }
+        }
       }
     }
   }

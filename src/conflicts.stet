@@ -1,7 +1,8 @@
 // Decides whether the assembly that an engineer reviewed has shifted, and if so, shows where.
 import ./catalog { Catalog }
+import ./guarantees
 import ./parts { Proposal, Stamp }
-import ./trails { Side, Trails }
+import ./trails { Side, Trails, View }
 import ./versions { Versions }
 
 // A list that others have edited. `path` leads down to it through unpinned links.
@@ -18,38 +19,167 @@ pub fn is_stale(catalog: Catalog, proposal: Proposal) -> Bool {
   })
 }
 
+// Whether the path is whole in this view, and leads from the board or an edited list to `name`,
+// which someone else has edited since the board was opened.
+pub spec fn leads_to_change(view: View, path: [Text], name: Str) -> Bool {
+  view.has_path(path, name)
+    and (path[0] == view.proposal.board or view.proposal.commit.lists.has(path[0]))
+    and view.versions.edited_at(name) > view.proposal.opened_at
+}
+
+// Whether the conflict shows a real path, on one side of the engineer's edits, to a real change.
+pub spec fn Conflict.is_real(self, versions: Versions, proposal: Proposal) -> Bool {
+  @path.last() is some(name)
+    and @commits.last() == versions.edited_at(name)
+    and (every commit in @commits { commit > proposal.opened_at })
+    and any side: Side {
+      leads_to_change(View { versions, proposal, side }, @path, name)
+    }
+}
+
+// A path from the board beats one that isn't, and otherwise the shorter wins.
+pub spec fn is_as_good(path: [Text], other: [Text], board: Str) -> Bool {
+  if (path.first() == board) == (other.first() == board) {
+    path.size <= other.size
+  } else {
+    path.first() == board
+  }
+}
+
 // Every list that makes the proposal stale, each with a shortest path. A path starts at the board,
 // or if there's no such path, at a list that the engineer edited. The board's come first, and then
 // the nearest.
 pub fn explain(catalog: Catalog, proposal: Proposal) -> List<Conflict> {
-  var best = Map<Text, Conflict>()
-  search_side(catalog.versions, proposal, :opened, edit best)
-  if trails.sides_differ(catalog.versions, proposal) {
-    search_side(catalog.versions, proposal, :drafted, edit best)
+  // A refusal always has a reason to show.
+  claim if is_stale(catalog, proposal) { not result.is_empty() }
+  claim every conflict in result { conflict.is_real(catalog.versions, proposal) }
+
+  // Whatever path leads to a change, that list is shown, with a path that's as good.
+  claim every side: Side {
+    every path: List<Text> {
+      every name: Text {
+        if leads_to_change(View { versions: catalog.versions, proposal, side }, path, name) {
+          any conflict in result {
+            conflict.path.last() == name and is_as_good(conflict.path, path, proposal.board)
+          }
+        }
+      }
+    }
   }
 
-  best.values().sorted_by(conflict => rank(conflict.path, proposal.board))
+  opened = View { versions: catalog.versions, proposal, side: :opened }
+  drafted = View { ..opened, side: :drafted }
+  var best = Map<Text, Conflict>()
+  before = search_side(opened, edit best)
+  after = if drafted.is_relinked() { search_side(drafted, edit best) } else { before }
+
+  // If nothing was found, the lists that were looked at are unedited, and only pins lead out of
+  // them.
+  proof if best.is_empty() {
+    guarantees.no_other_change_disturbs(catalog, proposal, before.union(after))
+  }
+
+  prove every side: Side {
+    every path: List<Text> {
+      every name: Text {
+        if leads_to_change(View { ..opened, side }, path, name) {
+          has_as_good(best, name, path, proposal.board)
+        }
+      }
+    }
+  } by {
+    cases side
+    prove leads_to_change(opened, path, name) or drafted.is_relinked()
+  }
+
+  in_order(best, proposal.board)
 }
 
-fn search_side(versions: Versions, proposal: Proposal, side: Side, edit best: Map<Text, Conflict>) {
-  beneath = Trails.search(versions, proposal, side, [proposal.board])
-  cut_off = proposal.commit.lists.keys().filter(name => not beneath.has(name))
-  note_changes(versions, proposal, beneath, edit best)
-  note_changes(versions, proposal, Trails.search(versions, proposal, side, cut_off), edit best)
+fn in_order(best: Map<Text, Conflict>, board: Str) -> List<Conflict> {
+  claim every _, conflict in best { result.has(conflict) }
+  claim every conflict in result {
+    any _, other in best { other == conflict }
+  }
+
+  best.values().sorted_by(conflict => rank(conflict.path, board))
+}
+
+// Adds the changes that are found on one side. For proofs, it returns the lists that it looked at.
+fn search_side(view: View, edit best: Map<Text, Conflict>) -> ProofOnly<SpecSet<Text>> {
+  proved require are_real(best, view.versions, view.proposal)
+  claim are_real(best, view.versions, view.proposal)
+  claim improves(best, old best, view.proposal.board)
+  claim every path: List<Text> {
+    every name: Text {
+      if leads_to_change(view, path, name) { has_as_good(best, name, path, view.proposal.board) }
+    }
+  }
+
+  // It looked at the board, at each edited list and at all that they follow, and missed no change.
+  claim result.has(view.proposal.board)
+    and every name, _ in view.proposal.commit.lists { result.has(name) }
+  claim every parent: Text {
+    every child: Text {
+      if result.has(parent) and view.follows(parent, child) { result.has(child) }
+    }
+  }
+
+  claim every name: Text {
+    if result.has(name) and not best.has(name) {
+      view.versions.edited_at(name) <= view.proposal.opened_at
+    }
+  }
+
+  board: List<Text> = [view.proposal.board]
+  beneath = Trails.search(view, board)
+  cut_off = view.proposal.commit.lists.keys().filter(name => not beneath.has(name))
+  elsewhere = Trails.search(view, cut_off)
+  note_changes(beneath, edit best)
+  note_changes(elsewhere, edit best)
+  proof beneath.is_closed()
+  proof elsewhere.is_closed()
+  prove every path: List<Text> {
+    every name: Text {
+      if leads_to_change(view, path, name) { has_as_good(best, name, path, view.proposal.board) }
+    }
+  } by {
+    if path[0] == view.proposal.board { beneath.covers(path, name) }
+    if beneath.has(path[0]) { beneath.holds_path(path, name) } else { elsewhere.covers(path, name) }
+  }
+
+  proof_only(beneath.group().union(elsewhere.group()))
 }
 
 // Keeps the best path so far to each changed list.
-fn note_changes(
-  versions: Versions,
-  proposal: Proposal,
-  found: Trails,
-  edit best: Map<Text, Conflict>,
-) {
-  for name in found.names() {
-    commits = versions.edits_after(name, proposal.opened_at)
+fn note_changes(found: Trails, edit best: Map<Text, Conflict>) {
+  spec board = found.view.proposal.board
+  proved require every top in found.tops {
+    top == board or found.view.proposal.commit.lists.has(top)
+  }
+
+  proved require are_real(best, found.view.versions, found.view.proposal)
+  claim are_real(best, found.view.versions, found.view.proposal)
+  claim improves(best, old best, board)
+  claim every name: Text {
+    if found.has(name) { is_noted(best, found, name) }
+  }
+
+  proposal = found.view.proposal
+  names = found.names()
+  for done, name in names {
+    invariant are_real(best, found.view.versions, proposal)
+    invariant improves(best, old best, board)
+    invariant every other in names[..done] { is_noted(best, found, other) }
+
+    commits = found.view.versions.edits_after(name, proposal.opened_at)
     if commits.is_empty() { continue }
 
     path = found.path_to(name)
+    prove leads_to_change(
+      View { versions: found.view.versions, proposal, side: found.view.side },
+      path,
+      name,
+    )
     is_beaten = best.get(name) is some(other)
       and rank(other.path, proposal.board) <= rank(path, proposal.board)
     if not is_beaten { best[name] = Conflict { path, commits } }
@@ -58,3 +188,31 @@ fn note_changes(
 
 // Lower is better.
 fn rank(path: [Text], board: Str) -> (Bool, Int) { (path.first() != board, path.size) }
+
+spec fn are_real(best: Map<Text, Conflict>, versions: Versions, proposal: Proposal) -> Bool {
+  every name, conflict in best {
+    conflict.path.last() == name and conflict.is_real(versions, proposal)
+  }
+}
+
+spec fn has_as_good(best: Map<Text, Conflict>, name: Str, path: [Text], board: Str) -> Bool {
+  best.get(name) is some(conflict) and is_as_good(conflict.path, path, board)
+}
+
+spec fn improves(best: Map<Text, Conflict>, earlier: Map<Text, Conflict>, board: Str) -> Bool {
+  every name, conflict in earlier { has_as_good(best, name, conflict.path, board) }
+}
+
+// If the list has changed, whether it has a path that's as good as the one that this search found.
+spec fn is_noted(best: Map<Text, Conflict>, found: Trails, name: Str) -> Bool {
+  if found.view.versions.edited_at(name) <= found.view.proposal.opened_at { return true }
+
+  conflict = best.get(name) else return false
+  is_from_board = conflict.path.first() == found.view.proposal.board
+  is_as_short = conflict.path.size <= found.distance(name)
+  if found.tops == [found.view.proposal.board] {
+    is_from_board and is_as_short
+  } else {
+    is_from_board or is_as_short
+  }
+}

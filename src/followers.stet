@@ -10,7 +10,7 @@ pub spec fn Followers.has(self, parent: Str, child: Str) -> Bool {
 }
 
 // Whether no unpinned link leads out of this group of lists.
-pub spec fn Followers.is_closed(self, group: Set<Text>) -> Bool {
+pub spec fn Followers.is_closed(self, group: SpecSet<Text>) -> Bool {
   every parent: Text {
     every child: Text {
       if group.has(parent) and @has(parent, child) { group.has(child) }
@@ -37,7 +37,7 @@ pub fn Followers.at_or_above(self, names: [Text]) -> Set<Text> {
     }
   }
 
-  claim every group: Set<Text> {
+  claim every group: SpecSet<Text> {
     if @is_closed(group) and every name in names { not group.has(name) } {
       every name in result { not group.has(name) }
     }

@@ -29,14 +29,16 @@ pub proof fn a_reachable_change_is_noticed(catalog: Catalog, proposal: Proposal,
 
 // Take a group of lists that holds all that the proposal relies on, and that only pinned links
 // leave. No edit outside it makes the proposal stale.
-pub proof fn no_other_change_disturbs(catalog: Catalog, proposal: Proposal, group: Set<Text>) {
+pub proof fn no_other_change_disturbs(catalog: Catalog, proposal: Proposal, group: SpecSet<Text>) {
   require every name: Text {
     if is_relied_on(proposal, name) { group.has(name) }
   }
 
-  require every parent in group {
+  require every parent: Text {
     every child: Text {
-      if catalog.versions.follows(parent, child, proposal.opened_at) { group.has(child) }
+      if group.has(parent) and catalog.versions.follows(parent, child, proposal.opened_at) {
+        group.has(child)
+      }
     }
   }
 

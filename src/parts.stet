@@ -22,4 +22,8 @@ pub fn PartsList.follows(self, child: Str) -> Bool {
 }
 
 // The lists that this one has unpinned links to.
-pub fn PartsList.followed(self) -> List<Text> { @links.keys().filter(child => @follows(child)) }
+pub fn PartsList.followed(self) -> List<Text> {
+  claim every child: Text { result.has(child) == @follows(child) }
+
+  @links.keys().filter(child => @follows(child))
+}

@@ -6,53 +6,169 @@ import ./versions { Versions }
 // one side, since links from both could join into a path that never existed.
 pub type Side = opened | drafted
 
+pub data View { versions: read Versions, proposal: read Proposal, side: Side }
+
 // How a list was first found. A top has no parent.
 data Step { parent: Text?, depth: Size }
 
-pub type Trails { steps: Map<Text, Step> }
+// All that `tops` lead to, each at its least depth.
+pub type Trails { pub readonly view: View, pub readonly tops: [Text], steps: Map<Text, Step> }
+  claim is_tree(@steps, @view, @tops)
+  claim every name, _ in @steps { has_children(@steps, @view, name) }
+
+pub spec fn View.follows(self, parent: Str, child: Str) -> Bool {
+  if @side is :drafted and @proposal.commit.lists.get(parent) is some(draft) {
+    draft.follows(child)
+  } else {
+    @versions.follows(parent, child, @proposal.opened_at)
+  }
+}
+
+// Whether each list follows the next, down to the one that's named.
+pub spec fn View.has_path(self, path: [Text], name: Str) -> Bool {
+  path.last() == name and every i in 1..path.size { @follows(path[i - 1], path[i]) }
+}
+
+// Whether the tops are at depth 0, and each other list is one below a parent that follows it.
+spec fn is_tree(steps: Map<Text, Step>, view: View, tops: [Text]) -> Bool {
+  (every top in tops { steps.get(top) is some(step) and step.depth == 0 })
+    and every name, step in steps {
+      if step.parent is some(parent) {
+        steps.get(parent) is some(above)
+          and step.depth == above.depth + 1
+          and view.follows(parent, name)
+      } else {
+        step.depth == 0 and tops.has(name)
+      }
+    }
+}
+
+// Whether all that a list follows has been found, at most one level below it.
+spec fn has_children(steps: Map<Text, Step>, view: View, parent: Str) -> Bool {
+  steps.get(parent) is some(above) and every child: Text {
+    if view.follows(parent, child) {
+      steps.get(child) is some(step) and step.depth <= above.depth + 1
+    }
+  }
+}
 
 // Searches breadth first from `tops`.
-pub fn Trails.search(versions: Versions, proposal: Proposal, side: Side, tops: [Text]) -> Trails {
+pub fn Trails.search(view: View, tops: [Text]) -> Trails {
+  claim identical(result.view, view) and result.tops == tops
+
   var steps = Map.of(tops, top => (top, Step { parent: none, depth: 0 }))
   var level = copy tops, depth: Size = 0
   while not level.is_empty() {
+    invariant is_tree(steps, view, tops)
+    invariant every name in level { steps.get(name)?.depth == depth }
+    invariant every name, step in steps {
+      step.depth <= depth and (level.has(name) or has_children(steps, view, name))
+    }
+
     depth += 1
     var next_level = List<Text>()
-    for parent in level {
-      for child in followed(versions, proposal, side, parent) {
-        if steps.has(child) { continue }
-        steps[child] = Step { parent, depth }
-        next_level.push(child)
+    for done, parent in level {
+      invariant is_tree(steps, view, tops)
+      invariant every name in level { steps.get(name)?.depth == depth - 1 }
+      invariant every name in next_level { steps.get(name)?.depth == depth }
+      invariant every _, step in steps { step.depth <= depth }
+      invariant every name, _ in steps {
+        level[done..].has(name) or next_level.has(name) or has_children(steps, view, name)
       }
+
+      add_new(edit steps, edit next_level, view.followed(parent), Step { parent, depth })
     }
 
     level = next_level
   }
 
-  Trails { steps }
+  Trails { view, tops, steps }
+}
+
+fn add_new(edit steps: Map<Text, Step>, edit level: List<Text>, names: [Text], step: Step) {
+  claim every name: Text {
+    if names.has(name) and not (old steps).has(name) {
+      steps.get(name) == step and level.has(name)
+    } else {
+      steps.get(name) == (old steps).get(name) and level.has(name) == (old level).has(name)
+    }
+  }
+
+  for name in names {
+    if steps.has(name) { continue }
+    steps[name] = step
+    level.push(name)
+  }
 }
 
 pub fn Trails.has(self, name: Str) -> Bool { @steps.has(name) }
 
 pub fn Trails.names(self) -> List<Text> { @steps.keys() }
 
+// The number of lists in a shortest path to this one.
+pub spec fn Trails.distance(self, name: Str) -> Int { (@steps.get(name)?.depth else 0) + 1 }
+
 // From a top down to this list.
 pub fn Trails.path_to(self, name: Str) -> List<Text> {
   require @has(name)
+  claim @view.has_path(result, name) and @tops.has(result[0]) and result.size == @distance(name)
 
   var upward: List<Text> = [name]
-  while @steps[upward[upward.size - 1]].parent is some(parent) { upward.push(parent) }
+  while @steps[upward[upward.size - 1]].parent is some(parent) {
+    invariant upward.first() == name and @has(upward[upward.size - 1])
+    invariant upward.size + @distance(upward[upward.size - 1]) == @distance(name) + 1
+    invariant every i in 1..upward.size { @view.follows(upward[i], upward[i - 1]) }
+
+    upward.push(parent)
+  }
+
   upward.reversed()
 }
 
-// Most commits only change parts or quantities, and then one search serves for both sides.
-pub fn sides_differ(versions: Versions, proposal: Proposal) -> Bool {
-  proposal.commit.lists.any((name, draft) => {
-    draft.followed() != followed(versions, proposal, :opened, name)
-  })
+pub proof fn Trails.is_closed(self) {
+  claim every top in @tops { @has(top) }
+  claim every parent: Text {
+    every child: Text {
+      if @has(parent) and @view.follows(parent, child) { @has(child) }
+    }
+  }
 }
 
-fn followed(versions: Versions, proposal: Proposal, side: Side, name: Str) -> List<Text> {
-  if side is :drafted and proposal.commit.lists.get(name) is some(draft) { return draft.followed() }
-  versions.at(name, proposal.opened_at)?.followed() else []
+pub spec fn Trails.group(self) -> SpecSet<Text> { SpecSet.of(@steps.keys()) }
+
+pub proof fn Trails.holds_path(self, path: [Text], name: Text) {
+  require @view.has_path(path, name) and @has(path[0])
+  claim @has(name)
+
+  if path.size > 1 { @holds_path(path[..path.size - 1], path[path.size - 2]) }
+}
+
+// The search finds the end of every path from a top, and no path is shorter than the one it gives.
+pub proof fn Trails.covers(self, path: [Text], name: Text) {
+  require @view.has_path(path, name) and @tops.has(path[0])
+  claim @has(name) and @distance(name) <= path.size
+
+  if path.size > 1 { @covers(path[..path.size - 1], path[path.size - 2]) }
+}
+
+// Most commits only change parts or quantities, and then one search serves for both sides.
+pub fn View.is_relinked(self) -> Bool {
+  claim result or every parent: Text {
+    every child: Text {
+      @follows(parent, child) == @versions.follows(parent, child, @proposal.opened_at)
+    }
+  }
+
+  opened = View { ..self, side: :opened }
+  @proposal.commit.lists.any((name, _) => @followed(name) != opened.followed(name))
+}
+
+fn View.followed(self, name: Str) -> List<Text> {
+  claim every child: Text { result.has(child) == @follows(name, child) }
+
+  if @side is :drafted and @proposal.commit.lists.get(name) is some(draft) {
+    return draft.followed()
+  }
+
+  @versions.at(name, @proposal.opened_at)?.followed() else []
 }

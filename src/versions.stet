@@ -26,8 +26,10 @@ pub spec fn Versions.follows(self, parent: Str, child: Str, stamp: Stamp) -> Boo
   @at(parent, stamp) is some(list) and list.follows(child)
 }
 
-pub spec fn Versions.is_unedited(self, group: Set<Text>, since: Stamp) -> Bool {
-  every name in group { @edited_at(name) <= since }
+pub spec fn Versions.is_unedited(self, group: SpecSet<Text>, since: Stamp) -> Bool {
+  every name: Text {
+    if group.has(name) { @edited_at(name) <= since }
+  }
 }
 
 // Whether each list reads just as it did in `earlier`, at every commit that was made by then.
@@ -62,6 +64,9 @@ pub fn Versions.latest(self, name: Str) -> read PartsList? { @at(name, @last_com
 
 // The commits after `since` that edited the list itself, oldest first.
 pub fn Versions.edits_after(self, name: Str, since: Stamp) -> List<Stamp> {
+  claim result.last() == if @edited_at(name) > since { some(@edited_at(name)) } else { none }
+  claim every stamp in result { since < stamp <= @last_commit() }
+
   history = @by_name.get(name) else return []
   first = history.partition_point(version => version.stamp <= since)
   history[first..].map(version => version.stamp)
