@@ -35,8 +35,18 @@ pub type Catalog {
       }
     }
   }
+  // Each revision has contents.
+  claim every name: Text {
+    every number: Stamp {
+      if @revisions.lists(name, number) { @versions.at(name, number) is not none }
+    }
+  }
   // Whatever is done to a catalog, each list still reads as every earlier commit left it.
   claim every method { @versions.keeps(old @versions) }
+  // And no earlier commit gains or loses a revision.
+  claim every method {
+    @revisions.keeps(old @revisions, (old @versions).last_commit())
+  }
 
 pub fn Catalog.new() -> Catalog {
   Catalog { versions: Versions(), revisions: Revisions(), followers: Followers() }
@@ -54,6 +64,29 @@ pub fn Catalog.add(edit self, commit: Commit) -> ignorable Set<Text> {
       }
   }
 
+  claim @versions.last_commit() == (old @versions).last_commit() + 1
+  claim every name, list in commit.lists { identical(@versions.latest(name), some(list)) }
+
+  // The lists that it returns are the ones that it revised. They're the edited lists and all that
+  // follow them, and none is in a group that has no edit and that only pinned links leave.
+  claim every name: Text {
+    result.has(name) == @revisions.lists(name, @versions.last_commit())
+  }
+
+  claim every name, _ in commit.lists { result.has(name) }
+  claim every parent: Text {
+    every child in result {
+      if @versions.follows(parent, child, @versions.last_commit()) { result.has(parent) }
+    }
+  }
+
+  claim every group: SpecSet<Text> {
+    if @followers.is_closed(group) and every name, _ in commit.lists { not group.has(name) } {
+      every name in result { not group.has(name) }
+    }
+  }
+
+  proof @revisions.stamp_is_greatest()
   for name, list in commit.lists {
     invariant every parent: Text {
       every child: Text {

@@ -37,6 +37,10 @@ pub fn Followers.at_or_above(self, names: [Text]) -> Set<Text> {
     }
   }
 
+  claim every name in result {
+    names.has(name) or any child: Text { @has(name, child) }
+  }
+
   claim every group: SpecSet<Text> {
     if @is_closed(group) and every name in names { not group.has(name) } {
       every name in result { not group.has(name) }

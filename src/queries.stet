@@ -54,6 +54,13 @@ fn cause(catalog: Catalog, name: Str, revision: Stamp) -> Text {
 }
 
 fn resolve(catalog: Catalog, wanted: Reference) -> Stamp {
+  // A revision that's asked for by number is found if and only if it was committed.
+  claim if wanted.revision is some(number) {
+    if catalog.revisions.lists(wanted.name, number) { succeeds and result == number } else { fails }
+  }
+
+  claim if succeeds and wanted.revision is none { result == catalog.revisions.stamp(wanted.name) }
+
   name = wanted.name
   if catalog.versions.latest(name) is none { fail Flaw.no_list(name) }
 
