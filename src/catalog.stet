@@ -41,6 +41,9 @@ pub type Catalog {
       if @revisions.lists(name, number) { @versions.at(name, number) is not none }
     }
   }
+  // No list has ever contained itself, or had a link to something that wasn't there.
+  claim @versions.has_no_cycles()
+  claim has_no_loose_links(@versions, @revisions)
   // Whatever is done to a catalog, each list still reads as every earlier commit left it.
   claim every method { @versions.keeps(old @versions) }
   // And no earlier commit gains or loses a revision.
@@ -48,12 +51,51 @@ pub type Catalog {
     @revisions.keeps(old @revisions, (old @versions).last_commit())
   }
 
+// Whether each pin has always named an earlier revision, and each other link a list that existed.
+pub spec fn has_no_loose_links(versions: Versions, revisions: Revisions) -> Bool {
+  opaque
+  every name: Text {
+    every stamp: Stamp {
+      if stamp <= versions.last_commit() and versions.at(name, stamp) is some(list) {
+        every child, link in list.links {
+          if link.pin is some(pin) {
+            pin < stamp and revisions.lists(child, pin)
+          } else {
+            versions.at(child, stamp) is not none
+          }
+        }
+      }
+    }
+  }
+}
+
+// Whether each link in the commit leads to a committed revision or list, or to a list in the
+// commit.
+pub spec fn Catalog.has_targets(self, commit: Commit) -> Bool {
+  every _, list in commit.lists {
+    every child, link in list.links {
+      if link.pin is some(pin) {
+        @revisions.lists(child, pin)
+      } else {
+        commit.lists.has(child) or @versions.latest(child) is not none
+      }
+    }
+  }
+}
+
+pub spec fn Catalog.admits(self, commit: Commit) -> Bool {
+  opaque
+  @has_targets(commit) and every walk: List<Text> { not @versions.would_be_cycle(commit, walk) }
+}
+
 pub fn Catalog.new() -> Catalog {
   Catalog { versions: Versions(), revisions: Revisions(), followers: Followers() }
 }
 
 // Returns the lists that got a new revision: those in the commit, and all that follow them.
 pub fn Catalog.add(edit self, commit: Commit) -> ignorable Set<Text> {
+  proved require @admits(commit)
+
   // The rules above go by when each list was edited, so exactly the commit's edits are recorded.
   claim every name: Text {
     @versions.edited_at(name)
@@ -86,6 +128,7 @@ pub fn Catalog.add(edit self, commit: Commit) -> ignorable Set<Text> {
     }
   }
 
+  spec before = self
   proof @revisions.stamp_is_greatest()
   for name, list in commit.lists {
     invariant every parent: Text {
@@ -105,5 +148,37 @@ pub fn Catalog.add(edit self, commit: Commit) -> ignorable Set<Text> {
   revised = @followers.at_or_above(commit.lists.keys())
   @versions.add(commit)
   @revisions.add(revised, @versions.last_commit())
+  proof stays_whole(before, commit, @versions, @revisions)
   revised
+}
+
+proof fn stays_whole(before: Catalog, commit: Commit, versions: Versions, revisions: Revisions) {
+  spec last = before.versions.last_commit()
+
+  require before.admits(commit)
+  require versions.keeps(before.versions) and versions.last_commit() == last + 1
+  require revisions.keeps(before.revisions, last)
+  require every name: Text {
+    if commit.lists.get(name) is some(list) {
+      identical(versions.latest(name), some(list))
+    } else {
+      identical(versions.latest(name), before.versions.latest(name))
+    }
+  }
+
+  claim versions.has_no_cycles()
+  claim has_no_loose_links(versions, revisions)
+
+  unfold before.admits(commit)
+  unfold before.versions.has_no_cycles()
+  unfold has_no_loose_links(before.versions, before.revisions)
+  prove every stamp: Stamp {
+    every walk: List<Text> { stamp > last + 1 or not versions.is_cycle(walk, stamp) }
+  } by {
+    if stamp <= last {
+      prove not before.versions.is_cycle(walk, stamp)
+    } else {
+      prove not before.versions.would_be_cycle(commit, walk)
+    }
+  }
 }

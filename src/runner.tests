@@ -141,7 +141,12 @@ fn Trial.commit(edit self, who: Int, desk: Desk) {
     expect @say(who, "commit")
       == "{engineers[who]}: nothing to commit, and {desk.board} hasn't shifted\n"
   } else if has_cycle(merged) {
-    expect @say(who, "commit") fails Flaw.cycle(_)
+    printed = @say(who, "commit") catch Flaw.cycle(names) {
+      expect is_path(merged, (names + [names[0]]).map(name => name[..]))
+      return
+    }
+
+    panic("a cycle was accepted: {printed}")
   } else {
     @model.worlds.push(merged)
     @model.engineers.push(engineers[who])

@@ -26,6 +26,33 @@ pub spec fn Versions.follows(self, parent: Str, child: Str, stamp: Stamp) -> Boo
   @at(parent, stamp) is some(list) and list.follows(child)
 }
 
+// Whether `parent` will have an unpinned link to `child`, if this is the next commit.
+pub spec fn Versions.would_follow(self, commit: Commit, parent: Str, child: Str) -> Bool {
+  if commit.lists.get(parent) is some(list) {
+    list.follows(child)
+  } else {
+    @follows(parent, child, @last_commit())
+  }
+}
+
+// Whether each list had an unpinned link to the next after that commit, and the last is the first.
+pub spec fn Versions.is_cycle(self, walk: [Text], stamp: Stamp) -> Bool {
+  is_round(walk) and every i in 1..walk.size { @follows(walk[i - 1], walk[i], stamp) }
+}
+
+pub spec fn Versions.has_no_cycles(self) -> Bool {
+  opaque
+  every stamp: Stamp {
+    every walk: List<Text> { stamp > @last_commit() or not @is_cycle(walk, stamp) }
+  }
+}
+
+pub spec fn Versions.would_be_cycle(self, commit: Commit, walk: [Text]) -> Bool {
+  is_round(walk) and every i in 1..walk.size { @would_follow(commit, walk[i - 1], walk[i]) }
+}
+
+spec fn is_round(walk: [Text]) -> Bool { walk.size > 1 and walk[0] == walk[walk.size - 1] }
+
 pub spec fn Versions.is_unedited(self, group: SpecSet<Text>, since: Stamp) -> Bool {
   every name: Text {
     if group.has(name) { @edited_at(name) <= since }
