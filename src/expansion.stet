@@ -1,6 +1,7 @@
 // Flattens an assembly into the total quantity of each part.
 import big { Nat }
 import graph
+import ./amounts { Snapshot }
 import ./integrity { Flaw }
 import ./parts { Link, PartsList, Quantity, Stamp }
 import ./versions { Versions }
@@ -12,11 +13,27 @@ pub type Totals = Map<Text, Nat>
 // beneath it, so one assembly can hold several revisions of a list.
 data Member { name: Text, pin: Stamp? }
 
+// How many copies of each member have been reached, and have yet to be counted.
+type Copies = Map<Member, Nat>
+
 fn Member.child(self, name: Str, link: Link) -> Member { Member { name, pin: link.pin else @pin } }
 
-// The lists as commit `stamp` left them. Drafts stand in for the lists of their names, except
-// beneath a pin.
-type View { versions: read Versions, stamp: Stamp, drafts: read Map<Text, PartsList> }
+// Whether these are just the assembly's parts, each with its exact amount.
+pub spec fn are_totals_of(totals: Totals, view: Snapshot, root: Str) -> Bool {
+  (every _, total in totals { total.value() > 0 })
+    and (any levels: Size { view.ends_within(root, none, levels) })
+    and every levels: Size {
+      every part: Text {
+        if view.ends_within(root, none, levels) {
+          counted(totals, part) == view.amount(part, root, none, levels)
+        }
+      }
+    }
+}
+
+pub spec fn counted(totals: Totals, part: Str) -> Int {
+  if totals.get(part) is some(total) { total.value() } else { 0 }
+}
 
 // Only drafts can make this fail, by forming a cycle.
 pub fn expand(
@@ -26,35 +43,220 @@ pub fn expand(
   drafts: Map<Text, PartsList> = Map(),
 ) -> Totals {
   require drafts.has(root) or versions.at(root, stamp) is not none
-
-  view = View { versions, stamp, drafts }
-  top = Member { name: root, pin: none }
-  var copies = Map.of_pairs([(top, Nat.from_u64(1))]), totals: Totals = Map()
-  for member in view.top_down(top) {
-    count = copies.swap_remove(member) else panic("a member's parents come before it")
-    list = view.contents(member)
-    for part, quantity in list.parts { add(edit totals, part, count, quantity) }
-    for name, link in list.links {
-      add(edit copies, member.child(name, link), count, link.quantity)
-    }
+  claim if succeeds {
+    are_totals_of(result, Snapshot { versions, stamp, drafts }, root)
   }
 
+  view = Snapshot { versions, stamp, drafts }
+  top = Member { name: root, pin: none }
+  count_in_order(view, root, top_down(view, top))
+}
+
+// The totals are right whatever the order is, so long as it leaves no copy uncounted.
+fn count_in_order(view: Snapshot, root: Str, order: [Member]) -> Totals {
+  claim are_totals_of(result, view, root)
+
+  var copies: Copies = Map(), totals: Totals = Map()
+  copies[Member { name: root, pin: none }] = Nat.from_u64(1)
+  for done, member in order {
+    invariant every _, total in totals { total.value() > 0 }
+    invariant every _, count in copies { count.value() > 0 }
+    invariant if all_end_within(view, copies, order.size - done) {
+      view.ends_within(root, none, order.size)
+    }
+
+    invariant every levels: Size {
+      every part: Text {
+        if view.ends_within(root, none, levels) {
+          all_end_within(view, copies, levels)
+            and counted(totals, part) + uncounted(view, copies, part, levels)
+              == view.amount(part, root, none, levels)
+        }
+      }
+    }
+
+    count_member(view, member, edit copies, edit totals)
+  }
+
+  if not copies.is_empty() { panic("a member's children come after it") }
   totals
 }
 
-fn View.contents(self, member: Member) -> read PartsList {
-  if member.pin is none and @drafts.get(member.name) is some(draft) { return draft }
-  @versions.at(member.name, member.pin else @stamp) else panic("every link leads to a list")
+// Moves a member's own parts into the totals, and puts its children in its place.
+fn count_member(view: Snapshot, member: Member, edit copies: Copies, edit totals: Totals) {
+  proved require every _, total in totals { total.value() > 0 }
+  proved require every _, count in copies { count.value() > 0 }
+  claim every _, total in totals { total.value() > 0 }
+  claim every _, count in copies { count.value() > 0 }
+  claim every levels: Size {
+    if levels > 0 and all_end_within(view, copies, levels - 1) {
+      all_end_within(view, old copies, levels)
+    }
+  }
+
+  claim every levels: Size {
+    every part: Text {
+      if all_end_within(view, old copies, levels) {
+        all_end_within(view, copies, levels)
+          and counted(totals, part) + uncounted(view, copies, part, levels)
+            == counted(old totals, part) + uncounted(view, old copies, part, levels)
+      }
+    }
+  }
+
+  count = copies.swap_remove(member) else panic("a member's parents come before it")
+  prove every levels: Size {
+    every part: Text {
+      uncounted(view, old copies, part, levels)
+        == uncounted(view, copies, part, levels)
+          + count.value() * view.amount(part, member.name, member.pin, levels)
+    }
+  }
+
+  list = contents(view, member)
+  add_parts(edit totals, list, count)
+  add_children(view, edit copies, member, list, count)
+  prove every levels: Size {
+    if levels > 0 and all_end_within(view, copies, levels - 1) {
+      all_end_within(view, old copies, levels)
+    }
+  } by {
+    prove every other, _ in copies { view.ends_within(other.name, other.pin, levels) } by {
+      view.more_levels("", other.name, other.pin, levels - 1)
+    }
+
+    prove every child, link in list.links {
+      view.ends_within(child, link.pin else member.pin, levels - 1)
+    }
+
+    prove view.ends_within(member.name, member.pin, levels)
+  }
+
+  prove every levels: Size {
+    every part: Text {
+      if all_end_within(view, old copies, levels) {
+        all_end_within(view, copies, levels)
+          and counted(totals, part) + uncounted(view, copies, part, levels)
+            == counted(old totals, part) + uncounted(view, old copies, part, levels)
+      }
+    }
+  } by {
+    view.more_levels(part, member.name, member.pin, levels)
+    prove every child, link in list.links {
+      view.ends_within(child, link.pin else member.pin, levels)
+    }
+
+    prove view.amount(part, member.name, member.pin, levels)
+      == (list.parts.get(part) else 0)
+        + beneath(view, list.links.entry_list(), member.pin, part, levels)
+  }
 }
 
-fn View.children(self, member: Member) -> List<Member> {
-  @contents(member).links.map((name, link) => member.child(name, link))
+fn add_parts(edit totals: Totals, list: PartsList, count: Nat) {
+  proved require count.value() > 0 and every _, total in totals { total.value() > 0 }
+  claim every _, total in totals { total.value() > 0 }
+  claim every part: Text {
+    counted(totals, part)
+      == counted(old totals, part) + count.value() * (list.parts.get(part) else 0)
+  }
+
+  for part, quantity in list.parts { add(edit totals, part, count, quantity) }
+}
+
+fn add_children(view: Snapshot, edit copies: Copies, member: Member, list: PartsList, count: Nat) {
+  proved require count.value() > 0 and every _, total in copies { total.value() > 0 }
+  claim every _, total in copies { total.value() > 0 }
+  claim every other, _ in old copies { copies.has(other) }
+  claim every name, link in list.links { copies.has(member.child(name, link)) }
+  claim every other, _ in copies {
+    (old copies).has(other)
+      or (list.links.get(other.name) is some(link) and other.pin == (link.pin else member.pin))
+  }
+
+  claim every levels: Size {
+    every part: Text {
+      uncounted(view, copies, part, levels)
+        == uncounted(view, old copies, part, levels)
+          + count.value() * beneath(view, list.links.entry_list(), member.pin, part, levels)
+    }
+  }
+
+  for name, link in list.links {
+    invariant every levels: Size {
+      every part: Text {
+        uncounted(view, copies, part, levels)
+            + count.value() * beneath(view, _rest.entry_list(), member.pin, part, levels)
+          == uncounted(view, old copies, part, levels)
+            + count.value() * beneath(view, list.links.entry_list(), member.pin, part, levels)
+      }
+    }
+
+    invariant every _, total in copies { total.value() > 0 }
+    invariant every other, _ in old copies { copies.has(other) }
+    invariant every child, other in list.links {
+      _rest.has(child) or copies.has(member.child(child, other))
+    }
+
+    invariant every other, _ in copies {
+      (old copies).has(other)
+        or (list.links.get(other.name) is some(found) and other.pin == (found.pin else member.pin))
+    }
+
+    add_copies(view, edit copies, member.child(name, link), count, link.quantity)
+  }
+}
+
+fn add_copies(view: Snapshot, edit copies: Copies, member: Member, count: Nat, quantity: Quantity) {
+  claim copies.get(member) is some(total) and total.value() >= count.value()
+  claim every other: Member {
+    other == member or copies.get(other) == (old copies).get(other)
+  }
+
+  claim every levels: Size {
+    every part: Text {
+      uncounted(view, copies, part, levels)
+        == uncounted(view, old copies, part, levels)
+          + count.value() * (quantity * view.amount(part, member.name, member.pin, levels))
+    }
+  }
+
+  add(edit copies, member, count, quantity)
+}
+
+spec fn all_end_within(view: Snapshot, copies: Copies, levels: Int) -> Bool {
+  every member, _ in copies { view.ends_within(member.name, member.pin, levels) }
+}
+
+spec fn uncounted(view: Snapshot, copies: Copies, part: Str, levels: Int) -> Int {
+  copies.entry_list()
+    .sum(entry => entry.value.value() * view.amount(part, entry.key.name, entry.key.pin, levels))
+}
+
+spec fn beneath(
+  view: Snapshot,
+  links: [MapEntry<Text, Link>],
+  pin: Stamp?,
+  part: Str,
+  levels: Int,
+) -> Int {
+  links.sum(
+    link => link.value.quantity * view.amount(part, link.key, link.value.pin else pin, levels)
+  )
+}
+
+fn contents(view: Snapshot, member: Member) -> read PartsList {
+  if member.pin is none and view.drafts.get(member.name) is some(draft) { return draft }
+  view.versions.at(member.name, member.pin else view.stamp) else panic("every link leads to a list")
+}
+
+fn children(view: Snapshot, member: Member) -> List<Member> {
+  contents(view, member).links.map((name, link) => member.child(name, link))
 }
 
 // Each member after all of its parents, and only once, however many paths lead to it.
-fn View.top_down(self, top: Member) -> List<Member> {
-  members = graph.reachable([top], member => @children(member)).keys()
-  links = members.flat_map(member => @children(member).map(child => (member, child)))
+fn top_down(view: Snapshot, top: Member) -> List<Member> {
+  members = graph.reachable([top], member => children(view, member)).keys()
+  links = members.flat_map(member => children(view, member).map(child => (member, child)))
   match graph.dependency_order(members, links) {
     :sorted(bottom_up) => bottom_up.reversed()
     :cycle(cycle) => fail Flaw.cycle(cycle.map(member => member.name))

@@ -68,6 +68,25 @@ pub spec fn Versions.keeps(self, earlier: Versions) -> Bool {
   }
 }
 
+// Whether each list reads the same in both, at every commit up to `last`.
+pub spec fn Versions.agrees_with(self, other: Versions, last: Stamp) -> Bool {
+  every name: Text {
+    every stamp: Stamp {
+      if stamp <= last { identical(@at(name, stamp), other.at(name, stamp)) }
+    }
+  }
+}
+
+pub spec fn Versions.has_pins_in_past(self) -> Bool {
+  every name: Text {
+    every stamp: Stamp {
+      if stamp <= @last_commit() and @at(name, stamp) is some(list) {
+        every _, link in list.links { (link.pin else 0) <= stamp }
+      }
+    }
+  }
+}
+
 pub fn Versions.new() -> Versions { Versions { engineers: [], by_name: Map() } }
 
 pub fn Versions.last_commit(self) -> Stamp { @engineers.size }

@@ -1,0 +1,86 @@
+// What an expansion means: how many of a part an assembly holds. Only proofs use this.
+import ./parts { PartsList, Stamp }
+import ./versions { Versions }
+
+// The lists as commit `stamp` left them. Drafts stand in for the lists of their names, except
+// beneath a pin.
+pub data Snapshot { versions: read Versions, stamp: Stamp, drafts: read Map<Text, PartsList> }
+
+// `pin` is the nearest pin above the list.
+pub spec fn Snapshot.list(self, name: Str, pin: Stamp?) -> PartsList? {
+  if pin is some(revision) {
+    @versions.at(name, revision)
+  } else {
+    @drafts.get(name) else @versions.at(name, @stamp)
+  }
+}
+
+// Whether the assembly is all there, and has no more than this many levels.
+pub spec fn Snapshot.ends_within(self, name: Str, pin: Stamp?, levels: Int) -> Bool {
+  decreases levels
+
+  if levels <= 0 { return false }
+
+  list = @list(name, pin) else return false
+  every child, link in list.links { @ends_within(child, link.pin else pin, levels - 1) }
+}
+
+// The list's own quantity of the part, plus each link's quantity times the amount beneath it.
+pub spec fn Snapshot.amount(self, part: Str, name: Str, pin: Stamp?, levels: Int) -> Int {
+  decreases levels
+
+  if levels <= 0 { return 0 }
+
+  list = @list(name, pin) else return 0
+  (list.parts.get(part) else 0) + list.links.entry_list().sum(link => {
+    link.value.quantity * @amount(part, link.key, link.value.pin else pin, levels - 1)
+  })
+}
+
+// Once there are enough levels, it doesn't matter how many.
+pub proof fn Snapshot.more_levels(self, part: Str, name: Str, pin: Stamp?, levels: Int) {
+  require @ends_within(name, pin, levels)
+  decreases levels
+  claim @ends_within(name, pin, levels + 1)
+  claim @amount(part, name, pin, levels + 1) == @amount(part, name, pin, levels)
+
+  list = @list(name, pin) else PartsList {}
+  prove every child, link in list.links {
+    @ends_within(child, link.pin else pin, levels)
+      and @amount(part, child, link.pin else pin, levels)
+        == @amount(part, child, link.pin else pin, levels - 1)
+  } by {
+    @more_levels(part, child, link.pin else pin, levels - 1)
+  }
+}
+
+// A revision's assembly reads nothing that's later than the revision, since each pin leads back.
+pub proof fn later_commits_are_unread(
+  earlier: Snapshot,
+  later: Snapshot,
+  part: Str,
+  name: Str,
+  pin: Stamp?,
+  levels: Int,
+) {
+  require earlier.stamp == later.stamp and earlier.drafts.is_empty() and later.drafts.is_empty()
+  require earlier.versions.has_pins_in_past()
+    and later.versions.agrees_with(earlier.versions, earlier.stamp)
+  require (pin else 0) <= earlier.stamp <= earlier.versions.last_commit()
+  decreases levels
+  claim later.ends_within(name, pin, levels) == earlier.ends_within(name, pin, levels)
+  claim later.amount(part, name, pin, levels) == earlier.amount(part, name, pin, levels)
+
+  prove identical(later.list(name, pin), earlier.list(name, pin))
+
+  if levels > 0 and earlier.list(name, pin) is some(list) {
+    prove every child, link in list.links {
+      later.ends_within(child, link.pin else pin, levels - 1)
+          == earlier.ends_within(child, link.pin else pin, levels - 1)
+        and later.amount(part, child, link.pin else pin, levels - 1)
+          == earlier.amount(part, child, link.pin else pin, levels - 1)
+    } by {
+      later_commits_are_unread(earlier, later, part, child, link.pin else pin, levels - 1)
+    }
+  }
+}
