@@ -44,12 +44,15 @@ pub type Catalog {
   // No list has ever contained itself, or had a link to something that wasn't there.
   claim @versions.has_no_cycles()
   claim has_no_loose_links(@versions, @revisions)
-  // Whatever is done to a catalog, each list still reads as every earlier commit left it.
-  claim every method { @versions.keeps(old @versions) }
-  // And no earlier commit gains or loses a revision.
-  claim every method {
-    @revisions.keeps(old @revisions, (old @versions).last_commit())
-  }
+  // Whatever is done to a catalog, the past stays as it was.
+  claim every method { @extends(old self) }
+
+// Whether each list reads as every earlier commit left it, and none of those commits has gained or
+// lost a revision.
+pub spec fn Catalog.extends(self, earlier: Catalog) -> Bool {
+  @versions.keeps(earlier.versions)
+    and @revisions.keeps(earlier.revisions, earlier.versions.last_commit())
+}
 
 // Whether each pin has always named an earlier revision, and each other link a list that existed.
 pub spec fn has_no_loose_links(versions: Versions, revisions: Revisions) -> Bool {

@@ -1,7 +1,9 @@
-// SPEC.md's rules about conflicts, in terms of links and edits alone. They don't mention the stamps
-// or the index that the engine decides by.
-import ./catalog { Catalog }
+// SPEC.md's three rules. Those about conflicts are in terms of links and edits alone, and don't
+// mention the stamps or the index that the engine decides by.
+import ./amounts { Snapshot, later_commits_are_unread }
+import ./catalog { Catalog, has_no_loose_links }
 import ./conflicts { is_stale }
+import ./expansion { Totals, are_totals_of, counted, expand }
 import ./parts { Proposal, Stamp }
 import ./versions { Versions }
 
@@ -54,6 +56,70 @@ pub proof fn no_other_change_disturbs(catalog: Catalog, proposal: Proposal, grou
 pub proof fn no_unseen_work_is_overwritten(catalog: Catalog, proposal: Proposal, name: Text) {
   require proposal.commit.lists.has(name) and not is_stale(catalog, proposal)
   claim identical(catalog.versions.latest(name), catalog.versions.at(name, proposal.opened_at))
+}
+
+// A committed revision is still there after any later commits, and has the same totals. That each
+// expansion finishes is only tested.
+pub proof fn a_revision_always_expands_the_same(
+  earlier: Catalog,
+  later: Catalog,
+  name: Text,
+  revision: Stamp,
+) {
+  require later.extends(earlier) and earlier.revisions.has(name, revision)
+  claim later.revisions.has(name, revision)
+  claim if expand(earlier.versions, name, revision) returns first {
+    if expand(later.versions, name, revision) returns second { first == second }
+  }
+
+  earlier.revisions.stamp_is_greatest()
+  unfold has_no_loose_links(earlier.versions, earlier.revisions)
+  if expand(earlier.versions, name, revision) returns first {
+    if expand(later.versions, name, revision) returns second {
+      same_totals(
+        Snapshot { versions: earlier.versions, stamp: revision, drafts: Map() },
+        Snapshot { versions: later.versions, stamp: revision, drafts: Map() },
+        name,
+        first,
+        second,
+      )
+    }
+  }
+}
+
+// Each commit extends the catalog, and so does any series of them.
+pub proof fn extending_is_transitive(first: Catalog, second: Catalog, third: Catalog) {
+  require second.extends(first) and third.extends(second)
+  claim third.extends(first)
+}
+
+proof fn same_totals(
+  earlier: Snapshot,
+  later: Snapshot,
+  name: Text,
+  first: Totals,
+  second: Totals,
+) {
+  require earlier.stamp == later.stamp and earlier.drafts.is_empty() and later.drafts.is_empty()
+  require earlier.versions.has_pins_in_past() and later.versions.keeps(earlier.versions)
+  require earlier.stamp <= earlier.versions.last_commit()
+  require are_totals_of(first, earlier, name) and are_totals_of(second, later, name)
+  claim first == second
+
+  prove every levels: Size {
+    every part: Text {
+      if earlier.ends_within(name, none, levels) { counted(first, part) == counted(second, part) }
+    }
+  } by {
+    later_commits_are_unread(earlier, later, part, name, none, levels)
+  }
+
+  prove every part: Text { first.get(part) == second.get(part) } by {
+    prove counted(first, part) == counted(second, part)
+    if first.get(part) is some(one) and second.get(part) is some(other) {
+      one.equals_by_value(other)
+    }
+  }
 }
 
 proof fn stamp_covers_path(catalog: Catalog, path: [Text], since: Stamp, depth: Int) {

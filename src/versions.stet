@@ -61,11 +61,7 @@ pub spec fn Versions.is_unedited(self, group: SpecSet<Text>, since: Stamp) -> Bo
 
 // Whether each list reads just as it did in `earlier`, at every commit that was made by then.
 pub spec fn Versions.keeps(self, earlier: Versions) -> Bool {
-  @last_commit() >= earlier.last_commit() and every name: Text {
-    every stamp: Stamp {
-      if stamp <= earlier.last_commit() { identical(@at(name, stamp), earlier.at(name, stamp)) }
-    }
-  }
+  @last_commit() >= earlier.last_commit() and @agrees_with(earlier, earlier.last_commit())
 }
 
 // Whether each list reads the same in both, at every commit up to `last`.
@@ -77,6 +73,7 @@ pub spec fn Versions.agrees_with(self, other: Versions, last: Stamp) -> Bool {
   }
 }
 
+// Whether no list has ever had a pin to a later commit.
 pub spec fn Versions.has_pins_in_past(self) -> Bool {
   every name: Text {
     every stamp: Stamp {
