@@ -100,17 +100,7 @@ pub fn Catalog.add(edit self, commit: Commit) -> ignorable Set<Text> {
   proved require @admits(commit)
 
   // The rules above go by when each list was edited, so exactly the commit's edits are recorded.
-  claim every name: Text {
-    @versions.edited_at(name)
-      == if commit.lists.has(name) {
-        (old @versions).last_commit() + 1
-      } else {
-        (old @versions).edited_at(name)
-      }
-  }
-
-  claim @versions.last_commit() == (old @versions).last_commit() + 1
-  claim every name, list in commit.lists { identical(@versions.latest(name), some(list)) }
+  claim @versions.adds(commit, old @versions)
 
   // The lists that it returns are the ones that it revised. They're the edited lists and all that
   // follow them, and none is in a group that has no edit and that only pinned links leave.

@@ -27,6 +27,10 @@ pub fn decode(line: [u8]) -> Record? {
   json.decode_saved<Record>(body) catch _ { none }
 }
 
+pub proof fn a_record_reads_back(record: Record) {
+  claim decode(encode(record)) is some(found) and found == record
+}
+
 // Whether a crash can have left this after the last seal. A seal that didn't reach the disk is
 // missing or zero, so a whole record followed by any other byte is a commit with a damaged seal.
 pub fn is_unfinished(tail: [u8]) -> Bool {

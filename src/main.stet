@@ -2,6 +2,7 @@
 import cli
 import io
 import system
+import ./catalog { Catalog }
 import ./integrity { Flaw }
 import ./messages
 import ./queries
@@ -21,6 +22,10 @@ type Command =
   | history(name: Text)     // print the revisions of NAME, and what caused each
 
 Options is cli.Cli { folder as "STORE", command as "COMMAND" }
+
+// A commit only gets into the journal by being judged, and into a catalog that way or by a replay.
+claim never uses io.Appender.add except [Store.decide]
+claim never uses Catalog.add except [Store.decide, Store.replay]
 
 const refused_code: u8 = 1
 const mistake_code: u8 = 2

@@ -14,6 +14,8 @@ pub type Store {
   end: Size = 0,  // where the catalog's last commit ends in the journal
   bookmark: io.Bookmark? = none,
 }
+  // Neither committing nor catching up with other processes changes the past.
+  claim every method { @catalog.extends(old @catalog) }
 
 pub type Outcome =
   | committed(number: Stamp, revised: Set<Text>)
@@ -47,6 +49,15 @@ pub fn Store.refresh(edit self) { @bookmark = @take_turn().into_bookmark() }
 
 // After a failure, the store has to be opened again.
 pub fn Store.commit(edit self, take proposal: Proposal) -> Outcome {
+  // This proposal is judged once, after catching up with the journal, and that verdict is returned.
+  claim before Store.decide(_, _, judged) {
+    identical(judged, proposal) and Store.take_turn returned _ and not Store.decide called
+  }
+
+  claim if succeeds {
+    last Store.decide returned verdict and identical(verdict, result)
+  }
+
   var turn = @take_turn()
   outcome = @decide(edit turn, proposal)
   @bookmark = turn.into_bookmark()
@@ -58,13 +69,36 @@ fn Store.unread(folder: Path) -> Store { Store { catalog: Catalog(), path: "{fol
 fn Store.decide(edit self, edit turn: io.Appender, take proposal: Proposal) -> Outcome {
   spec is_stale = conflicts.is_stale(old @catalog, old proposal)
   claim if succeeds { (result is :refused(_)) == is_stale }
-  claim if is_stale {
+  claim if succeeds and result is :refused(shown) {
+    identical(shown, conflicts.explain(old @catalog, proposal))
+  }
+
+  // Any other proposal is committed, unless it's empty or integrity.check finds a flaw in it.
+  claim if succeeds and not is_stale {
+    (result is :unchanged) == proposal.commit.lists.is_empty()
+      and (result is :unchanged
+        or (result is :invalid(_)) == integrity.check(old @catalog, proposal.commit) fails)
+  }
+
+  claim if is_stale or (succeeds and result is not :committed(_, _)) {
     io.Appender.add never called and identical(@catalog, old @catalog)
+  }
+
+  // The catalog and the journal both gain the proposal's commit, and nothing else.
+  claim if succeeds and result is :committed(number, revised) {
+    @catalog.versions.adds(proposal.commit, old @catalog.versions)
+      and number == @catalog.versions.last_commit()
+      and (every name: Text { revised.has(name) == @catalog.revisions.lists(name, number) })
+      and any journal.encode(record) returned line {
+        record.number == number
+          and identical(record.commit, proposal.commit)
+          and turn.added == old turn.added + line.bytes + [journal.seal]
+      }
   }
 
   // A commit is only reported once all that was written has been synced.
   claim if succeeds and result is :committed(_, _) {
-    turn.synced_size == turn.size and turn.size > old turn.size
+    turn.synced_size == turn.size and turn.size > old turn.size and @end == turn.size
   }
 
   if conflicts.is_stale(@catalog, proposal) {
@@ -82,6 +116,9 @@ fn Store.decide(edit self, edit turn: io.Appender, take proposal: Proposal) -> O
 }
 
 fn append(edit turn: io.Appender, record: Record) {
+  // The seal isn't written until the line is on the disk.
+  claim before io.Appender.add(log, _) { not io.Appender.add called or log.synced_size == log.size }
+
   turn.add(journal.encode(record))
   turn.sync()
   turn.add([journal.seal])
@@ -104,8 +141,12 @@ fn Store.read_new_commits(edit self, file: io.File) {
   start = @end
   var line = List<u8>()
   file.read_with(at: start, chunk => {
+    invariant @catalog.extends(old @catalog)
+
     var rest = chunk
     while rest.cut(journal.seal) is (ending, some(after)) {
+      invariant @catalog.extends(old @catalog)
+
       line.extend(ending)
       @replay(line)
       line.clear()
@@ -123,6 +164,13 @@ fn Store.read_new_commits(edit self, file: io.File) {
 }
 
 fn Store.replay(edit self, line: [u8]) {
+  claim if fails { identical(@catalog, old @catalog) }
+  claim if succeeds {
+    journal.decode(line) is some(record)
+      and record.number == @catalog.versions.last_commit()
+      and @catalog.versions.adds(record.commit, old @catalog.versions)
+  }
+
   damage = Damage.unreadable(@next_number())
   record = journal.decode(line) else fail damage
   if record.number != @next_number() { fail damage }

@@ -64,6 +64,17 @@ pub spec fn Versions.keeps(self, earlier: Versions) -> Bool {
   @last_commit() >= earlier.last_commit() and @agrees_with(earlier, earlier.last_commit())
 }
 
+// Whether this is `earlier` with just that commit after it.
+pub spec fn Versions.adds(self, commit: Commit, earlier: Versions) -> Bool {
+  @keeps(earlier) and @engineers == earlier.engineers + [commit.engineer] and every name: Text {
+    if commit.lists.get(name) is some(list) {
+      identical(@latest(name), some(list)) and @edited_at(name) == @last_commit()
+    } else {
+      identical(@latest(name), earlier.latest(name)) and @edited_at(name) == earlier.edited_at(name)
+    }
+  }
+}
+
 // Whether each list reads the same in both, at every commit up to `last`.
 pub spec fn Versions.agrees_with(self, other: Versions, last: Stamp) -> Bool {
   every name: Text {
@@ -116,16 +127,8 @@ pub fn Versions.edits_after(self, name: Str, since: Stamp) -> List<Stamp> {
 }
 
 pub fn Versions.add(edit self, commit: Commit) {
-  claim @last_commit() == (old self).last_commit() + 1
   claim @keeps(old self)
-  claim every name: Text {
-    if commit.lists.get(name) is some(list) {
-      identical(@latest(name), some(list)) and @edited_at(name) == @last_commit()
-    } else {
-      identical(@latest(name), (old self).latest(name))
-        and @edited_at(name) == (old self).edited_at(name)
-    }
-  }
+  claim @adds(commit, old self)
 
   @engineers.push(commit.engineer)
   stamp = @engineers.size
