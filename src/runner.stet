@@ -17,6 +17,22 @@ pub fn Runner.new(take store: Store) -> Runner { Runner { store } }
 
 // Returns what the step prints.
 pub fn Runner.play(edit self, step: Step) -> Text {
+  claim step.action is :commit or Store.commit never called
+  claim every other: Text {
+    other == step.engineer or identical(@sessions.get(other), (old @sessions).get(other))
+  }
+
+  // A session starts from the latest commit, and keeps its board and that stamp until it's closed.
+  claim if @sessions.get(step.engineer) is some(work) {
+    if (old @sessions).get(step.engineer) is some(earlier) {
+      work.board == earlier.board and work.opened_at == earlier.opened_at
+    } else {
+      step.action is :open(board) | :create(board)
+        and work.board == board
+        and work.opened_at == @store.catalog.versions.last_commit()
+    }
+  }
+
   engineer = step.engineer
   match step.action {
     :open(board) => {
@@ -55,6 +71,18 @@ fn Runner.review(self, engineer: Str) -> Text {
 }
 
 fn Runner.commit(edit self, engineer: Str) -> Text {
+  // What the store judges is this engineer's session.
+  claim before Store.commit(_, proposal) {
+    (old @sessions).get(engineer) is some(work)
+      and work.proposes(old @store.catalog.versions, proposal)
+      and proposal.commit.engineer == engineer
+  }
+
+  claim if succeeds { Store.commit.calls.size == 1 }
+  claim if succeeds {
+    @has_refusals == (old @has_refusals or Store.commit returned :refused(_))
+  }
+
   proposal = @close(engineer).into_proposal(@store.catalog, engineer)
   board = proposal.board
   match @store.commit(proposal) {

@@ -4,6 +4,7 @@ import graph
 import ./catalog { Catalog }
 import ./integrity { Flaw }
 import ./parts { Commit, Link, PartsList, Proposal, Quantity, Stamp }
+import ./versions { Versions }
 
 pub type Session {
   pub readonly board: Text,
@@ -12,6 +13,8 @@ pub type Session {
   // The board, and each list that an editable one has followed at some point in the session.
   editable: Set<Text>,
 }
+  // No edit moves the point from which conflicts are judged.
+  claim every pub method { @board == old @board and @opened_at == old @opened_at }
 
 pub type Edit =
   | set_part(part: Text, Quantity)
@@ -30,7 +33,25 @@ pub type EditError =
   | nothing_to_pin(Text)
   | too_new(name: Text, revision: Stamp)
 
+// Whether the proposal has this session's board and opening stamp, and just those of its drafts
+// that differ from what was opened.
+pub spec fn Session.proposes(self, versions: Versions, proposal: Proposal) -> Bool {
+  proposal.board == @board and proposal.opened_at == @opened_at and every name: Text {
+    if @drafts.get(name) is some(draft) and versions.at(name, @opened_at) != draft {
+      identical(proposal.commit.lists.get(name), some(draft))
+    } else {
+      not proposal.commit.lists.has(name)
+    }
+  }
+}
+
 pub fn Session.open(catalog: Catalog, board: Str) -> Session {
+  claim if succeeds {
+    result.board == board
+      and result.opened_at == catalog.versions.last_commit()
+      and result.drafts.is_empty()
+  }
+
   var session = Session.empty(catalog, board)
   session.reach(catalog, board)
   session
@@ -38,12 +59,26 @@ pub fn Session.open(catalog: Catalog, board: Str) -> Session {
 
 // Opens a board that doesn't exist yet.
 pub fn Session.create(catalog: Catalog, board: Str) -> Session {
+  claim succeeds == (catalog.versions.latest(board) is none)
+  claim if succeeds {
+    result.board == board
+      and result.opened_at == catalog.versions.last_commit()
+      and result.drafts.keys() == [board]
+  }
+
   var session = Session.empty(catalog, board)
   session.add_list(catalog, board)
   session
 }
 
 pub fn Session.apply(edit self, catalog: Catalog, list: Str, change: Edit) {
+  // It drafts no list but the one that's named, and a new subassembly.
+  claim every name: Text {
+    name == list
+      or (change is :add_subassembly(child, _) and name == child)
+      or identical(@drafts.get(name), (old @drafts).get(name))
+  }
+
   if not @editable.has(list) { fail EditError.not_beneath(list, @board) }
 
   match change {
@@ -74,6 +109,8 @@ pub fn Session.apply(edit self, catalog: Catalog, list: Str, change: Edit) {
 
 // Ends the session. A draft that has come back to what was opened isn't a change.
 pub fn Session.into_proposal(take self, catalog: Catalog, engineer: Str) -> Proposal {
+  claim @proposes(catalog.versions, result) and result.commit.engineer == engineer
+
   Session { board, opened_at, drafts, .. } = take self
   var lists = drafts
   lists.retain((name, draft) => catalog.versions.at(name, opened_at) != draft)
