@@ -55,7 +55,7 @@ pub spec fn Catalog.extends(self, earlier: Catalog) -> Bool {
 }
 
 // Whether each pin has always named an earlier revision, and each other link a list that existed.
-pub spec fn has_no_loose_links(versions: Versions, revisions: Revisions) -> Bool {
+spec fn has_no_loose_links(versions: Versions, revisions: Revisions) -> Bool {
   opaque
   every name: Text {
     every stamp: Stamp {

@@ -167,8 +167,6 @@ fn note_changes(found: Trails, edit best: Map<Text, Conflict>) {
   proposal = found.view.proposal
   names = found.names()
   for done, name in names {
-    invariant are_real(best, found.view.versions, proposal)
-    invariant improves(best, old best, board)
     invariant every other in names[..done] { is_noted(best, found, other) }
 
     commits = found.view.versions.edits_after(name, proposal.opened_at)

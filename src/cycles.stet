@@ -38,14 +38,7 @@ fn bottom_up(count: Size, edges: [(Int, Int)]) -> List<u32> {
 
   linked = Graph.from_edges(count, edges) else panic("there are at most 2^30 lists and links")
   order = linked.reverse_toposort()
-  prove every number in 0..count { order.has(u32(number)) }
   prove every number in 0..count { height(order, number) < order.size }
-  prove every edge in edges { height(order, edge.1) < height(order, edge.0) } by {
-    at = height(order, edge.0)
-    prove 0 <= edge.0 < count and 0 <= edge.1 < count
-    prove at < order.size and Int(order[at]) == edge.0
-    prove any below in 0..at { Int(order[below]) == edge.1 }
-  }
 
   order
 }

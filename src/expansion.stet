@@ -60,7 +60,6 @@ fn count_in_order(view: Snapshot, root: Str, order: [Member]) -> Totals {
   copies[Member { name: root, pin: none }] = Nat.from_u64(1)
   for done, member in order {
     invariant every _, total in totals { total.value() > 0 }
-    invariant every _, count in copies { count.value() > 0 }
     invariant if all_end_within(view, copies, order.size - done) {
       view.ends_within(root, none, order.size)
     }
@@ -125,10 +124,6 @@ fn count_member(view: Snapshot, member: Member, edit copies: Copies, edit totals
       view.more_levels("", other.name, other.pin, levels - 1)
     }
 
-    prove every child, link in list.links {
-      view.ends_within(child, link.pin else member.pin, levels - 1)
-    }
-
     prove view.ends_within(member.name, member.pin, levels)
   }
 
@@ -189,17 +184,6 @@ fn add_children(view: Snapshot, edit copies: Copies, member: Member, list: Parts
           == uncounted(view, old copies, part, levels)
             + count.value() * beneath(view, list.links.entry_list(), member.pin, part, levels)
       }
-    }
-
-    invariant every _, total in copies { total.value() > 0 }
-    invariant every other, _ in old copies { copies.has(other) }
-    invariant every child, other in list.links {
-      _rest.has(child) or copies.has(member.child(child, other))
-    }
-
-    invariant every other, _ in copies {
-      (old copies).has(other)
-        or (list.links.get(other.name) is some(found) and other.pin == (found.pin else member.pin))
     }
 
     add_copies(view, edit copies, member.child(name, link), count, link.quantity)

@@ -1,7 +1,7 @@
 // SPEC.md's three rules. Those about conflicts are in terms of links and edits alone, and don't
 // mention the stamps or the index that the engine decides by.
 import ./amounts { Snapshot, later_commits_are_unread }
-import ./catalog { Catalog, has_no_loose_links }
+import ./catalog { Catalog }
 import ./conflicts { is_stale }
 import ./expansion { Totals, are_totals_of, counted, expand }
 import ./parts { Proposal, Stamp }
@@ -72,8 +72,6 @@ pub proof fn a_revision_always_expands_the_same(
     if expand(later.versions, name, revision) returns second { first == second }
   }
 
-  earlier.revisions.stamp_is_greatest()
-  unfold has_no_loose_links(earlier.versions, earlier.revisions)
   if expand(earlier.versions, name, revision) returns first {
     if expand(later.versions, name, revision) returns second {
       same_totals(
@@ -115,7 +113,6 @@ proof fn same_totals(
   }
 
   prove every part: Text { first.get(part) == second.get(part) } by {
-    prove counted(first, part) == counted(second, part)
     if first.get(part) is some(one) and second.get(part) is some(other) {
       one.equals_by_value(other)
     }

@@ -115,7 +115,6 @@ pub fn Trails.path_to(self, name: Str) -> List<Text> {
 
   var upward: List<Text> = [name]
   while @steps[upward[upward.size - 1]].parent is some(parent) {
-    invariant upward.first() == name and @has(upward[upward.size - 1])
     invariant upward.size + @distance(upward[upward.size - 1]) == @distance(name) + 1
     invariant every i in 1..upward.size { @view.follows(upward[i], upward[i - 1]) }
 
