@@ -41,6 +41,29 @@ test "a shared change refuses the board that follows it, and not the pinned one"
   })
 }
 
+test "a refusal's path starts at an edited list, if the board never led to the change"
+    with scenarios {
+  with_boards(() => {
+    outcome = play("""
+      ann: open atlas
+      ann: unlink atlas power
+      ann: link power legacy 1
+      bob: open legacy
+      bob: part legacy led 1
+      bob: commit
+      ann: commit
+      """)
+    expect outcome == printed(
+      [
+        "bob: committed legacy@4",
+        "ann: refused, because atlas has shifted",
+        "  power -> legacy: changed by bob in commit 4",
+      ],
+      exit_code: 1,
+    )
+  })
+}
+
 test "a change that was undone still counts" with scenarios {
   with_boards(() => {
     outcome = play("""

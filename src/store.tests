@@ -1,6 +1,6 @@
 import io
 import system { FakeDisk }
-import ./parts { PartsList }
+import ./parts { Link, PartsList }
 import ./samples { commit_of, following, holding }
 
 with Fs, Disk, FileInfo, FileControl = FakeDisk.new()
@@ -22,6 +22,24 @@ test "commits survive a power cut" {
   catalog = load("db")
   expect catalog.versions.at("vrm", 1) == holding("cap", 4)
   expect catalog.versions.at("vrm", 2) == holding("cap", 6)
+}
+
+// A round trip would still pass if the checksum or the layout changed, and saved stores wouldn't
+// open.
+const first_release: List<Text> = [
+  `dea78899 {"number":1,"commit":{"engineer":"ann","lists":{"vrm":{"parts":{"cap":4},"links":{}}}}}`,
+  `15f73322 {"number":2,"commit":{"engineer":"bob","lists":{"atlas":{"parts":{},"links":{"vrm":`
+    + `{"quantity":2,"pin":1},"audio":{"quantity":3}}},"audio":{"parts":{},"links":{}}}}}`,
+]
+
+test "a journal that the first release wrote still reads the same" {
+  io.make_folders("db")
+  io.save("db/journal", first_release.join("\n") + "\n")
+  versions = load("db").versions
+  var atlas = following(["audio"], 3)
+  atlas.links["vrm"] = Link { quantity: 2, pin: 1 }
+  expect versions.at("vrm", 1) == holding("cap", 4) and versions.at("atlas", 2) == atlas
+  expect versions.engineer(2) == "bob"
 }
 
 test "a commit is judged against what other processes saved, and a refused one saves nothing" {
