@@ -1,4 +1,5 @@
-// What an expansion means: how many of a part an assembly holds. Only proofs use this.
+// What an expansion means: how many of a part an assembly holds. The definitions here are
+// for proofs, and are kept apart from the code that works the totals out.
 import ./parts { PartsList, Stamp }
 import ./versions { Versions }
 

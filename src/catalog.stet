@@ -86,6 +86,7 @@ pub spec fn Catalog.has_targets(self, commit: Commit) -> Bool {
   }
 }
 
+// Whether the commit would leave no loose link and no cycle. integrity.check finds that out.
 pub spec fn Catalog.admits(self, commit: Commit) -> Bool {
   opaque
   @has_targets(commit) and every walk: List<Text> { not @versions.would_be_cycle(commit, walk) }
@@ -145,6 +146,7 @@ pub fn Catalog.add(edit self, commit: Commit) -> ignorable Set<Text> {
   revised
 }
 
+// After a commit that was admitted, there are still no cycles and no loose links.
 proof fn stays_whole(before: Catalog, commit: Commit, versions: Versions, revisions: Revisions) {
   spec last = before.versions.last_commit()
 

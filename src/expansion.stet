@@ -87,12 +87,15 @@ fn count_member(view: Snapshot, member: Member, edit copies: Copies, edit totals
   proved require every _, count in copies { count.value() > 0 }
   claim every _, total in totals { total.value() > 0 }
   claim every _, count in copies { count.value() > 0 }
+
+  // What's left to count is at most one level shallower than it was.
   claim every levels: Size {
     if levels > 0 and all_end_within(view, copies, levels - 1) {
       all_end_within(view, old copies, levels)
     }
   }
 
+  // No part is gained or lost.
   claim every levels: Size {
     every part: Text {
       if all_end_within(view, old copies, levels) {
@@ -211,11 +214,13 @@ spec fn all_end_within(view: Snapshot, copies: Copies, levels: Int) -> Bool {
   every member, _ in copies { view.ends_within(member.name, member.pin, levels) }
 }
 
+// How many of the part are in the copies that have yet to be counted.
 spec fn uncounted(view: Snapshot, copies: Copies, part: Str, levels: Int) -> Int {
   copies.entry_list()
     .sum(entry => entry.value.value() * view.amount(part, entry.key.name, entry.key.pin, levels))
 }
 
+// How many of the part these links bring in.
 spec fn beneath(
   view: Snapshot,
   links: [MapEntry<Text, Link>],

@@ -59,7 +59,7 @@ pub fn Revisions.has(self, name: Str, revision: Stamp) -> Bool {
 }
 
 pub fn Revisions.add(edit self, names: Set<Text>, stamp: Stamp) {
-  proved require every name: Text { (@stamp(name) < stamp) }
+  proved require every name: Text { @stamp(name) < stamp }
   claim every name: Text {
     every number: Stamp {
       @lists(name, number)
