@@ -64,22 +64,53 @@ boards and 5 million revisions, a command took 0.5 s and 150 MB.
 
 ## What's proved
 
-These hold for the store in memory. src/guarantees.stet states the first three.
+These hold for the store in one process's memory, and for the calls that it makes on the journal.
+They cover calls that finish, and don't rule out a panic. src/guarantees.stet states SPEC.md's rules.
+
+**Which commits are refused**
 - A commit is refused if, since its board was opened, someone has edited a list that the board then
   reached through unpinned links, at any depth.
 - It isn't refused over any other edit, unless the commit itself edits that list, or edits or
   follows one that reached it through unpinned links.
 - A commit only replaces a list that's still as it was when the board was opened.
-- No commit changes the parts and links that a list had at any earlier commit. Multiplying those out
-  into a revision's totals is only tested.
-- A refused commit adds nothing to the journal, and the store only accepts one after syncing it.
+- What's judged is the engineer's own session: its board, the commit at which it was opened, and just
+  the drafts that differ from what was opened. What each action does to a draft is only tested.
+
+**What a refusal shows**
+- It names at least one list. It names every changed list that the board or an edited list leads to,
+  and no other.
+- Each path is real: it's whole in the lists as they were opened, or whole with the engineer's edits.
+  It starts at the board if any such path does, and it's a shortest one. The order of the lines, that
+  none is repeated, and the full list of commits on each, are only tested.
+
+**Revisions**
+- A commit revises the lists that it edits and all that follow them, and none that reaches those only
+  through a pin or not at all. No earlier commit gains or loses a revision, or changes its contents.
+- An expansion or a review has exactly the assembly's parts, with the quantities multiplied down its
+  links. So a committed revision has the same totals after any later commits. That it always finishes
+  with an answer is only tested.
+- No list ever contains itself through unpinned links, or links to a list or revision that isn't
+  there. Every commit that's saved or replayed is checked for both, and the check is proved to miss
+  none. That a cycle which it reports is real is only tested.
+
+**Saving**
+- A commit that's accepted is added to the journal and to memory just as it was proposed, and is only
+  reported once it's synced. One that's refused, empty or flawed adds nothing to either.
+- A record reads back as it was written, and replaying it adds just that commit. Splitting the file
+  into records is only tested, as is all that happens across processes and crashes.
+
+The proofs rely on what Stet's libraries claim of graphs, big numbers, JSON and files.
+
+## What's checked at run time
+
+- An expansion panics if it meets the lists in an order that would leave some uncounted.
+- Each line of the journal has its checksum and its number checked as it's replayed.
 
 ## What's only tested
 
-- Drafting edits, expansions, conflict paths and the check for cycles are compared with a plain model,
-  on random interleavings of three engineers.
-- Saving, replaying and locking are tested under simulated kills, power cuts and disk failures, and
-  with real processes that race.
-- Parsing and printing have example tests.
-
-Dangling links and cycles are checked at run time, on every commit that's saved or replayed.
+- Three engineers are interleaved at random, in shared and separate runners, and take every action.
+  Their reviews, commits and refusals are compared with a plain model, and so are `list`, `show`, `expand` and
+  `history` of every revision.
+- Saving, replaying and locking are tested under simulated kills, power cuts and disk failures, with
+  real processes that race, and on a journal that the first release wrote.
+- Parsing, the wording of errors and the exit codes have example tests.
