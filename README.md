@@ -65,7 +65,8 @@ boards and 5 million revisions, a command took 0.5 s and 150 MB.
 ## What's proved
 
 These hold for the store in one process's memory, and for the calls that it makes on the journal.
-They cover calls that finish, and don't rule out a panic. src/guarantees.stet states SPEC.md's rules.
+They cover calls that finish, don't rule out a panic, and stop before a result is turned into text.
+src/guarantees.stet states SPEC.md's three rules.
 
 **Which commits are refused**
 - A commit is refused if, since its board was opened, someone has edited a list that the board then

@@ -36,6 +36,14 @@ fn check_targets(catalog: Catalog, commit: Commit) {
 
 // Only a new unpinned link can close a cycle, since a pin always leads to an earlier commit.
 fn starts_following(catalog: Catalog, commit: Commit) -> Bool {
+  claim result or every parent: Text {
+    every child: Text {
+      if catalog.versions.would_follow(commit, parent, child) {
+        catalog.followers.has(parent, child)
+      }
+    }
+  }
+
   claim every walk: List<Text> { result or not catalog.versions.would_be_cycle(commit, walk) } by {
     unfold catalog.versions.has_no_cycles()
     prove not catalog.versions.is_cycle(walk, catalog.versions.last_commit())

@@ -65,6 +65,14 @@ fn Runner.close(edit self, engineer: Str) -> Session {
 }
 
 fn Runner.review(self, engineer: Str) -> Text {
+  // A review is of the board as it was opened, with this engineer's drafts.
+  claim before expansion.expand(_, root, stamp, drafts) {
+    @sessions.get(engineer) is some(work)
+      and root == work.board
+      and stamp == work.opened_at
+      and identical(drafts, work.drafts)
+  }
+
   work = @sessions.get(engineer) else fail OrderError.nothing_open(engineer)
   totals = expansion.expand(@store.catalog.versions, work.board, work.opened_at, work.drafts)
   reports.totals("{engineer}: reviewed {work.board}", totals)
