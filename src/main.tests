@@ -1,8 +1,8 @@
 // These tests run the real main on a simulated machine.
 import tasks
 import server/scenarios {
-  CommandResult, becomes_true, check_all_or_nothing, check_concurrent, power_loss, run_command,
-  start_command, write_file,
+  CommandResult, becomes_true, check_all_or_nothing, check_concurrent, power_loss, read_file,
+  run_command, start_command, write_file,
 }
 
 const boards: [u8] = embed "../examples/boards.txt"
@@ -130,6 +130,18 @@ test "a file that's missing or damaged exits with 3" with scenarios {
     expect run_command("db run x") == failed(3, "\"x\": no such file or folder")
     write_file("db/journal", "nonsense\n")
     expect play("") == failed(3, "the store's journal is damaged at commit 1")
+  })
+}
+
+test "a revision at a damaged end of the journal isn't replaced by another" with scenarios {
+  with_boards(() => {
+    saved = read_file("db/journal") else panic("the store has a journal")
+    damaged = saved[..saved.size - 2] + "XX"
+    write_file("db/journal", damaged)
+    refusal = failed(3, "the store's journal is damaged at commit 3")
+    expect play("cy: create legacy\ncy: part legacy led 1\ncy: commit") == refusal
+    expect run_command("db expand legacy@3") == refusal
+    expect read_file("db/journal") == damaged
   })
 }
 
