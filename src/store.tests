@@ -76,6 +76,29 @@ test "a flipped bit anywhere is reported, even in the last commit" {
   }
 }
 
+type Harm = cut_off | fill(u8) | replace(count: u8, List<u8>)
+
+fn Harm.done_to(self, saved: [u8], at: Size) -> List<u8> {
+  rest = saved[at..]
+  match self {
+    :cut_off => copy saved[..at]
+    :fill(byte) => concat([saved[..at], List.filled(rest.size, byte)])
+    :replace(count, bytes) => concat([saved[..at], bytes, rest[min(Int(count), rest.size)..]])
+  }
+}
+
+test "any harm to what was committed is reported, and is left as it is" (harm: Harm, place: Size) {
+  _ = two_commits()
+  saved = io.read("db/journal")
+  damaged = harm.done_to(saved, place % saved.size)
+  if damaged.starts_with(saved) { return }
+
+  io.save("db/journal", damaged)
+  expect load("db") fails Damage.unreadable(_)
+  expect Store.open("db") fails Damage.unreadable(_)
+  expect io.read("db/journal") == damaged
+}
+
 test "a line that's out of place or makes no sense is damage, whatever its checksum" {
   _ = two_commits()
   record = each(
