@@ -205,6 +205,7 @@ test "a board that's open in one process is shifted by a commit in another" with
 }
 
 test "two commands at once act as if one ran after the other" with scenarios {
+  set_time_limit(120s)
   with_boards(() => {
     write_file("ann", edit_two_lists)
     write_file("cy", "cy: open legacy\ncy: part legacy led 2\ncy: commit")

@@ -48,6 +48,7 @@ pub fn of_flaw(flaw: Flaw) -> Text {
 pub fn of_damage(damage: Damage) -> Text {
   match damage {
     :unreadable(commit) => "the store's journal is damaged at commit {commit}"
+    :unreadable_mark => "the store's last-commit file is damaged"
     :rewritten => "the store's journal was replaced or edited during this run"
   }
 }

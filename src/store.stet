@@ -6,13 +6,15 @@ import ./catalog { Catalog }
 import ./conflicts { Conflict }
 import ./integrity
 import ./journal { Record }
+import ./mark
 import ./parts { Proposal, Stamp }
 
 pub type Store {
   pub readonly catalog: Catalog,
-  path: Path,
+  folder: Path,
   end: Size = 0,  // where the catalog's last commit ends in the journal
   bookmark: io.Bookmark? = none,
+  marked: Stamp? = none,  // the mark, as it was last read or saved
 }
   // Neither committing nor catching up with other processes changes the past.
   claim every method { @catalog.extends(old @catalog) }
@@ -25,12 +27,13 @@ pub type Outcome =
 
 pub type Damage =
   | unreadable(commit: Int)
+  | unreadable_mark
   | rewritten  // Something else changed what this process had already read.
 
 // Reads what has been committed, and changes nothing.
 pub fn load(folder: Path) -> Catalog {
   var store = Store.unread(folder)
-  file = io.open(store.path)
+  file = io.open(store.journal_path())
   file.lock(shared: true)
   store.read_new_commits(file)
   take store.catalog
@@ -60,11 +63,14 @@ pub fn Store.commit(edit self, take proposal: Proposal) -> Outcome {
 
   var turn = @take_turn()
   outcome = @decide(edit turn, proposal)
+  @update_mark()
   @bookmark = turn.into_bookmark()
   outcome
 }
 
-fn Store.unread(folder: Path) -> Store { Store { catalog: Catalog(), path: "{folder}/journal" } }
+fn Store.unread(folder: Path) -> Store { Store { catalog: Catalog(), folder } }
+
+fn Store.journal_path(self) -> Path { "{@folder}/journal" }
 
 fn Store.decide(edit self, edit turn: io.Appender, take proposal: Proposal) -> Outcome {
   spec is_stale = conflicts.is_stale(old @catalog, old proposal)
@@ -127,17 +133,31 @@ fn append(edit turn: io.Appender, record: Record) {
 
 // Locks the journal, and catches up with it.
 fn Store.take_turn(edit self) -> io.Appender {
-  var turn = io.open_appender(@path, @bookmark.take())
+  var turn = io.open_appender(@journal_path(), @bookmark.take())
   if turn.change is :other and @end > 0 { fail Damage.rewritten }
+  known_mark = @marked
   @read_new_commits(turn.file)
+
+  // Whoever saved the mark may have been killed before its name was on the disk.
+  if @marked != known_mark { io.sync(@folder) }
 
   // A crash may have left an unsealed line. If that stayed under our bookmark, another process
   // would seem to rewrite the journal by replacing it.
   if turn.size > @end { turn.cut_to(@end) }
+  @update_mark()
   turn
 }
 
+fn Store.update_mark(edit self) {
+  last = @catalog.versions.last_commit()
+  if @marked == last { return }
+
+  mark.save(@folder, last)
+  @marked = last
+}
+
 fn Store.read_new_commits(edit self, file: io.File) {
+  @marked = mark.load(@folder) catch mark.Unreadable(_) { fail Damage.unreadable_mark }
   start = @end
   var line = List<u8>()
   file.read_with(at: start, chunk => {
@@ -156,11 +176,20 @@ fn Store.read_new_commits(edit self, file: io.File) {
     line.extend(rest)
   })
 
-  if not journal.is_unfinished(line) { fail Damage.unreadable(@next_number()) }
+  if not @can_end_with(line) { fail Damage.unreadable(@next_number()) }
 
   // A writer may have been killed before its last sync. A revision mustn't be shown, or built on,
   // while a power cut could still take it back.
   if @end > start { file.sync() }
+}
+
+// Whether no commit is lost by dropping `tail`, which is all that follows those that were replayed.
+fn Store.can_end_with(self, tail: [u8]) -> Bool {
+  last = @catalog.versions.last_commit()
+
+  // With no mark and no commit, nothing shows that this file is a store's journal at all.
+  if @marked is none and last == 0 { return tail.is_empty() }
+  last >= (@marked else 0) and journal.is_unfinished(tail)
 }
 
 fn Store.replay(edit self, line: [u8]) {

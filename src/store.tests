@@ -57,6 +57,7 @@ test "a line that was cut short is ignored, and the next commit replaces it" {
   second_line = (saved.find('\n') else panic("there are two lines")) + 1
   for size in second_line..saved.size {
     io.save("db/journal", concat([saved[..size], List.filled(size % 3, u8(0))]))
+    mark.save("db", 1)
     var store = Store.open("db"), other = Store.open("db")
     expect store.put("vrm", holding("fet", 1), 1) is :committed(2, _)
     other.refresh()
@@ -114,4 +115,48 @@ test "a journal that's replaced under an open store isn't added to" {
   var store = two_commits()
   io.save("db/journal", "")
   expect store.put("vrm", holding("fet", 1), 2) fails Damage.rewritten
+}
+
+test "a file that only has the journal's name is left alone" {
+  io.make_folders("db")
+  io.save("db/journal", "Dear diary")
+  expect Store.open("db") fails Damage.unreadable(1)
+  expect io.read_text("db/journal") == "Dear diary" and io.list_names("db").size == 1
+}
+
+test "a journal that was removed isn't begun again" {
+  _ = two_commits()
+  io.remove("db/journal")
+  expect Store.open("db") fails Damage.unreadable(1)
+}
+
+// The first release doesn't save the mark, and a crash can come just before it's saved.
+test "a mark that's missing or behind loses nothing, and is brought up to date" {
+  _ = two_commits()
+  saved = io.read("db/journal")
+  io.save("db/journal", concat([saved, each("", "dea78899 ")]))
+  if each(true, false) { io.remove("db/last-commit") } else { mark.save("db", each(0, 1)) }
+  expect load("db").versions.last_commit() == 2
+  _ = Store.open("db")
+  expect io.read("db/journal") == saved and io.read_text("db/last-commit") == "2\n"
+}
+
+test "a mark that can't be read is reported" {
+  _ = two_commits()
+  io.save("db/last-commit", each("", "two", "-1", "9223372036854775807"))
+  expect load("db") fails Damage.unreadable_mark
+  expect Store.open("db") fails Damage.unreadable_mark
+}
+
+test "a new store opens after a kill as its mark was saved, and then a power cut" {
+  io.make_folders("db")
+  io.save("db/journal", "")
+  io.save("db/next", "0\n")
+  io.rename("db/next", "db/last-commit", durable: false)
+
+  var store = Store.open("db")
+  Disk.power_loss_after = 1
+  expect store.put("vrm", holding("cap", 4), 0) fails io.Error { .. }
+  Disk.restart(each(0..20))
+  expect load("db").versions.last_commit() == 0
 }
