@@ -65,6 +65,18 @@ test "a line that was cut short is ignored, and the next commit replaces it" {
   }
 }
 
+test "a write that a power cut left with stray bytes in it doesn't lock the store" {
+  _ = two_commits()
+  record = journal.encode(Record { number: 3, commit: commit_of([("vrm", holding("cap", 9))]) })
+  torn = each("{record[..20]}old\nbytes{record[29..]}", "{record}x")
+  io.save("db/journal", concat([io.read("db/journal"), torn]))
+  expect load("db").versions.last_commit() == 2
+
+  var store = Store.open("db")
+  expect store.put("vrm", holding("fet", 1), 2) is :committed(3, _)
+  expect load("db").versions.at("vrm", 3) == holding("fet", 1)
+}
+
 test "a flipped bit anywhere is reported, even in the last commit" {
   _ = two_commits()
   saved = io.read("db/journal")
