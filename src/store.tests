@@ -77,6 +77,25 @@ test "a write that a power cut left with stray bytes in it doesn't lock the stor
   expect load("db").versions.at("vrm", 3) == holding("fet", 1)
 }
 
+test "whatever a power cut leaves of a commit, the store carries on" {
+  var store = two_commits()
+  list = holding("x".repeat(each(1, 2000)), 1)
+  Disk.garbles_torn_writes = true
+  changes = each(0..=16)
+  Disk.power_loss_after = changes
+  is_reported = (store.put("vrm", list, 2) is :committed(3, _)) catch io.Error(_) { false }
+  expect is_reported or changes < 16  // So the cuts cover the whole commit.
+  Disk.restart(each(0..20))
+
+  var reopened = Store.open("db")
+  last = reopened.catalog.versions.last_commit()
+  expect last == 3 or (last == 2 and not is_reported)
+  expect reopened.put("fan", holding("motor", 1), last) is :committed(_, _)
+  versions = load("db").versions
+  expect versions.at("vrm", 2) == holding("cap", 6) and versions.last_commit() == last + 1
+  expect versions.latest("vrm") == if last == 3 { list } else { holding("cap", 6) }
+}
+
 test "a flipped bit anywhere is reported, even in the last commit" {
   _ = two_commits()
   saved = io.read("db/journal")
