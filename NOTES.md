@@ -45,7 +45,6 @@
 - `run` creates a store that's missing, and the other commands don't.
 - A commit that was in progress at a crash, or at an exit with 3, may have been saved. `history` tells.
 - A damaged journal stops every command, and is never repaired. That includes one that ends before
-  the commit that `last-commit` names. After that commit, a last line with no newline is unfinished,
-  and is dropped.
+  the commit that `last-commit` names. Whatever a crash left after that commit is dropped.
 - A store with no `last-commit` is read as far as its journal goes, and `run` gives it one. But its
   journal has to be empty or hold a commit, so that someone else's file of that name isn't erased.

@@ -2,8 +2,7 @@
 //
 //     CHECKSUM {"number":1,"commit":{…}}
 //
-// The newline is the line's seal. It's written only once the rest is on the disk, so a line that
-// has one and can't be read is damage, and never just a write that a crash cut short.
+// The newline is the line's seal. It's written only once the rest is on the disk.
 import crc
 import json { Json }
 import ./parts { Commit, Stamp }

@@ -141,7 +141,7 @@ fn Store.take_turn(edit self) -> io.Appender {
   // Whoever saved the mark may have been killed before its name was on the disk.
   if @marked != known_mark { io.sync(@folder) }
 
-  // A crash may have left an unsealed line. If that stayed under our bookmark, another process
+  // A crash may have left part of a commit. If that stayed under our bookmark, another process
   // would seem to rewrite the journal by replacing it.
   if turn.size > @end { turn.cut_to(@end) }
   @update_mark()
@@ -159,7 +159,7 @@ fn Store.update_mark(edit self) {
 fn Store.read_new_commits(edit self, file: io.File) {
   @marked = mark.load(@folder) catch mark.Unreadable(_) { fail Damage.unreadable_mark }
   start = @end
-  var line = List<u8>()
+  var line = List<u8>(), has_leftovers = false
   file.read_with(at: start, chunk => {
     invariant @catalog.extends(old @catalog)
 
@@ -168,7 +168,14 @@ fn Store.read_new_commits(edit self, file: io.File) {
       invariant @catalog.extends(old @catalog)
 
       line.extend(ending)
-      @replay(line)
+      if @is_leftover(line) {
+        has_leftovers = true
+      } else if has_leftovers {
+        fail Damage.unreadable(@next_number())
+      } else {
+        @replay(line)
+      }
+
       line.clear()
       rest = after
     }
@@ -183,9 +190,16 @@ fn Store.read_new_commits(edit self, file: io.File) {
   if @end > start { file.sync() }
 }
 
-// Whether no commit is lost by dropping `tail`, which is all that follows those that were replayed.
+// Whether the line is what's left of a commit that never finished. After a power cut, that can hold
+// any bytes, including seals.
+fn Store.is_leftover(self, line: [u8]) -> Bool {
+  @marked == @catalog.versions.last_commit() and journal.decode(line) is none
+}
+
+// Whether no commit is lost by dropping `tail`, which follows the last seal.
 fn Store.can_end_with(self, tail: [u8]) -> Bool {
   last = @catalog.versions.last_commit()
+  if @marked == last { return true }
 
   // With no mark and no commit, nothing shows that this file is a store's journal at all.
   if @marked is none and last == 0 { return tail.is_empty() }

@@ -172,6 +172,13 @@ test "a mark that's missing or behind loses nothing, and is brought up to date" 
   expect io.read("db/journal") == saved and io.read_text("db/last-commit") == "2\n"
 }
 
+test "damage past the mark is reported, if there's a commit after it" {
+  _ = two_commits()
+  mark.save("db", 0)
+  io.save("db/journal", concat([each("x", "x\n"), io.read("db/journal")]))
+  expect Store.open("db") fails Damage.unreadable(1)
+}
+
 test "a mark that can't be read is reported" {
   _ = two_commits()
   io.save("db/last-commit", each("", "two", "-1", "9223372036854775807"))
