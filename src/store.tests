@@ -96,6 +96,15 @@ test "whatever a power cut leaves of a commit, the store carries on" {
   expect versions.latest("vrm") == if last == 3 { list } else { holding("cap", 6) }
 }
 
+test "a revision that's shown after a failed sync survives a power cut" {
+  var store = two_commits()
+  Disk.failing_changes = [each(1..=3), 0]  // The sync fails, and so does taking the write back.
+  expect store.put("vrm", holding("cap", 9), 2) fails io.Error { .. }
+  shown = load("db").versions.last_commit()
+  Disk.restart(0)
+  expect load("db").versions.last_commit() == shown
+}
+
 test "a flipped bit anywhere is reported, even in the last commit" {
   _ = two_commits()
   saved = io.read("db/journal")
