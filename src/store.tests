@@ -105,6 +105,35 @@ test "a revision that's shown after a failed sync survives a power cut" {
   expect load("db").versions.last_commit() == shown
 }
 
+// A third commit that takes the journal to this size.
+fn filling_journal_to(size: Size) -> PartsList {
+  var trial = Store.open("trial")
+  _ = trial.put("vrm", holding("", 1), 0)
+  holding("x".repeat(size - io.read("db/journal").size - io.read("trial/journal").size), 1)
+}
+
+test "whichever two changes fail, nothing that's then shown or committed is lost" {
+  var store = two_commits()
+
+  // A failed sync loses whole blocks of 4,096 bytes, so it matters where the commit ends.
+  list = filling_journal_to(each(1000, 4096, 4097))
+  changes = each(0..=12)
+  Disk.failing_changes = [changes, each(0..3)]
+  is_reported = (store.put("vrm", list, 2) is :committed(3, _)) catch io.Error(_) { false }
+  expect is_reported or changes < 12  // So the failures cover the whole commit.
+  Disk.failing_changes = []
+
+  if each(false, true) {
+    var next = Store.open("db")
+    expect next.put("fan", holding("motor", 1), 2) is :committed(_, _)
+  }
+
+  shown = load("db")
+  expect not is_reported or shown.versions.latest("vrm") == list
+  Disk.restart(each(0..3))
+  expect load("db") == shown
+}
+
 test "a flipped bit anywhere is reported, even in the last commit" {
   _ = two_commits()
   saved = io.read("db/journal")
