@@ -48,3 +48,4 @@
   the commit that `last-commit` names. Whatever a crash left after that commit is dropped.
 - A store with no `last-commit` is read as far as its journal goes, and `run` gives it one. But its
   journal has to be empty or hold a commit, so that someone else's file of that name isn't erased.
+- The first release's stores can be used as they are. It can't read one that this build has committed to.

@@ -62,9 +62,9 @@ The exit code is 1 if a commit was refused, 2 for a mistake in the script or on 
 Every command replays it into memory, so time and memory grow with the store's history. With 1,000
 boards and 5 million revisions, a command took 0.5 s and 150 MB.
 
-`STORE/last-commit` has the number of the last commit, so that a journal which has lost its end is
-reported as damaged. To copy a store that's in use, copy that file first. To carry on from a shorter
-journal, such as a backup, remove it. The lost revisions' numbers will then be used again.
+A line is committed once its number is saved in `STORE/last-commit`. So a journal that has lost its
+end is reported as damaged. Back up the two files together, while nobody is committing. To carry on
+from a journal alone, remove `last-commit`. The numbers of any lost revisions will then be used again.
 
 ## What's proved
 

@@ -1,16 +1,17 @@
 // The format of the store's file, which has one line for each commit:
 //
-//     CHECKSUM {"number":1,"commit":{…}}
+//     CHECKSUM {"number":1,"commit":{…},"needs_mark":true}
 //
-// The newline is the line's seal. It's written only once the rest is on the disk.
+// The newline is the line's seal.
 import crc
 import json { Json }
 import ./parts { Commit, Stamp }
 
 pub const seal: u8 = '\n'
 
-// The number shows up a line that was lost, repeated or moved.
-pub data Record { number: Stamp, commit: Commit }
+// The number shows up a line that was lost, repeated or moved. A record with `needs_mark` is only
+// committed once the mark has reached it. The first release's were committed by their seals.
+pub data Record { number: Stamp, commit: Commit, needs_mark: Bool = false }
 
 Record is Json { is_saved = true }
 
@@ -30,11 +31,12 @@ pub proof fn a_record_reads_back(record: Record) {
   claim decode(encode(record)) is some(found) and found == record
 }
 
-// Whether a crash can have left this after the last seal. A seal that didn't reach the disk is
-// missing or zero, so a whole record followed by any other byte is a commit with a damaged seal.
+// Whether a crash of the first release can have left this after the last seal. A seal that didn't
+// reach the disk is taken to be missing or zero, so a whole record followed by any other byte is a
+// commit with a damaged seal.
 pub fn is_unfinished(tail: [u8]) -> Bool {
   last = tail.last() else return true
   last == 0 or decode(tail[..tail.size - 1]) is none
 }
 
-fn checksum(body: [u8]) -> Text { Int(crc.crc32c(0, body)).hex(8) }
+pub fn checksum(body: [u8]) -> Text { Int(crc.crc32c(0, body)).hex(8) }

@@ -1,20 +1,29 @@
-// The file beside the journal that has the number of its last commit. The journal alone can't show
-// that its end is gone, since what's left reads as an older store.
-//
-// The mark is saved once the commit is on the disk, so it may be behind, but it's never ahead. A
-// store from the first release has none.
+// The file beside the journal that has the number of the last commit. Saving it is what commits a
+// record, because the journal can't vouch for its own end: one that has been cut short reads as an
+// older store, and a line whose sync failed still reads back, though it will never reach the disk.
 import io
+import ./journal
 import ./parts { Stamp }
 
 pub type Unreadable {}
 
+// A store from the first release has no mark.
 pub fn load(folder: Path) -> Stamp? {
   saved = io.read(path_in(folder)) catch io.Error { reason: :missing, .. } { return none }
-  number = saved.trim().parse_digits(10) else fail Unreadable {}
-  stamp = Stamp.of(number) else fail Unreadable {}
+  stamp = decode(saved) else fail Unreadable {}
   stamp
 }
 
-pub fn save(folder: Path, last_commit: Stamp) { io.save(path_in(folder), "{last_commit}\n") }
+pub fn save(folder: Path, last_commit: Stamp) { io.save(path_in(folder), encode(last_commit)) }
 
 fn path_in(folder: Path) -> Path { "{folder}/last-commit" }
+
+fn encode(stamp: Stamp) -> Text {
+  digits = "{stamp}"
+  "{digits} {journal.checksum(digits)}\n"
+}
+
+fn decode(saved: [u8]) -> Stamp? {
+  stamp = try Stamp.of(try saved.cut(' ').0.parse_digits(10))
+  if saved == encode(stamp).bytes { stamp } else { none }
+}

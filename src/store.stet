@@ -63,7 +63,6 @@ pub fn Store.commit(edit self, take proposal: Proposal) -> Outcome {
 
   var turn = @take_turn()
   outcome = @decide(edit turn, proposal)
-  @update_mark()
   @bookmark = turn.into_bookmark()
   outcome
 }
@@ -107,6 +106,12 @@ fn Store.decide(edit self, edit turn: io.Appender, take proposal: Proposal) -> O
     turn.synced_size == turn.size and turn.size > old turn.size and @end == turn.size
   }
 
+  // The mark makes it a commit for other processes, so that's saved after the sync, and before the
+  // report.
+  claim before io.Appender.add(_, _) { not io.Appender.sync called }
+  claim before mark.save(_, _) { io.Appender.sync returned _ }
+  claim if succeeds and result is :committed(number, _) { mark.save(_, number) returned _ }
+
   if conflicts.is_stale(@catalog, proposal) {
     return :refused(conflicts.explain(@catalog, proposal))
   }
@@ -115,48 +120,36 @@ fn Store.decide(edit self, edit turn: io.Appender, take proposal: Proposal) -> O
   integrity.check(@catalog, proposal.commit) catch flaw { return :invalid(flaw) }
 
   number = @next_number()
-  record = Record { number, commit: proposal.commit }
-  append(edit turn, record)
-  @end = turn.size
-  :committed(number, @catalog.add(record.commit))
-}
-
-fn append(edit turn: io.Appender, record: Record) {
-  // The seal isn't written until the line is on the disk.
-  claim before io.Appender.add(log, _) { not io.Appender.add called or log.synced_size == log.size }
-
+  record = Record { number, commit: proposal.commit, needs_mark: true }
   turn.add(journal.encode(record))
-  turn.sync()
   turn.add([journal.seal])
   turn.sync()
+  @save_mark(number)
+  @end = turn.size
+  :committed(number, @catalog.add(record.commit))
 }
 
 // Locks the journal, and catches up with it.
 fn Store.take_turn(edit self) -> io.Appender {
   var turn = io.open_appender(@journal_path(), @bookmark.take())
   if turn.change is :other and @end > 0 { fail Damage.rewritten }
-  known_mark = @marked
   @read_new_commits(turn.file)
-
-  // Whoever saved the mark may have been killed before its name was on the disk.
-  if @marked != known_mark { io.sync(@folder) }
 
   // A crash may have left part of a commit. If that stayed under our bookmark, another process
   // would seem to rewrite the journal by replacing it.
   if turn.size > @end { turn.cut_to(@end) }
-  @update_mark()
+  last = @catalog.versions.last_commit()
+  if @marked != last { @save_mark(last) }
   turn
 }
 
-fn Store.update_mark(edit self) {
-  last = @catalog.versions.last_commit()
-  if @marked == last { return }
-
-  mark.save(@folder, last)
-  @marked = last
+fn Store.save_mark(edit self, number: Stamp) {
+  mark.save(@folder, number)
+  @marked = number
 }
 
 fn Store.read_new_commits(edit self, file: io.File) {
+  known_mark = @marked
   @marked = mark.load(@folder) catch mark.Unreadable(_) { fail Damage.unreadable_mark }
   start = @end
   var line = List<u8>(), has_leftovers = false
@@ -188,12 +181,16 @@ fn Store.read_new_commits(edit self, file: io.File) {
   // A writer may have been killed before its last sync. A revision mustn't be shown, or built on,
   // while a power cut could still take it back.
   if @end > start { file.sync() }
+  if @marked != known_mark { io.sync(@folder) }
 }
 
 // Whether the line is what's left of a commit that never finished. After a power cut, that can hold
 // any bytes, including seals.
 fn Store.is_leftover(self, line: [u8]) -> Bool {
-  @marked == @catalog.versions.last_commit() and journal.decode(line) is none
+  if @marked != @catalog.versions.last_commit() { return false }
+
+  record = journal.decode(line) else return true
+  record.needs_mark and record.number == @next_number()
 }
 
 // Whether no commit is lost by dropping `tail`, which follows the last seal.

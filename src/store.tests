@@ -55,7 +55,7 @@ test "a line that was cut short is ignored, and the next commit replaces it" {
   _ = two_commits()
   saved = io.read("db/journal")
   second_line = (saved.find('\n') else panic("there are two lines")) + 1
-  for size in second_line..saved.size {
+  for size in second_line..=saved.size {
     io.save("db/journal", concat([saved[..size], List.filled(size % 3, u8(0))]))
     mark.save("db", 1)
     var store = Store.open("db"), other = Store.open("db")
@@ -100,6 +100,7 @@ test "a revision that's shown after a failed sync survives a power cut" {
   var store = two_commits()
   Disk.failing_changes = [each(1..=3), 0]  // The sync fails, and so does taking the write back.
   expect store.put("vrm", holding("cap", 9), 2) fails io.Error { .. }
+  Disk.failing_changes = []
   shown = load("db").versions.last_commit()
   Disk.restart(0)
   expect load("db").versions.last_commit() == shown
@@ -137,6 +138,7 @@ test "whichever two changes fail, nothing that's then shown or committed is lost
 test "a flipped bit anywhere is reported, even in the last commit" {
   _ = two_commits()
   saved = io.read("db/journal")
+  if each(false, true) { io.remove("db/last-commit") }
   bit = u8(1) << each(0..8)
   for at in 0..saved.size {
     var damaged = copy saved
@@ -199,27 +201,36 @@ test "a journal that was removed isn't begun again" {
   expect Store.open("db") fails Damage.unreadable(1)
 }
 
-// The first release doesn't save the mark, and a crash can come just before it's saved.
-test "a mark that's missing or behind loses nothing, and is brought up to date" {
-  _ = two_commits()
-  saved = io.read("db/journal")
-  io.save("db/journal", concat([saved, each("", "dea78899 ")]))
-  if each(true, false) { io.remove("db/last-commit") } else { mark.save("db", each(0, 1)) }
+test "the first release's commits count, though it saves no mark" {
+  saved = first_release.join("\n") + "\n"
+  io.make_folders("db")
+  io.save("db/journal", saved + each("", "dea78899 "))
+  if each(true, false) { mark.save("db", each(0, 1)) }
   expect load("db").versions.last_commit() == 2
-  _ = Store.open("db")
-  expect io.read("db/journal") == saved and io.read_text("db/last-commit") == "2\n"
+
+  var store = Store.open("db")
+  expect io.read_text("db/journal") == saved and io.read_text("db/last-commit") == "2 83a56a17\n"
+  expect store.put("vrm", holding("cap", 9), 2) is :committed(3, _)
+  expect load("db") == store.catalog
 }
 
-test "damage past the mark is reported, if there's a commit after it" {
+test "a store whose mark was removed is read as far as its journal goes" {
+  store = two_commits()
+  io.remove("db/last-commit")
+  expect load("db") == store.catalog and Store.open("db").catalog == store.catalog
+  expect mark.load("db") == 2
+}
+
+test "what's past the mark isn't dropped, if there's a commit after it" {
   _ = two_commits()
   mark.save("db", 0)
-  io.save("db/journal", concat([each("x", "x\n"), io.read("db/journal")]))
+  io.save("db/journal", concat([each("", "x", "x\n"), io.read("db/journal")]))
   expect Store.open("db") fails Damage.unreadable(1)
 }
 
 test "a mark that can't be read is reported" {
   _ = two_commits()
-  io.save("db/last-commit", each("", "two", "-1", "9223372036854775807"))
+  io.save("db/last-commit", each("", "two", "-1", "9223372036854775807", "1 83a56a17\n"))
   expect load("db") fails Damage.unreadable_mark
   expect Store.open("db") fails Damage.unreadable_mark
 }
@@ -227,7 +238,8 @@ test "a mark that can't be read is reported" {
 test "a new store opens after a kill as its mark was saved, and then a power cut" {
   io.make_folders("db")
   io.save("db/journal", "")
-  io.save("db/next", "0\n")
+  mark.save("db", 0)
+  io.rename("db/last-commit", "db/next")
   io.rename("db/next", "db/last-commit", durable: false)
 
   var store = Store.open("db")
