@@ -1,9 +1,13 @@
 #!/bin/sh
-# Runs a wide store and a deep one through each command. Set SCALE to multiply their sizes.
+# Runs large stores of several shapes through each command. SCALE multiplies the first two.
 set -eu
 boards=1000
 edits=$((500 * ${SCALE:-1}))
 depth=$((50000 * ${SCALE:-1}))
+pinned=3000
+
+# For a command that takes a few hundredths of a second. The limit is on CPU time.
+quickly() { (ulimit -t 2; exec "$PROGRAM" "$@"); }
 
 # Half of the boards follow a power section of 100 parts, and half pin it.
 awk -v boards=$boards -v edits=$edits 'BEGIN {
@@ -37,3 +41,16 @@ awk -v depth=$depth 'BEGIN {
 [ "$(tail -n 1 out | tr ' ' '\n' | grep -c '>')" = $depth ]
 [ "$("$PROGRAM" deep expand n0 | grep cap)" = "  cap 7" ]
 [ "$("$PROGRAM" deep list | grep -c @2)" = $((depth + 1)) ]
+
+# Each board is pinned at a commit of its own, and all follow one library, which never changes.
+awk -v size=$pinned 'BEGIN {
+  print "e: create library"
+  for (s = 0; s < size; s++) print "e: subassembly library s" s " 1\ne: part s" s " cap 1"
+  print "e: commit"
+  for (b = 0; b < size; b++) print "e: create b" b "\ne: link b" b " library 1\ne: commit"
+  print "e: create all"
+  for (b = 0; b < size; b++) print "e: link all b" b "@" (b + 2) " 1"
+  print "e: commit"
+}' | "$PROGRAM" pinned run > /dev/null
+
+[ "$(quickly pinned expand all | grep cap)" = "  cap $((pinned * pinned))" ]
