@@ -1,18 +1,18 @@
 // What an expansion means: how many of a part an assembly holds. The definitions here are
 // for proofs, and are kept apart from the code that works the totals out.
+import ./catalog { Catalog }
 import ./parts { PartsList, Stamp }
-import ./versions { Versions }
 
 // The lists as commit `stamp` left them. Drafts stand in for the lists of their names, except
 // beneath a pin.
-pub data Snapshot { versions: read Versions, stamp: Stamp, drafts: read Map<Text, PartsList> }
+pub data Snapshot { catalog: read Catalog, stamp: Stamp, drafts: read Map<Text, PartsList> }
 
 // `pin` is the nearest pin above the list.
 pub spec fn Snapshot.list(self, name: Str, pin: Stamp?) -> PartsList? {
   if pin is some(revision) {
-    @versions.at(name, revision)
+    @catalog.versions.at(name, revision)
   } else {
-    @drafts.get(name) else @versions.at(name, @stamp)
+    @drafts.get(name) else @catalog.versions.at(name, @stamp)
   }
 }
 
@@ -65,9 +65,9 @@ pub proof fn later_commits_are_unread(
   levels: Int,
 ) {
   require earlier.stamp == later.stamp and earlier.drafts.is_empty() and later.drafts.is_empty()
-  require earlier.versions.has_pins_in_past()
-    and later.versions.agrees_with(earlier.versions, earlier.stamp)
-  require (pin else 0) <= earlier.stamp <= earlier.versions.last_commit()
+  require earlier.catalog.versions.has_pins_in_past()
+    and later.catalog.versions.agrees_with(earlier.catalog.versions, earlier.stamp)
+  require (pin else 0) <= earlier.stamp <= earlier.catalog.versions.last_commit()
   decreases levels
   claim later.ends_within(name, pin, levels) == earlier.ends_within(name, pin, levels)
   claim later.amount(part, name, pin, levels) == earlier.amount(part, name, pin, levels)

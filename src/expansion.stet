@@ -2,9 +2,9 @@
 import big { Nat }
 import graph
 import ./amounts { Snapshot }
+import ./catalog { Catalog }
 import ./integrity { Flaw }
 import ./parts { Link, PartsList, Quantity, Stamp }
-import ./versions { Versions }
 
 // Quantities multiply at each level, so a total has no upper bound.
 pub type Totals = Map<Text, Nat>
@@ -37,17 +37,17 @@ pub spec fn counted(totals: Totals, part: Str) -> Int {
 
 // Only drafts can make this fail, by forming a cycle.
 pub fn expand(
-  versions: Versions,
+  catalog: Catalog,
   root: Str,
   stamp: Stamp,
   drafts: Map<Text, PartsList> = Map(),
 ) -> Totals {
-  require drafts.has(root) or versions.at(root, stamp) is not none
+  require drafts.has(root) or catalog.versions.at(root, stamp) is not none
   claim if succeeds {
-    are_totals_of(result, Snapshot { versions, stamp, drafts }, root)
+    are_totals_of(result, Snapshot { catalog, stamp, drafts }, root)
   }
 
-  view = Snapshot { versions, stamp, drafts }
+  view = Snapshot { catalog, stamp, drafts }
   top = Member { name: root, pin: none }
   count_in_order(view, root, top_down(view, top))
 }
@@ -235,10 +235,16 @@ spec fn beneath(
 
 fn contents(view: Snapshot, member: Member) -> read PartsList {
   if member.pin is none and view.drafts.get(member.name) is some(draft) { return draft }
-  view.versions.at(member.name, member.pin else view.stamp) else panic("every link leads to a list")
+  view.catalog.versions.at(member.name, member.pin else view.stamp)
+    else panic("every link leads to a list")
 }
 
 fn children(view: Snapshot, member: Member) -> List<Member> {
+  // A member's pin is one of its own revisions, so no two members stand for the same one.
+  claim every child in result {
+    if child.pin is some(revision) { view.catalog.revisions.lists(child.name, revision) }
+  }
+
   contents(view, member).links.map((name, link) => member.child(name, link))
 }
 

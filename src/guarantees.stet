@@ -68,15 +68,15 @@ pub proof fn a_revision_always_expands_the_same(
 ) {
   require later.extends(earlier) and earlier.revisions.has(name, revision)
   claim later.revisions.has(name, revision)
-  claim if expand(earlier.versions, name, revision) returns first {
-    if expand(later.versions, name, revision) returns second { first == second }
+  claim if expand(earlier, name, revision) returns first {
+    if expand(later, name, revision) returns second { first == second }
   }
 
-  if expand(earlier.versions, name, revision) returns first {
-    if expand(later.versions, name, revision) returns second {
+  if expand(earlier, name, revision) returns first {
+    if expand(later, name, revision) returns second {
       same_totals(
-        Snapshot { versions: earlier.versions, stamp: revision, drafts: Map() },
-        Snapshot { versions: later.versions, stamp: revision, drafts: Map() },
+        Snapshot { catalog: earlier, stamp: revision, drafts: Map() },
+        Snapshot { catalog: later, stamp: revision, drafts: Map() },
         name,
         first,
         second,
@@ -99,8 +99,9 @@ proof fn same_totals(
   second: Totals,
 ) {
   require earlier.stamp == later.stamp and earlier.drafts.is_empty() and later.drafts.is_empty()
-  require earlier.versions.has_pins_in_past() and later.versions.keeps(earlier.versions)
-  require earlier.stamp <= earlier.versions.last_commit()
+  require earlier.catalog.versions.has_pins_in_past()
+    and later.catalog.versions.keeps(earlier.catalog.versions)
+  require earlier.stamp <= earlier.catalog.versions.last_commit()
   require are_totals_of(first, earlier, name) and are_totals_of(second, later, name)
   claim first == second
 

@@ -14,8 +14,8 @@ pub fn list(catalog: Catalog) -> Text {
 pub fn expand(catalog: Catalog, wanted: Reference) -> Text {
   // It expands the revision that's asked for, with no drafts, and prints those totals.
   claim if succeeds {
-    any expansion.expand(versions, root, stamp, drafts) returned totals {
-      identical(versions, catalog.versions)
+    any expansion.expand(source, root, stamp, drafts) returned totals {
+      identical(source, catalog)
         and root == wanted.name
         and drafts.is_empty()
         and stamp == (wanted.revision else catalog.revisions.stamp(root))
@@ -24,7 +24,7 @@ pub fn expand(catalog: Catalog, wanted: Reference) -> Text {
   }
 
   revision = resolve(catalog, wanted)
-  totals = expansion.expand(catalog.versions, wanted.name, revision)
+  totals = expansion.expand(catalog, wanted.name, revision)
   reports.totals("{wanted.name}@{revision}", totals)
 }
 

@@ -74,7 +74,7 @@ fn Runner.review(self, engineer: Str) -> Text {
   }
 
   work = @sessions.get(engineer) else fail OrderError.nothing_open(engineer)
-  totals = expansion.expand(@store.catalog.versions, work.board, work.opened_at, work.drafts)
+  totals = expansion.expand(@store.catalog, work.board, work.opened_at, work.drafts)
   reports.totals("{engineer}: reviewed {work.board}", totals)
 }
 
