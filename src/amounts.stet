@@ -1,6 +1,6 @@
 // What an expansion means: how many of a part an assembly holds. The definitions here are
 // for proofs, and are kept apart from the code that works the totals out.
-import ./catalog { Catalog }
+import ./catalog { Catalog, is_steady }
 import ./parts { PartsList, Stamp }
 
 // The lists as commit `stamp` left them. Drafts stand in for the lists of their names, except
@@ -36,6 +36,64 @@ pub spec fn Snapshot.amount(self, part: Str, name: Str, pin: Stamp?, levels: Int
   (list.parts.get(part) else 0) + list.links.entry_list().sum(link => {
     link.value.quantity * @amount(part, link.key, link.value.pin else pin, levels - 1)
   })
+}
+
+// Whether the list has the same assembly beneath either pin.
+pub spec fn Snapshot.is_alike(self, name: Str, pin: Stamp?, other: Stamp?) -> Bool {
+  every levels: Size {
+    @ends_within(name, pin, levels) == @ends_within(name, other, levels) and every part: Text {
+      @amount(part, name, pin, levels) == @amount(part, name, other, levels)
+    }
+  }
+}
+
+// A list's assembly stays as its revision left it, until the next revision.
+pub proof fn Snapshot.lasts_until_revised(self, name: Str, revision: Stamp, stamp: Stamp) {
+  require revision <= stamp <= @catalog.versions.last_commit()
+  require every number: Stamp {
+    if revision < number <= stamp { not @catalog.revisions.lists(name, number) }
+  }
+
+  decreases stamp
+  claim @is_alike(name, revision, stamp)
+
+  if revision < stamp {
+    @lasts_until_revised(name, revision, stamp - 1)
+    prove every levels: Size {
+      @ends_within(name, stamp, levels) == @ends_within(name, stamp - 1, levels)
+    } by {
+      @skips_commit("", name, stamp, levels)
+    }
+
+    prove every levels: Size {
+      every part: Text {
+        @amount(part, name, stamp, levels) == @amount(part, name, stamp - 1, levels)
+      }
+    } by {
+      @skips_commit(part, name, stamp, levels)
+    }
+  }
+}
+
+proof fn Snapshot.skips_commit(self, part: Str, name: Str, stamp: Stamp, levels: Int) {
+  require 0 < stamp <= @catalog.versions.last_commit() and not @catalog.revisions.lists(name, stamp)
+  decreases levels
+  claim @ends_within(name, stamp, levels) == @ends_within(name, stamp - 1, levels)
+  claim @amount(part, name, stamp, levels) == @amount(part, name, stamp - 1, levels)
+
+  unfold is_steady(@catalog.versions, @catalog.revisions)
+  prove identical(@list(name, stamp), @list(name, stamp - 1))
+
+  if levels > 0 and @list(name, stamp) is some(list) {
+    prove every child, link in list.links {
+      @ends_within(child, link.pin else stamp, levels - 1)
+          == @ends_within(child, link.pin else (stamp - 1), levels - 1)
+        and @amount(part, child, link.pin else stamp, levels - 1)
+          == @amount(part, child, link.pin else (stamp - 1), levels - 1)
+    } by {
+      if link.pin is none { @skips_commit(part, child, stamp, levels - 1) }
+    }
+  }
 }
 
 // Once there are enough levels, it doesn't matter how many.

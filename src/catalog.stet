@@ -44,6 +44,8 @@ pub type Catalog {
   // No list has ever contained itself, or had a link to something that wasn't there.
   claim @versions.has_no_cycles()
   claim has_no_loose_links(@versions, @revisions)
+  // Nothing in an assembly changes between one of its revisions and the next.
+  claim is_steady(@versions, @revisions)
   // Whatever is done to a catalog, the past stays as it was.
   claim every method { @extends(old self) }
 
@@ -66,6 +68,20 @@ spec fn has_no_loose_links(versions: Versions, revisions: Revisions) -> Bool {
           } else {
             versions.at(child, stamp) is not none
           }
+        }
+      }
+    }
+  }
+}
+
+// Whether a commit that didn't revise a list neither edited it, nor revised one that it followed.
+pub spec fn is_steady(versions: Versions, revisions: Revisions) -> Bool {
+  opaque
+  every name: Text {
+    every stamp: Stamp {
+      if 0 < stamp <= versions.last_commit() and not revisions.lists(name, stamp) {
+        identical(versions.at(name, stamp), versions.at(name, stamp - 1)) and every child: Text {
+          if versions.follows(name, child, stamp) { not revisions.lists(child, stamp) }
         }
       }
     }
@@ -143,6 +159,7 @@ pub fn Catalog.add(edit self, commit: Commit) -> ignorable Set<Text> {
   @versions.add(commit)
   @revisions.add(revised, @versions.last_commit())
   proof stays_whole(before, commit, @versions, @revisions)
+  proof stays_steady(before, @versions, @revisions)
   revised
 }
 
@@ -176,4 +193,22 @@ proof fn stays_whole(before: Catalog, commit: Commit, versions: Versions, revisi
       prove not before.versions.would_be_cycle(commit, walk)
     }
   }
+}
+
+proof fn stays_steady(before: Catalog, versions: Versions, revisions: Revisions) {
+  spec last = before.versions.last_commit()
+
+  require versions.keeps(before.versions) and versions.last_commit() == last + 1
+  require revisions.keeps(before.revisions, last)
+  require every name: Text {
+    if not revisions.lists(name, last + 1) {
+      identical(versions.latest(name), before.versions.latest(name)) and every child: Text {
+        if versions.follows(name, child, last + 1) { not revisions.lists(child, last + 1) }
+      }
+    }
+  }
+
+  claim is_steady(versions, revisions)
+
+  unfold is_steady(before.versions, before.revisions)
 }

@@ -9,14 +9,28 @@ import ./parts { Link, PartsList, Quantity, Stamp }
 // Quantities multiply at each level, so a total has no upper bound.
 pub type Totals = Map<Text, Nat>
 
-// A list somewhere in an assembly, with the nearest pin above it. That pin freezes all that's
-// beneath it, so one assembly can hold several revisions of a list.
+// A list somewhere in an assembly, and the revision at which a pin above it has frozen it. So one
+// assembly can hold several revisions of a list.
 data Member { name: Text, pin: Stamp? }
 
 // How many copies of each member have been reached, and have yet to be counted.
 type Copies = Map<Member, Nat>
 
-fn Member.child(self, name: Str, link: Link) -> Member { Member { name, pin: link.pin else @pin } }
+fn Member.child(self, view: Snapshot, name: Str, link: Link) -> Member {
+  claim result.name == name and view.is_alike(name, result.pin, link.pin else @pin)
+
+  pin = link.pin else @pin else return Member { name, pin: none }
+  Member { name, pin: frozen_revision(view, name, pin) }
+}
+
+fn frozen_revision(view: Snapshot, name: Str, pin: Stamp) -> Stamp {
+  require pin <= view.catalog.versions.last_commit()
+  claim view.catalog.revisions.lists(name, result) and view.is_alike(name, result, pin)
+
+  revision = view.catalog.revisions.as_of(name, pin) else panic("every link leads to a list")
+  proof view.lasts_until_revised(name, revision, pin)
+  revision
+}
 
 // Whether these are just the assembly's parts, each with its exact amount.
 pub spec fn are_totals_of(totals: Totals, view: Snapshot, root: Str) -> Bool {
@@ -165,10 +179,16 @@ fn add_children(view: Snapshot, edit copies: Copies, member: Member, list: Parts
   proved require count.value() > 0 and every _, total in copies { total.value() > 0 }
   claim every _, total in copies { total.value() > 0 }
   claim every other, _ in old copies { copies.has(other) }
-  claim every name, link in list.links { copies.has(member.child(name, link)) }
+  claim every name, link in list.links {
+    any other, _ in copies {
+      other.name == name and view.is_alike(name, other.pin, link.pin else member.pin)
+    }
+  }
+
   claim every other, _ in copies {
     (old copies).has(other)
-      or (list.links.get(other.name) is some(link) and other.pin == (link.pin else member.pin))
+      or (list.links.get(other.name) is some(link)
+        and view.is_alike(other.name, other.pin, link.pin else member.pin))
   }
 
   claim every levels: Size {
@@ -189,7 +209,7 @@ fn add_children(view: Snapshot, edit copies: Copies, member: Member, list: Parts
       }
     }
 
-    add_copies(view, edit copies, member.child(name, link), count, link.quantity)
+    add_copies(view, edit copies, member.child(view, name, link), count, link.quantity)
   }
 }
 
@@ -245,7 +265,7 @@ fn children(view: Snapshot, member: Member) -> List<Member> {
     if child.pin is some(revision) { view.catalog.revisions.lists(child.name, revision) }
   }
 
-  contents(view, member).links.map((name, link) => member.child(name, link))
+  contents(view, member).links.map((name, link) => member.child(view, name, link))
 }
 
 // Each member after all of its parents, and only once, however many paths lead to it.
