@@ -5,6 +5,7 @@ boards=1000
 edits=$((500 * ${SCALE:-1}))
 depth=$((50000 * ${SCALE:-1}))
 pinned=3000
+revisions=3000
 
 # For a command that takes a few hundredths of a second. The limit is on CPU time.
 quickly() { (ulimit -t 2; exec "$PROGRAM" "$@"); }
@@ -54,3 +55,13 @@ awk -v size=$pinned 'BEGIN {
 }' | "$PROGRAM" pinned run > /dev/null
 
 [ "$(quickly pinned expand all | grep cap)" = "  cap $((pinned * pinned))" ]
+
+# A board with many parts and links follows one small list through many revisions.
+awk -v revisions=$revisions 'BEGIN {
+  print "e: create board"
+  for (s = 0; s < 20000; s++) print "e: subassembly board s" s " 1\ne: part board p" s " 1"
+  print "e: commit"
+  for (n = 1; n <= revisions; n++) print "e: open s0\ne: part s0 cap " n "\ne: commit"
+}' | "$PROGRAM" busy run > /dev/null
+
+[ "$(quickly busy history board | grep -c 'followed s0$')" = $revisions ]
