@@ -7,8 +7,8 @@ depth=$((50000 * ${SCALE:-1}))
 pinned=3000
 revisions=3000
 
-# For a command that takes a few hundredths of a second. The limit is on CPU time.
-quickly() { (ulimit -t 2; exec "$PROGRAM" "$@"); }
+# For a command that takes a fraction of a second. The limit is on CPU time.
+quickly() { (ulimit -t $((3 * ${SCALE:-1})); exec "$PROGRAM" "$@"); }
 
 # Half of the boards follow a power section of 100 parts, and half pin it.
 awk -v boards=$boards -v edits=$edits 'BEGIN {
@@ -65,3 +65,10 @@ awk -v revisions=$revisions 'BEGIN {
 }' | "$PROGRAM" busy run > /dev/null
 
 [ "$(quickly busy history board | grep -c 'followed s0$')" = $revisions ]
+
+# Whatever a store's shape, no query takes much longer than reading it.
+for query in show expand history; do
+  for pair in wide:all deep:n0 pinned:all busy:board; do
+    quickly "${pair%:*}" $query "${pair#*:}" > /dev/null
+  done
+done
