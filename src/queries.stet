@@ -46,22 +46,40 @@ pub fn show(catalog: Catalog, wanted: Reference) -> Text {
 // The revisions up to the one that's wanted, with who made each, and how it reached this list.
 pub fn history(catalog: Catalog, wanted: Reference) -> Text {
   last = resolve(catalog, wanted)
+  name = wanted.name
+  edits = catalog.versions.edits_after(name, 0).filter(number => number <= last)
   var text = ""
-  for revision in catalog.revisions.of(wanted.name) {
-    if revision > last { break }
-    engineer = catalog.versions.engineer(revision)
-    text.add("{wanted.name}@{revision} by {engineer}: {cause(catalog, wanted.name, revision)}\n")
+  for i, edited in edits {
+    text.add(history_line(catalog, name, edited, if i == 0 { "created" } else { "edited" }))
+    followed = followed_after(catalog, name, edited, edits.get(i + 1) else (last + 1))
+    for revision in followed.keys().sorted() {
+      text.add(history_line(catalog, name, revision, "followed {followed[revision].join(", ")}"))
+    }
   }
 
   text
 }
 
-fn cause(catalog: Catalog, name: Str, revision: Stamp) -> Text {
-  before = catalog.versions.at(name, revision - 1) else return "created"
-  if catalog.versions.at(name, revision) != before { return "edited" }
+fn history_line(catalog: Catalog, name: Str, revision: Stamp, cause: Str) -> Text {
+  "{name}@{revision} by {catalog.versions.engineer(revision)}: {cause}\n"
+}
 
-  revised = before.followed().filter(child => catalog.revisions.has(child, revision))
-  "followed {revised.sorted().join(", ")}"
+// The revisions between one edit of a list and the next, each with the children that carried it up.
+fn followed_after(
+  catalog: Catalog,
+  name: Str,
+  edited: Stamp,
+  next: Stamp,
+) -> Map<Stamp, List<Text>> {
+  contents = catalog.versions.at(name, edited) else panic("a revision has contents")
+  var children = Map<Stamp, List<Text>>()
+  for child in contents.followed().sorted() {
+    for revision in catalog.revisions.between(child, edited, next) {
+      children.get_or_insert(revision, []).push(child)
+    }
+  }
+
+  children
 }
 
 fn resolve(catalog: Catalog, wanted: Reference) -> Stamp {

@@ -52,6 +52,13 @@ pub fn Revisions.as_of(self, name: Str, stamp: Stamp) -> Stamp? {
   numbers[..numbers.partition_point(number => number <= stamp)].last()
 }
 
+// The revisions that are later than `first` and earlier than `last`.
+pub fn Revisions.between(self, name: Str, first: Stamp, last: Stamp) -> [Stamp] {
+  numbers = @of(name)
+  later = numbers[numbers.partition_point(number => number <= first)..]
+  later[..later.partition_point(number => number < last)]
+}
+
 pub fn Revisions.has(self, name: Str, revision: Stamp) -> Bool {
   claim result == @lists(name, revision)
 
