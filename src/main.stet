@@ -10,6 +10,7 @@ import ./runner { OrderError, Runner }
 import ./script { SyntaxError }
 import ./session { EditError }
 import ./store { Damage, Store }
+import ./mark
 
 // Keeps versioned parts lists in the folder STORE, and validates edits by whole assembly.
 data Options { folder: cli.File, command: Command }
@@ -26,6 +27,10 @@ Options is cli.Cli { folder as "STORE", command as "COMMAND" }
 // A commit only gets into the journal by being judged, and into a catalog that way or by a replay.
 claim never uses io.Appender.add except [Store.decide]
 claim never uses Catalog.add except [Store.decide, Store.replay]
+
+// No other code cuts the journal, or moves the mark.
+claim never uses io.Appender.cut_to except [Store.take_turn]
+claim never uses mark.save except [Store.decide, Store.take_turn]
 
 const refused_code: u8 = 1
 const mistake_code: u8 = 2

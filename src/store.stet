@@ -131,13 +131,18 @@ fn Store.decide(edit self, edit turn: io.Appender, take proposal: Proposal) -> O
 
 // Locks the journal, and catches up with it.
 fn Store.take_turn(edit self) -> io.Appender {
+  // Only what follows the replayed commits is cut off, and only if no damage was found.
+  claim before io.Appender.cut_to(_, size) {
+    last Store.read_new_commits returned end and size == end
+  }
+
   var turn = io.open_appender(@journal_path(), @bookmark.take())
   if turn.change is :other and @end > 0 { fail Damage.rewritten }
-  @read_new_commits(turn.file)
+  end = @read_new_commits(turn.file)
 
   // A crash may have left part of a commit. If that stayed under our bookmark, another process
   // would seem to rewrite the journal by replacing it.
-  if turn.size > @end { turn.cut_to(@end) }
+  if turn.size > end { turn.cut_to(end) }
   last = @catalog.versions.last_commit()
   if @marked != last { @save_mark(last) }
   turn
@@ -148,7 +153,15 @@ fn Store.save_mark(edit self, number: Stamp) {
   @marked = number
 }
 
-fn Store.read_new_commits(edit self, file: io.File) {
+// Returns where the last commit ends.
+fn Store.read_new_commits(edit self, file: io.File) -> ignorable Size {
+  // A journal is only accepted if it has every commit that the mark counts.
+  claim if succeeds {
+    result == @end
+      and last mark.load returned saved
+      and (saved else 0) <= @catalog.versions.last_commit()
+  }
+
   known_mark = @marked
   @marked = mark.load(@folder) catch mark.Unreadable(_) { fail Damage.unreadable_mark }
   start = @end
@@ -182,6 +195,7 @@ fn Store.read_new_commits(edit self, file: io.File) {
   // while a power cut could still take it back.
   if @end > start { file.sync() }
   if @marked != known_mark { io.sync(@folder) }
+  @end
 }
 
 // Whether the line is what's left of a commit that never finished. After a power cut, that can hold
@@ -209,6 +223,7 @@ fn Store.replay(edit self, line: [u8]) {
     journal.decode(line) is some(record)
       and record.number == @catalog.versions.last_commit()
       and @catalog.versions.adds(record.commit, old @catalog.versions)
+      and @end == old @end + line.size + 1
   }
 
   damage = Damage.unreadable(@next_number())
