@@ -4,8 +4,14 @@ import ./amounts { Snapshot, later_commits_are_unread }
 import ./catalog { Catalog }
 import ./conflicts { is_stale }
 import ./expansion { Totals, are_totals_of, counted, expand }
-import ./parts { Proposal, Stamp }
+import ./parts { PartsList, Proposal, Stamp }
 import ./versions { Versions }
+
+// The rules below and the engine both go by `follows`, so a slip in it would change both.
+pub proof fn only_unpinned_links_are_followed(list: PartsList) {
+  claim every child, link in list.links { list.follows(child) == (link.pin is none) }
+  claim every child: Text { list.links.has(child) or not list.follows(child) }
+}
 
 // The opened board, each list in the commit, and each list that one of those would follow.
 spec fn is_relied_on(proposal: Proposal, name: Str) -> Bool {
