@@ -14,9 +14,20 @@ pub fn check(catalog: Catalog, commit: Commit) {
   // Only a commit that has a loose link is said to have one. That a cycle is real is only tested.
   claim if catalog.has_targets(commit) { succeeds or fails :cycle(_) }
 
+  // One that has no new unpinned link is never said to have a cycle.
+  claim if catalog.has_targets(commit) and not has_new_link(catalog, commit) { succeeds }
+
   check_targets(catalog, commit)
   if starts_following(catalog, commit) and find_cycle(catalog, commit) is some(names) {
     fail Flaw.cycle(names)
+  }
+}
+
+spec fn has_new_link(catalog: Catalog, commit: Commit) -> Bool {
+  any name, list in commit.lists {
+    any child: Text {
+      list.follows(child) and not catalog.followers.has(name, child)
+    }
   }
 }
 

@@ -22,6 +22,15 @@ pub fn Runner.play(edit self, step: Step) -> Text {
     other == step.engineer or identical(@sessions.get(other), (old @sessions).get(other))
   }
 
+  // No commit or edit is skipped, and a board is only opened after catching up with the journal.
+  claim if succeeds and step.action is :commit { Runner.commit(_, step.engineer) returned _ }
+  claim if succeeds and step.action is :change(list, change) {
+    Session.apply(_, _, list, change) returned _
+  }
+
+  claim before Session.open(_, _) { Store.refresh returned _ }
+  claim before Session.create(_, _) { Store.refresh returned _ }
+
   // A session starts from the latest commit, and keeps its board and that stamp until it's closed.
   claim if @sessions.get(step.engineer) is some(work) {
     if (old @sessions).get(step.engineer) is some(earlier) {
