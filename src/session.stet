@@ -45,6 +45,47 @@ pub spec fn Session.proposes(self, versions: Versions, proposal: Proposal) -> Bo
   }
 }
 
+spec fn Session.sees(self, catalog: Catalog, name: Str) -> PartsList? {
+  @drafts.get(name) else catalog.versions.at(name, @opened_at)
+}
+
+// Whether `after` is `before` with this edit. Which revision a default pin takes is only tested.
+spec fn Edit.turns(self, before: PartsList, after: PartsList) -> Bool {
+  keeps_parts = every name: Text {
+    (self is :set_part(part, _) | :remove_part(part) and name == part)
+      or after.parts.get(name) == before.parts.get(name)
+  }
+
+  keeps_links = every name: Text {
+    @child() == name or after.links.get(name) == before.links.get(name)
+  }
+
+  keeps_parts and keeps_links and match self {
+    :set_part(part, quantity) => after.parts.get(part) == quantity
+    :remove_part(part) => not after.parts.has(part)
+    :add_subassembly(child, quantity) => after.links.get(child) == Link { quantity }
+    :set_link(child, link) => after.links.get(child) == link
+    :remove_link(child) => not after.links.has(child)
+    :pin(child, revision) => {
+      after.links.get(child) is some(link)
+        and link.quantity == before.links.get(child)?.quantity
+        and link.pin is some(pin)
+        and pin == (revision else pin)
+    }
+    :unpin(child) => {
+      before.links.get(child) is some(link) and after.links.get(child) == Link { ..link, pin: none }
+    }
+  }
+}
+
+spec fn Edit.child(self) -> Text? {
+  match self {
+    :set_part(_, _) | :remove_part(_) => none
+    :add_subassembly(child, _) | :set_link(child, _) | :pin(child, _) => child
+    :remove_link(child) | :unpin(child) => child
+  }
+}
+
 pub fn Session.open(catalog: Catalog, board: Str) -> Session {
   claim if succeeds {
     result.board == board
@@ -77,6 +118,11 @@ pub fn Session.apply(edit self, catalog: Catalog, list: Str, change: Edit) {
     name == list
       or (change is :add_subassembly(child, _) and name == child)
       or identical(@drafts.get(name), (old @drafts).get(name))
+  }
+
+  // Of that list, it changes just the one part or link.
+  claim if succeeds and (old self).sees(catalog, list) is some(before) {
+    @drafts.get(list) is some(after) and change.turns(before, after)
   }
 
   if not @editable.has(list) { fail EditError.not_beneath(list, @board) }
