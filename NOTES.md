@@ -9,6 +9,9 @@
 - **Is "reachable" judged before or after the engineer's own edits?** Here it's both. A list counts
   if it was reachable when the board was opened, and also if the commit edits it or starts to
   follow it.
+- **Should an edit still be committed if the engineer has pinned or unlinked that list?** Here it
+  is, even if the pin came first. So other boards can get a change that `review` didn't show. The
+  alternative is to refuse such an edit or commit.
 
 ## Rules that must always hold
 1. My commit is refused if anything that my opened assembly reaches through unpinned links has
@@ -38,6 +41,7 @@
 - "This shifts" names only boards that are open in the same script, and that the commit revised.
 - A mistake stops the script, and earlier commits stay. Committing a cycle of unpinned links is a
   mistake, and so is ending with a board open. A list may pin its own earlier revision.
+- A script's lines end in LF or CR LF. A CR alone doesn't end a line or a comment.
 - An engineer has one board open at a time in a script.
 - Names are single words, and case matters. A list's name has no `@`. Parts and lists have separate
   names. A list is never deleted or renamed.

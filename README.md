@@ -79,7 +79,9 @@ src/guarantees.stet states SPEC.md's three rules.
   follows one that reached it through unpinned links.
 - A commit only replaces a list that's still as it was when the board was opened.
 - What's judged is the engineer's own session: its board, the commit at which it was opened, and just
-  the drafts that differ from what was opened. What each action does to a draft is only tested.
+  the drafts that differ from what was opened.
+- An action changes just the part or link that it names. Which lists may be edited, and which revision
+  `pin` takes by default, are only tested.
 
 **What a refusal shows**
 - It names at least one list. It names every changed list that the board or an edited list leads to,
@@ -91,25 +93,32 @@ src/guarantees.stet states SPEC.md's three rules.
 **Revisions**
 - A commit revises the lists that it edits and all that follow them, and none that reaches those only
   through a pin or not at all. No earlier commit gains or loses a revision, or changes its contents.
+- Nothing in an assembly changes between one of its revisions and the next.
 - An expansion or a review has exactly the assembly's parts, with the quantities multiplied down its
   links. So a committed revision has the same totals after any later commits. That it always finishes
   with an answer is only tested.
 - No list ever contains itself through unpinned links, or links to a list or revision that isn't
   there. Every commit that's saved or replayed is checked for both, and the check is proved to miss
-  none. That a cycle which it reports is real is only tested.
+  none. It only reports a cycle for a commit with a new unpinned link. That the cycle is real is only
+  tested.
 
 **Saving**
 - A commit that's accepted is added to the journal and to memory just as it was proposed, and is only
-  reported once it's synced. One that's refused, empty or flawed adds nothing to either.
+  reported once it's synced and its number has then been saved. One that's refused, empty or flawed
+  adds nothing to either.
+- A journal with fewer commits than the number that was read from `last-commit` is rejected, and isn't
+  cut. That the number reads back as it was saved is only tested.
 - A record reads back as it was written, and replaying it adds just that commit. Splitting the file
-  into records is only tested, as is all that happens across processes and crashes.
+  into records, and telling those from what a crash left, is only tested. So is all that happens across
+  processes and crashes.
 
 The proofs rely on what Stet's libraries claim of graphs, big numbers, JSON and files.
 
 ## What's checked at run time
 
 - An expansion panics if it meets the lists in an order that would leave some uncounted.
-- Each line of the journal has its checksum and its number checked as it's replayed.
+- Each line of the journal has its checksum and its number checked as it's replayed. `last-commit`
+  has a checksum too.
 
 ## What's only tested
 
@@ -117,5 +126,7 @@ The proofs rely on what Stet's libraries claim of graphs, big numbers, JSON and 
   Their reviews, commits and refusals are compared with a plain model, and so are `list`, `show`, `expand` and
   `history` of every revision.
 - Saving, replaying and locking are tested under simulated kills, power cuts and disk failures, with
-  real processes that race, and on a journal that the first release wrote.
+  real processes that race, and on a journal that the first release wrote. Journals are also cut short
+  and overwritten at random.
+- Each query has a time limit on large stores of four shapes.
 - Parsing, the wording of errors and the exit codes have example tests.
