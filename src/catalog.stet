@@ -209,6 +209,4 @@ proof fn stays_steady(before: Catalog, versions: Versions, revisions: Revisions)
   }
 
   claim is_steady(versions, revisions)
-
-  unfold is_steady(before.versions, before.revisions)
 }
