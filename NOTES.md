@@ -1,14 +1,6 @@
 # Notes
 
 ## Open questions
-- **Does a board get a new revision when a subassembly that it follows changes?** Here it does.
-  That's how a link can follow the latest while each board revision keeps its parts for good.
-- **May an engineer edit a list that the board reaches only through a pinned link?** SPEC.md says
-  "any of the parts lists beneath it", but a pinned revision can't change, and the board's stamp
-  wouldn't cover an edit of the latest one. Here the engineer has to unpin it, or open it, first.
-- **Is "reachable" judged before or after the engineer's own edits?** Here it's both. A list counts
-  if it was reachable when the board was opened, and also if the commit edits it or starts to
-  follow it.
 - **Should an edit still be committed if the engineer has pinned or unlinked that list?** Here it
   is, even if the pin came first. So other boards can get a change that `review` didn't show. The
   alternative is to refuse such an edit or commit.
@@ -25,6 +17,11 @@
 6. No assembly contains itself, or links to something that isn't there.
 
 ## Other rules
+- A board gets a new revision when a list that it follows changes.
+- A list that the opened board reaches only through a pin can't be edited until it's unpinned, or
+  opened itself.
+- For conflicts, "reachable" is judged both before and after the engineer's edits. A list counts if
+  it was reachable when the board was opened, and also if the commit edits it or starts to follow it.
 - A pin freezes everything beneath it, including the lists that the pinned revision follows.
 - A session can only link to lists that it created, or to lists and revisions that were committed
   before it opened. So a pin never includes the session's own edits.
