@@ -125,6 +125,103 @@ test "a mistake stops the script, and is named with its line" with scenarios {
   })
 }
 
+test "an edit that a pin hid from the review isn't given to other boards" with scenarios {
+  with_boards(() => {
+    outcome = play("""
+      ann: open atlas
+      ann: part vrm cap-10uF 6
+      ann: pin atlas power
+      ann: review
+      ann: commit
+      cy: create later
+      cy: commit
+      """)
+    expect outcome == CommandResult {
+      exit_code: 2,
+      stdout: "ann: reviewed atlas\n  atx-24pin 1\n  cap-10uF 8\n  mosfet 4\n  socket-am5 1\n",
+      stderr: "assemblies: line 5: atlas no longer follows these edited lists: vrm\n",
+    }
+
+    expect run_command("db list")
+      == printed(["atlas@1", "borealis@2", "legacy@3", "power@1", "vrm@1"])
+  })
+}
+
+test "a commit names each edited list that its board has let go of, and saves nothing"
+    with scenarios {
+  (actions, names) = each(
+    ("pin atlas power; part vrm cap-10uF 6", "vrm"),
+    ("unlink atlas power; remove vrm mosfet; part power fuse 1", "power, vrm"),
+    ("subassembly atlas typo 1; unlink atlas typo", "typo"),
+    // The links end up as they began.
+    ("link atlas legacy 1; part legacy led 1; unlink atlas legacy", "legacy"),
+    // An edited list follows these two, but the board doesn't. `list` puts a@1 before a-b@1.
+    ("subassembly vrm a-b 1; subassembly vrm a 1; pin power vrm", "a, a-b, vrm"),
+  )
+  lines = ("open atlas; {actions}; commit").split_text("; ").map(action => "ann: {action}")
+  with_boards(() => {
+    saved = read_file("db/journal")
+    expect play(lines.join("\n"))
+      == failed(2, "line {lines.size}: atlas no longer follows these edited lists: {names}")
+    expect read_file("db/journal") == saved
+  })
+}
+
+test "any path at the commit will do, and edits that cancel out need none" with scenarios {
+  with_boards(() => {
+    outcome = play("""
+      ann: open atlas
+      ann: pin atlas power
+      ann: part vrm cap-10uF 6
+      ann: unpin atlas power
+      ann: commit
+      ann: open atlas
+      ann: part power fuse 1
+      ann: remove power fuse
+      ann: pin atlas power
+      ann: part vrm mosfet 3
+      ann: link atlas vrm 1
+      ann: review
+      ann: commit
+      """)
+    expect outcome == printed([
+      "ann: committed atlas@4 borealis@4 power@4 vrm@4",
+      "ann: reviewed atlas",
+      "  atx-24pin 1",
+      "  cap-10uF 18",
+      "  mosfet 7",
+      "  socket-am5 1",
+      "ann: committed atlas@5 borealis@5 power@5 vrm@5",
+    ])
+  })
+}
+
+test "a conflict or a cycle is reported ahead of a list that was let go of" with scenarios {
+  with_boards(() => {
+    expect play("ann: open atlas\nann: pin atlas power\nann: link vrm power 1\nann: commit")
+      == failed(2, "line 4: vrm would contain itself: vrm -> power -> vrm")
+
+    outcome = play("""
+      ann: open atlas
+      bob: open borealis
+      ann: part vrm cap-10uF 6
+      ann: pin atlas power
+      bob: part power fuse 1
+      bob: commit
+      ann: commit
+      """)
+    expect outcome == printed(
+      [
+        "bob: committed atlas@4 borealis@4 power@4",
+        "  this shifts atlas, which ann has open",
+        "ann: refused, because atlas has shifted",
+        "  atlas -> power: changed by bob in commit 4",
+      ],
+      exit_code: 1,
+    )
+  })
+}
+
 test "a file that's missing or damaged exits with 3" with scenarios {
   with_boards(() => {
     expect run_command("db run x") == failed(3, "\"x\": no such file or folder")

@@ -1,7 +1,7 @@
 import io
 import system { FakeDisk }
 import ./parts { Link, PartsList }
-import ./samples { commit_of, following, holding }
+import ./samples { commit_of, following, holding, pinning }
 
 with Fs, Disk, FileInfo, FileControl = FakeDisk.new()
 
@@ -40,6 +40,27 @@ test "a journal that the first release wrote still reads the same" {
   atlas.links["vrm"] = Link { quantity: 2, pin: 1 }
   expect versions.at("vrm", 1) == holding("cap", 4) and versions.at("atlas", 2) == atlas
   expect versions.engineer(2) == "bob"
+}
+
+// An earlier build wrote this. Its second commit edits vrm and creates typo, and atlas follows
+// neither.
+const unfollowed_edits: List<Text> = [
+  `bcd9636c {"number":1,"commit":{"engineer":"ann","lists":{"atlas":{"parts":{},"links":{"vrm":`
+    + `{"quantity":1}}},"vrm":{"parts":{},"links":{}}}},"needs_mark":true}`,
+  `aed209e9 {"number":2,"commit":{"engineer":"ann","lists":{"vrm":{"parts":{"cap":6},"links":{}},`
+    + `"atlas":{"parts":{},"links":{"vrm":{"quantity":1,"pin":1}}},`
+    + `"typo":{"parts":{},"links":{}}}},"needs_mark":true}`,
+]
+
+test "a saved commit still counts, even if its board didn't follow what it edited" {
+  io.make_folders("db")
+  io.save("db/journal", unfollowed_edits.join("\n") + "\n")
+  mark.save("db", 2)
+  versions = load("db").versions
+  expect versions.at("atlas", 2) == pinning("vrm", 1) and versions.at("vrm", 2) == holding("cap", 6)
+
+  var store = Store.open("db")
+  expect store.put("typo", holding("led", 1), 2) is :committed(3, _)
 }
 
 test "a commit is judged against what other processes saved, and a refused one saves nothing" {
