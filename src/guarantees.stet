@@ -5,7 +5,6 @@ import ./catalog { Catalog }
 import ./conflicts { is_stale }
 import ./expansion { Totals, are_totals_of, counted, expand }
 import ./parts { PartsList, Proposal, Stamp }
-import ./versions { Versions }
 
 // The rules below and the engine both go by `follows`, so a slip in it would change both.
 pub proof fn only_unpinned_links_are_followed(list: PartsList) {
@@ -20,14 +19,9 @@ spec fn is_relied_on(proposal: Proposal, name: Str) -> Bool {
     or any _, list in proposal.commit.lists { list.follows(name) }
 }
 
-// Whether each list had an unpinned link to the next, after that commit.
-spec fn is_unpinned_path(versions: Versions, path: [Text], stamp: Stamp) -> Bool {
-  path.size > 0 and every i in 1..path.size { versions.follows(path[i - 1], path[i], stamp) }
-}
-
 // An edit at the end of any unpinned path, however long, makes the proposal stale.
 pub proof fn a_reachable_change_is_noticed(catalog: Catalog, proposal: Proposal, path: [Text]) {
-  require is_unpinned_path(catalog.versions, path, proposal.opened_at)
+  require catalog.versions.is_unpinned_path(path, proposal.opened_at)
   require is_relied_on(proposal, path[0])
   require catalog.versions.edited_at(path[path.size - 1]) > proposal.opened_at
   claim is_stale(catalog, proposal)
@@ -127,7 +121,7 @@ proof fn same_totals(
 }
 
 proof fn stamp_covers_path(catalog: Catalog, path: [Text], since: Stamp, depth: Int) {
-  require is_unpinned_path(catalog.versions, path, since) and 0 <= depth < path.size
+  require catalog.versions.is_unpinned_path(path, since) and 0 <= depth < path.size
   claim if catalog.revisions.stamp(path[0]) <= since {
     catalog.revisions.stamp(path[depth]) <= since
   }

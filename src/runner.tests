@@ -2,6 +2,7 @@
 import random
 import system { FakeDisk }
 import ./integrity { Flaw }
+import ./messages
 import ./model { Model, Sheet, Use, World, distance, follows, has_cycle, is_path, reach }
 import ./queries
 import ./script { Reference }
@@ -133,6 +134,8 @@ fn Trial.commit(edit self, who: Int, desk: Desk) {
 
   for name in edited { merged[name] = desk.world[name] }
   changed = reviewed.keys().filter(name => not @model.edits(name, desk.opened_at).is_empty())
+  beneath = reach(desk.world, desk.board)
+  unfollowed = edited.filter(name => not beneath.has(name)).sorted()
 
   if not changed.is_empty() {
     @counts.increment("refusal")
@@ -147,6 +150,10 @@ fn Trial.commit(edit self, who: Int, desk: Desk) {
     }
 
     panic("a cycle was accepted: {printed}")
+  } else if not unfollowed.is_empty() {
+    @counts.increment("unfollowed")
+    answer = @say(who, "commit") catch Flaw(flaw) { messages.of_flaw(flaw) }
+    expect answer == "{desk.board} no longer follows these edited lists: {unfollowed.join(", ")}"
   } else {
     @model.worlds.push(merged)
     @model.engineers.push(engineers[who])
@@ -291,4 +298,8 @@ test "a trial has plenty of commits and of refusals, and every kind of step" {
   trial = run_trial(1)
   expect trial.model.now() >= 10 and trial.counts["refusal"] >= 10 and trial.counts.has("shift")
   expect script.Verb.all.filter(verb => not trial.counts.has(verb.name)) == []
+}
+
+test "a trial tries to commit an edit that its board no longer follows" {
+  expect run_trial(2).counts.has("unfollowed")
 }

@@ -101,6 +101,13 @@ fn Store.decide(edit self, edit turn: io.Appender, take proposal: Proposal) -> O
       }
   }
 
+  // It changes or creates no list but those that its board then reaches through unpinned links.
+  claim if succeeds and result is :committed(number, _) {
+    every name, _ in proposal.commit.lists {
+      @catalog.versions.reaches(proposal.board, name, number)
+    }
+  }
+
   // A commit is only reported once all that was written has been synced.
   claim if succeeds and result is :committed(_, _) {
     turn.synced_size == turn.size and turn.size > old turn.size and @end == turn.size

@@ -26,6 +26,18 @@ pub spec fn Versions.follows(self, parent: Str, child: Str, stamp: Stamp) -> Boo
   @at(parent, stamp) is some(list) and list.follows(child)
 }
 
+// Whether each list had an unpinned link to the next, after that commit.
+pub spec fn Versions.is_unpinned_path(self, path: [Text], stamp: Stamp) -> Bool {
+  path.size > 0 and every i in 1..path.size { @follows(path[i - 1], path[i], stamp) }
+}
+
+// Whether `name` is `top`, or a path of unpinned links led from `top` to it after that commit.
+pub spec fn Versions.reaches(self, top: Str, name: Str, stamp: Stamp) -> Bool {
+  any path: List<Text> {
+    path.first() == top and path.last() == name and @is_unpinned_path(path, stamp)
+  }
+}
+
 // Whether `parent` will have an unpinned link to `child`, if this is the next commit.
 pub spec fn Versions.would_follow(self, commit: Commit, parent: Str, child: Str) -> Bool {
   if commit.lists.get(parent) is some(list) {
