@@ -1,9 +1,7 @@
 # Notes
 
 ## Open questions
-- **Should an edit still be committed if the engineer has pinned or unlinked that list?** Here it
-  is, even if the pin came first. So other boards can get a change that `review` didn't show. The
-  alternative is to refuse such an edit or commit.
+None.
 
 ## Rules that must always hold
 1. My commit is refused if anything that my opened assembly reaches through unpinned links has
@@ -15,6 +13,8 @@
    not at all, and a refused one changes nothing.
 5. A refusal shows me each list that changed, and a real path of unpinned links that leads to it.
 6. No assembly contains itself, or links to something that isn't there.
+7. My commit never changes or creates a list that my board, with my edits, doesn't reach through
+   unpinned links. Other boards only get a revision by following what it changed.
 
 ## Other rules
 - A board gets a new revision when a list that it follows changes.
@@ -26,8 +26,12 @@
 - A session can only link to lists that it created, or to lists and revisions that were committed
   before it opened. So a pin never includes the session's own edits.
 - `pin` with no revision leaves a link that's already pinned as it is.
-- A list stays editable for the rest of a session, and its edits are committed, even if the engineer
-  then pins or unlinks it. What it's made to follow after that is editable too.
+- A list stays editable for the rest of a session, even if the engineer then pins or unlinks it.
+  What it's made to follow after that is editable too.
+- A commit is a mistake if it would change or create a list that the board no longer follows, by any
+  path. It saves nothing, and names all such lists, in the order of `list`. A list whose edits cancel
+  out doesn't count. A conflict is reported ahead of this, and so is a cycle.
+- A store that already holds such a commit is read as it was saved.
 - A conflict's path is whole in the lists as they were opened, or whole in them with the engineer's
   edits, and never a mix. It starts at the board if there's such a path, and otherwise at an edited
   list, and it's a shortest one from there. Paths from the board come first, and then the shorter.

@@ -53,6 +53,9 @@ one script, and several processes can use one store at once.
 | `review` | Expands the board as it was opened, with this engineer's edits |
 | `commit`, `abort` | Closes the board, with or without saving |
 
+A commit may only change or create the board, and lists that the board follows once the edits are
+made. Committing an edit that a `pin` or an `unlink` has cut off is a mistake, and saves nothing.
+
 The exit code is 1 if a commit was refused, 2 for a mistake in the script or on the command line, and
 3 if a file can't be read or written, or the store is damaged.
 
@@ -82,6 +85,13 @@ src/guarantees.stet states SPEC.md's three rules.
   the drafts that differ from what was opened.
 - An action changes just the part or link that it names. Which lists may be edited, and which revision
   `pin` takes by default, are only tested.
+
+**Which lists a commit may change**
+- Each list that a new commit changes or creates is its board, or one that the board reaches through
+  unpinned links once the commit is in.
+- The mistake of editing any other list names the edited lists that the board doesn't reach with the
+  engineer's edits, in sorted order, and no others. It's only reported if there are some, and there's
+  no conflict or cycle. That old stores with such commits still open is only tested.
 
 **What a refusal shows**
 - It names at least one list. It names every changed list that the board or an edited list leads to,

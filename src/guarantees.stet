@@ -1,10 +1,12 @@
-// SPEC.md's three rules. Those about conflicts are in terms of links and edits alone, and don't
-// mention the stamps or the index that the engine decides by.
+// SPEC.md's three rules, and which lists a commit may change. Those about conflicts are in terms of
+// links and edits alone, and don't mention the stamps or the index that the engine decides by.
 import ./amounts { Snapshot, later_commits_are_unread }
 import ./catalog { Catalog }
 import ./conflicts { is_stale }
 import ./expansion { Totals, are_totals_of, counted, expand }
 import ./parts { PartsList, Proposal, Stamp }
+import ./trails { View }
+import ./versions { Versions }
 
 // The rules below and the engine both go by `follows`, so a slip in it would change both.
 pub proof fn only_unpinned_links_are_followed(list: PartsList) {
@@ -56,6 +58,31 @@ pub proof fn no_other_change_disturbs(catalog: Catalog, proposal: Proposal, grou
 pub proof fn no_unseen_work_is_overwritten(catalog: Catalog, proposal: Proposal, name: Text) {
   require proposal.commit.lists.has(name) and not is_stale(catalog, proposal)
   claim identical(catalog.versions.latest(name), catalog.versions.at(name, proposal.opened_at))
+}
+
+// What the board follows in the engineer's own view, it reaches once the commit is in, whatever
+// others have committed meanwhile.
+pub proof fn a_followed_list_is_reached(
+  catalog: Catalog,
+  proposal: Proposal,
+  after: Versions,
+  name: Text,
+) {
+  spec drafted = View { versions: catalog.versions, proposal, side: :drafted }
+
+  require not is_stale(catalog, proposal) and after.adds(proposal.commit, catalog.versions)
+  require drafted.reaches(name)
+
+  claim after.reaches(proposal.board, name, after.last_commit())
+
+  prove every path: List<Text> {
+    if path.first() == proposal.board and drafted.has_path(path, name) {
+      after.is_unpinned_path(path, after.last_commit())
+    }
+  } by {
+    drafted_path_is_unshifted(catalog, proposal, path, name)
+    catalog.versions.unedited_is_latest(proposal.opened_at)
+  }
 }
 
 // A committed revision is still there after any later commits, and has the same totals. That each
@@ -128,4 +155,17 @@ proof fn stamp_covers_path(catalog: Catalog, path: [Text], since: Stamp, depth: 
 
   catalog.versions.unedited_is_latest(since)
   if depth > 0 { stamp_covers_path(catalog, path, since, depth - 1) }
+}
+
+proof fn drafted_path_is_unshifted(catalog: Catalog, proposal: Proposal, path: [Text], name: Text) {
+  require View { versions: catalog.versions, proposal, side: :drafted }.has_path(path, name)
+  require path[0] == proposal.board and not is_stale(catalog, proposal)
+  claim every list in path { catalog.revisions.stamp(list) <= proposal.opened_at }
+
+  catalog.versions.unedited_is_latest(proposal.opened_at)
+  if path.size > 1 {
+    drafted_path_is_unshifted(catalog, proposal, path[..path.size - 1], path[path.size - 2])
+    prove catalog.revisions.stamp(path[path.size - 2]) <= proposal.opened_at
+    prove catalog.revisions.stamp(name) <= proposal.opened_at
+  }
 }

@@ -42,6 +42,7 @@ pub fn of_flaw(flaw: Flaw) -> Text {
     :no_list(name) => "there's no list named {name}"
     :no_revision(name, revision) => "there's no revision {name}@{revision}"
     :cycle(names) => "{names[0]} would contain itself: {names.join(" -> ")} -> {names[0]}"
+    :unfollowed(board, lists) => "{board} no longer follows these edited lists: {lists.join(", ")}"
   }
 }
 

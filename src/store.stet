@@ -4,6 +4,7 @@
 import io
 import ./catalog { Catalog }
 import ./conflicts { Conflict }
+import ./guarantees
 import ./integrity
 import ./journal { Record }
 import ./mark
@@ -78,11 +79,20 @@ fn Store.decide(edit self, edit turn: io.Appender, take proposal: Proposal) -> O
     identical(shown, conflicts.explain(old @catalog, proposal))
   }
 
-  // Any other proposal is committed, unless it's empty or integrity.check finds a flaw in it.
+  // Any other proposal is committed, unless it's empty, integrity.check finds a flaw in it, or it
+  // edits a list that its board doesn't follow.
+  spec unfollowed_lists = integrity.unfollowed(old @catalog, old proposal)
   claim if succeeds and not is_stale {
     (result is :unchanged) == proposal.commit.lists.is_empty()
       and (result is :unchanged
-        or (result is :invalid(_)) == integrity.check(old @catalog, proposal.commit) fails)
+        or (result is :invalid(_))
+          == (integrity.check(old @catalog, proposal.commit) fails
+            or not unfollowed_lists.is_empty()))
+  }
+
+  // That mistake names just those lists, and a cycle is reported ahead of it.
+  claim if succeeds and result is :invalid(:unfollowed(board, lists)) {
+    board == proposal.board and lists == unfollowed_lists and (old @catalog).admits(proposal.commit)
   }
 
   claim if is_stale or (succeeds and result is not :committed(_, _)) {
@@ -125,6 +135,8 @@ fn Store.decide(edit self, edit turn: io.Appender, take proposal: Proposal) -> O
 
   if proposal.commit.lists.is_empty() { return :unchanged }
   integrity.check(@catalog, proposal.commit) catch flaw { return :invalid(flaw) }
+  unfollowed = integrity.unfollowed(@catalog, proposal)
+  if not unfollowed.is_empty() { return :invalid(:unfollowed(proposal.board, unfollowed)) }
 
   number = @next_number()
   record = Record { number, commit: proposal.commit, needs_mark: true }
@@ -133,7 +145,14 @@ fn Store.decide(edit self, edit turn: io.Appender, take proposal: Proposal) -> O
   turn.sync()
   @save_mark(number)
   @end = turn.size
-  :committed(number, @catalog.add(record.commit))
+  revised = @catalog.add(record.commit)
+  prove every name, _ in (old proposal).commit.lists {
+    @catalog.versions.reaches((old proposal).board, name, number)
+  } by {
+    guarantees.a_followed_list_is_reached(old @catalog, old proposal, @catalog.versions, name)
+  }
+
+  :committed(number, revised)
 }
 
 // Locks the journal, and catches up with it.

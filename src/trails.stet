@@ -15,6 +15,8 @@ data Step { parent: Text?, depth: Size }
 pub type Trails { pub readonly view: View, pub readonly tops: [Text], steps: Map<Text, Step> }
   claim is_tree(@steps, @view, @tops)
   claim every name, _ in @steps { has_children(@steps, @view, name) }
+  // No path is too long for a List.
+  claim every _, step in @steps { step.depth < @steps.size }
 
 pub spec fn View.follows(self, parent: Str, child: Str) -> Bool {
   if @side is :drafted and @proposal.commit.lists.get(parent) is some(draft) {
@@ -27,6 +29,11 @@ pub spec fn View.follows(self, parent: Str, child: Str) -> Bool {
 // Whether each list follows the next, down to the one that's named.
 pub spec fn View.has_path(self, path: [Text], name: Str) -> Bool {
   path.last() == name and every i in 1..path.size { @follows(path[i - 1], path[i]) }
+}
+
+// Whether this list is the board, or a path leads from the board to it.
+pub spec fn View.reaches(self, name: Str) -> Bool {
+  any path: List<Text> { path.first() == @proposal.board and @has_path(path, name) }
 }
 
 // Whether the tops are at depth 0, and each other list is one below a parent that follows it.
@@ -60,6 +67,7 @@ pub fn Trails.search(view: View, tops: [Text]) -> Trails {
   var level = copy tops, depth: Size = 0
   while not level.is_empty() {
     invariant is_tree(steps, view, tops)
+    invariant every _, step in steps { step.depth < steps.size }
     invariant every name in level { steps.get(name)?.depth == depth }
     invariant every name, step in steps {
       step.depth <= depth and (level.has(name) or has_children(steps, view, name))
@@ -71,7 +79,7 @@ pub fn Trails.search(view: View, tops: [Text]) -> Trails {
       invariant is_tree(steps, view, tops)
       invariant every name in level { steps.get(name)?.depth == depth - 1 }
       invariant every name in next_level { steps.get(name)?.depth == depth }
-      invariant every _, step in steps { step.depth <= depth }
+      invariant every _, step in steps { step.depth <= depth and step.depth < steps.size }
       invariant every name, _ in steps {
         level[done..].has(name) or next_level.has(name) or has_children(steps, view, name)
       }
@@ -86,6 +94,7 @@ pub fn Trails.search(view: View, tops: [Text]) -> Trails {
 }
 
 fn add_new(edit steps: Map<Text, Step>, edit level: List<Text>, names: [Text], step: Step) {
+  claim steps.size > (old steps).size or identical(steps, old steps)
   claim every name: Text {
     if names.has(name) and not (old steps).has(name) {
       steps.get(name) == step and level.has(name)
@@ -148,6 +157,39 @@ pub proof fn Trails.covers(self, path: [Text], name: Text) {
   claim @has(name) and @distance(name) <= path.size
 
   if path.size > 1 { @covers(path[..path.size - 1], path[path.size - 2]) }
+}
+
+// A search from the board finds just the lists that the board reaches.
+pub proof fn Trails.has_what_is_reached(self, name: Text) {
+  require @tops == [@view.proposal.board]
+  claim @has(name) == @view.reaches(name)
+
+  prove every path: List<Text> {
+    if path.first() == @tops[0] and @view.has_path(path, name) { @has(name) }
+  } by {
+    @covers(path, name)
+  }
+
+  if @has(name) { @has_path_to(name) }
+}
+
+proof fn Trails.has_path_to(self, name: Text) {
+  require @has(name)
+  claim any path: List<Text> { @leads_to(path, name) }
+  decreases @distance(name)
+
+  if @steps[name].parent is some(parent) {
+    @has_path_to(parent)
+    prove every path: List<Text> {
+      if @leads_to(path, parent) { @leads_to(path + [name], name) }
+    }
+  } else {
+    prove @leads_to([name], name)
+  }
+}
+
+spec fn Trails.leads_to(self, path: [Text], name: Str) -> Bool {
+  @view.has_path(path, name) and @tops.has(path[0]) and path.size == @distance(name)
 }
 
 // Most commits only change parts or quantities, and then one search serves for both sides.

@@ -43,6 +43,18 @@ awk -v depth=$depth 'BEGIN {
 [ "$("$PROGRAM" deep expand n0 | grep cap)" = "  cap 7" ]
 [ "$("$PROGRAM" deep list | grep -c @2)" = $((depth + 1)) ]
 
+# A pin at the top cuts off an edit of every list in the chain, and the mistake names them all.
+code=0
+awk -v depth=$depth 'BEGIN {
+  print "e: open n0"
+  for (n = 1; n <= depth; n++) print "e: part n" n " fuse 1"
+  print "e: pin n0 n1\ne: commit"
+}' | quickly deep run 2> out || code=$?
+
+[ $code = 2 ]
+names=$(seq $depth | sed 's/^/n/' | LC_ALL=C sort | paste -sd , - | sed 's/,/, /g')
+[ "$(cat out)" = "assemblies: line $((depth + 3)): n0 no longer follows these edited lists: $names" ]
+
 # Each board is pinned at a commit of its own, and all follow one library, which never changes.
 awk -v size=$pinned 'BEGIN {
   print "e: create library"
