@@ -222,6 +222,33 @@ test "a conflict or a cycle is reported ahead of a list that was let go of" with
   })
 }
 
+test "a comment doesn't swallow the actions after a CR" with scenarios {
+  scenarios.run(main, autostart: false, () => {
+    expect play("# a new board\rann: create atlas\rann: commit\r")
+      == failed(2, "line 1: the line has a CR inside it")
+
+    outcome = play(
+      "# a new board\r\nann: create atlas\r\nann: commit\r\nann: open atlas\n"
+        + "ann: part atlas fuse 1 # for safety\rann: part atlas fan 2\nann: commit\n"
+    )
+    expect outcome == CommandResult {
+      exit_code: 2,
+      stdout: "ann: committed atlas@1\n",
+      stderr: "assemblies: line 5: the line has a CR inside it\n",
+    }
+
+    expect run_command("db show atlas") == printed(["atlas@1"])
+  })
+}
+
+test "CRs at the end of a line are ignored, even with no LF after them" with scenarios {
+  crs = each("\r", "\r\r\r")
+  scenarios.run(main, autostart: false, () => {
+    expect play("{crs}\n# a new board{crs}\nann: create atlas {crs}\nann: commit{crs}")
+      == printed(["ann: committed atlas@1"])
+  })
+}
+
 test "a file that's missing or damaged exits with 3" with scenarios {
   with_boards(() => {
     expect run_command("db run x") == failed(3, "\"x\": no such file or folder")
