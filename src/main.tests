@@ -249,6 +249,52 @@ test "CRs at the end of a line are ignored, even with no LF after them" with sce
   })
 }
 
+table Content | written: Str         | reviews: Int {
+  blank       | ""                   | 0
+  comment     | "# note"             | 0
+  action      | "ann: review"        | 1
+  commented   | "ann: review # note" | 1
+}
+
+table Ending | written: Str {
+  lf         | "\n"
+  cr_lf      | "\r\n"
+  cr         | "\r"
+  cr_space   | "\r \n"
+}
+
+test "however its lines end, each action is played or its line is reported" (
+  lines: [(Content, Ending); 5],
+) with scenarios {
+  var text = "ann: create atlas\n", reviews = 0
+  for (content, ending) in lines {
+    text.add(content.written + ending.written)
+    reviews += content.reviews
+  }
+
+  text.add("\nann: abort")
+  scenarios.run(main, autostart: false, () => {
+    outcome = play(text)
+    if outcome.exit_code == 0 { expect outcome.stdout.count("reviewed") == reviews }
+
+    var expected = CommandResult { exit_code: 0 }
+    for i, line in text.split('\n').list() {
+      if line.split('\r').list()[1..].any(rest => not rest.is_empty()) {
+        expected = CommandResult {
+          ..failed(2, "line {i + 1}: the line has a CR inside it"),
+          stdout: expected.stdout,
+        }
+
+        break
+      }
+
+      if line.starts_with("ann: review") { expected.stdout.add("ann: reviewed atlas\n") }
+    }
+
+    expect outcome == expected
+  })
+}
+
 test "a file that's missing or damaged exits with 3" with scenarios {
   with_boards(() => {
     expect run_command("db run x") == failed(3, "\"x\": no such file or folder")

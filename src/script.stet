@@ -41,6 +41,9 @@ pub table Verb | usage: Str {
 
 // Returns none for a line that's blank or only a comment.
 pub fn parse_line(line: [u8]) -> Step? {
+  // A CR may have been meant to end the line, so nothing after one is skipped or misread.
+  claim if succeeds { not goes_on_after_cr(line) }
+
   text = line.utf8() else fail SyntaxError.not_text
 
   // Only a whole word starts a comment, since part numbers such as LT3045#PBF have a # in them.
@@ -54,6 +57,12 @@ pub fn parse_line(line: [u8]) -> Step? {
   if engineer.is_empty() { fail SyntaxError.no_engineer }
   verb = Verb.from_name(verb_name) else fail SyntaxError.unknown_verb(verb_name)
   Step { engineer, action: parse_action(verb, words[2..]) }
+}
+
+spec fn goes_on_after_cr(line: [u8]) -> Bool {
+  any cr in 0..line.size {
+    line[cr] == '\r' and any later in cr..line.size { line[later] != '\r' }
+  }
 }
 
 pub fn parse_reference(word: Str) -> Reference {
