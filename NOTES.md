@@ -15,6 +15,7 @@ None.
 6. No assembly contains itself, or links to something that isn't there.
 7. My commit never changes or creates a list that my board, with my edits, doesn't reach through
    unpinned links. Other boards only get a revision by following what it changed.
+8. A CR never makes an action of my script vanish unreported.
 
 ## Other rules
 - A board gets a new revision when a list that it follows changes.
@@ -42,7 +43,9 @@ None.
 - "This shifts" names only boards that are open in the same script, and that the commit revised.
 - A mistake stops the script, and earlier commits stay. Committing a cycle of unpinned links is a
   mistake, and so is ending with a board open. A list may pin its own earlier revision.
-- A script's lines end in LF or CR LF. A CR alone doesn't end a line or a comment.
+- A script's lines end in LF, and are numbered by those. CRs at the end of a line are ignored. A CR
+  with anything else after it on its line, even a space or in a comment, is a mistake. That line does
+  nothing, and the CR is reported ahead of anything else that's wrong with it.
 - An engineer has one board open at a time in a script.
 - Names are single words, and case matters. A list's name has no `@`. Parts and lists have separate
   names. A list is never deleted or renamed.

@@ -40,8 +40,9 @@ prints the latest revision of every list.
 ## Scripts
 
 `assemblies STORE run [SCRIPT]` plays a file, or standard input, a line at a time. A line is
-`ENGINEER: ACTION`, and a word that begins with `#` starts a comment. Engineers can be interleaved in
-one script, and several processes can use one store at once.
+`ENGINEER: ACTION`, and a word that begins with `#` starts a comment. Lines end in LF or CR LF, and a
+CR inside a line is a mistake. Engineers can be interleaved in one script, and several processes can
+use one store at once.
 
 | Action | What it does |
 |-|-|
@@ -122,6 +123,10 @@ src/guarantees.stet states SPEC.md's three rules.
   into records, and telling those from what a crash left, is only tested. So is all that happens across
   processes and crashes.
 
+**Scripts**
+- The parser rejects a line for a CR just when something other than CRs follows one. Splitting a script
+  into lines, and stopping at the mistake, are only tested.
+
 The proofs rely on what Stet's libraries claim of graphs, big numbers, JSON and files.
 
 ## What's checked at run time
@@ -139,4 +144,5 @@ The proofs rely on what Stet's libraries claim of graphs, big numbers, JSON and 
   real processes that race, and on a journal that the first release wrote. Journals are also cut short
   and overwritten at random.
 - Each query has a time limit on large stores of four shapes.
-- Parsing, the wording of errors and the exit codes have example tests.
+- Scripts with random mixes of actions, comments and line ends are run through the command. The rest
+  of parsing, the wording of errors and the exit codes have example tests.

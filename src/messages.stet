@@ -7,6 +7,7 @@ import ./store { Damage }
 
 pub fn of_syntax(error: SyntaxError) -> Text {
   match error {
+    :cr_inside => "the line has a CR inside it"
     :not_text => "the line isn't printable UTF-8"
     :no_engineer => "expected ENGINEER: ACTION"
     :unknown_verb(word) => {

@@ -16,6 +16,7 @@ pub type Action =
 pub data Reference { name: Text, revision: Stamp? }
 
 pub type SyntaxError =
+  | cr_inside
   | not_text
   | no_engineer
   | unknown_verb(Text)
@@ -42,8 +43,9 @@ pub table Verb | usage: Str {
 // Returns none for a line that's blank or only a comment.
 pub fn parse_line(line: [u8]) -> Step? {
   // A CR may have been meant to end the line, so nothing after one is skipped or misread.
-  claim if succeeds { not goes_on_after_cr(line) }
+  claim (fails :cr_inside) == goes_on_after_cr(line)
 
+  if line.trim_end_chars("\r").has('\r') { fail SyntaxError.cr_inside }
   text = line.utf8() else fail SyntaxError.not_text
 
   // Only a whole word starts a comment, since part numbers such as LT3045#PBF have a # in them.

@@ -30,6 +30,11 @@ test "other mistakes are told apart" {
   expect parse_line(concat(["ann: open a", [each(u8(0x1b), u8(0xff))]])) fails :not_text
 }
 
+test "a CR inside a line is reported ahead of any other mistake in it" {
+  expect parse_line(each("\rann: commit", "ann:\rcommit", "ann: solder\r\r#")) fails :cr_inside
+  expect parse_line(concat(["#\r", [u8(0xff)]])) fails :cr_inside
+}
+
 test "no line makes the parser panic" (verb: Verb, rest: List<u8>) {
   _ = parse_line(concat(["ann: {verb.name} ", rest])) catch _ { none }
 }
