@@ -84,7 +84,6 @@ fn starts_following(catalog: Catalog, commit: Commit) -> Bool {
   }
 
   claim every walk: List<Text> { result or not catalog.versions.would_be_cycle(commit, walk) } by {
-    unfold catalog.versions.has_no_cycles()
     prove not catalog.versions.is_cycle(walk, catalog.versions.last_commit())
   }
 

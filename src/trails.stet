@@ -167,7 +167,7 @@ pub proof fn Trails.has_what_is_reached(self, name: Text) {
   prove every path: List<Text> {
     if path.first() == @tops[0] and @view.has_path(path, name) { @has(name) }
   } by {
-    @covers(path, name)
+    @covers(path, name)  // The search misses no path.
   }
 
   if @has(name) { @has_path_to(name) }
