@@ -92,7 +92,10 @@ fn Store.decide(edit self, edit turn: io.Appender, take proposal: Proposal) -> O
 
   // That mistake names just those lists, and a cycle is reported ahead of it.
   claim if succeeds and result is :invalid(:unfollowed(board, lists)) {
-    board == proposal.board and lists == unfollowed_lists and (old @catalog).admits(proposal.commit)
+    board == proposal.board
+      and lists == unfollowed_lists
+      and not lists.is_empty()
+      and (old @catalog).admits(proposal.commit)
   }
 
   claim if is_stale or (succeeds and result is not :committed(_, _)) {
