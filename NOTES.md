@@ -1,11 +1,14 @@
 # Notes
 
 ## Open questions
-None.
+- I create a board, someone else commits one of that name as revision 7, and I say `update 7`. Is
+  that a revision that my board never had? For now it isn't a mistake: the update clashes, and says
+  that the name is taken.
 
 ## Rules that must always hold
 1. My commit is refused if anything that my opened assembly reaches through unpinned links has
-   changed since I opened it. So I never overwrite a change that I haven't seen.
+   changed since the moment at which it counts as opened. So I never overwrite a change that I
+   haven't seen.
 2. A change that my assembly reaches only through pinned links, or not at all, never disturbs it:
    it gets no new revision, and my commit isn't refused.
 3. A committed revision always expands to the same parts and quantities.
@@ -16,8 +19,27 @@ None.
 7. My commit never changes or creates a list that my board, with my edits, doesn't reach through
    unpinned links. Other boards only get a revision by following what it changed.
 8. A CR never makes an action of my script vanish unreported.
+9. An update never loses an edit of mine, or undoes anyone else's.
+10. If a change would refuse my commit, I can only commit over it after an update has shown it to me.
+11. An update that clashes changes nothing.
 
 ## Other rules
+- `open BOARD@REVISION` opens the board at the last moment when that revision was its latest. An
+  update that succeeds moves that moment forward, and "opened" below means the newest such moment.
+- `update REVISION` goes to the moment that `open` would take, even for the revision that's open. A
+  revision that the board never had, or that's older than the open one, is a mistake.
+- An entry is one part or one link, and a link's quantity and pin are one value. An update keeps each
+  entry that I've left different from what was opened, and takes every other from the new moment.
+- An entry clashes if my value and the new moment's differ from what was opened, and from each other.
+  If they agree, it's no longer my edit.
+- A list that I created clashes if its name is taken at the new moment, even by the same contents, and
+  even if I've unlinked it. Only `abort` gets past that.
+- An update shows the lines of a refusal at the new moment. So a list that someone else has only just
+  linked appears as that link, with no line of its own.
+- A cycle, or an edited list that the board no longer follows, doesn't stop an update.
+- A clash leaves the board open and the script going. The exit code is 1, even if it's then settled.
+- `diff` compares the totals of any two revisions, of one list or of two. Its exit code is 0 whether or
+  not they differ.
 - A board gets a new revision when a list that it follows changes.
 - A list that the opened board reaches only through a pin can't be edited until it's unpinned, or
   opened itself.
@@ -28,7 +50,7 @@ None.
   before it opened. So a pin never includes the session's own edits.
 - `pin` with no revision leaves a link that's already pinned as it is.
 - A list stays editable for the rest of a session, even if the engineer then pins or unlinks it.
-  What it's made to follow after that is editable too.
+  What it's made to follow after that, by an edit or by an update, is editable too.
 - A commit is a mistake if it would change or create a list that the board no longer follows, by any
   path. It saves nothing, and names all such lists, in the order of `list`. A list whose edits cancel
   out doesn't count. A conflict is reported ahead of this, and so is a cycle.
