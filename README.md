@@ -47,6 +47,7 @@ use one store at once.
 | Action | What it does |
 |-|-|
 | `create BOARD`, `open BOARD` | Opens a new list, or any existing one |
+| `open BOARD@REVISION` | Opens it as of the last moment when that revision was its latest |
 | `part LIST PART QUANTITY`, `remove LIST PART` | Sets or removes a part, in the board or a list that it follows at any depth |
 | `subassembly LIST NEW QUANTITY` | Creates an empty list, which LIST follows |
 | `link LIST CHILD[@REVISION] QUANTITY`, `unlink LIST CHILD` | Sets or removes a link. It's pinned if it names a revision |

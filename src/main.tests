@@ -106,10 +106,42 @@ test "an engineer reviews their own edits, and nobody else's" with scenarios {
   })
 }
 
+// Bob changes the power section that atlas@1 has, in commit 4.
+const change_power = """
+  bob: open borealis
+  bob: part vrm cap-10uF 6
+  bob: part power fuse 1
+  bob: commit
+  """
+
+test "an old revision is reviewed as it was, and can't be committed over" with scenarios {
+  with_boards(() => {
+    expect play(change_power) == printed(["bob: committed atlas@4 borealis@4 power@4 vrm@4"])
+    expect play("ann: open atlas@1\nann: part vrm mosfet 3\nann: review\nann: commit") == printed(
+      [
+        "ann: reviewed atlas",
+        "  atx-24pin 1",
+        "  cap-10uF 8",
+        "  mosfet 6",
+        "  socket-am5 1",
+        "ann: refused, because atlas has shifted",
+        "  atlas -> power: changed by bob in commit 4",
+        "  atlas -> power -> vrm: changed by bob in commit 4",
+      ],
+      exit_code: 1,
+    )
+
+    // Naming the latest revision opens the store as it is now, with what came after that revision.
+    expect play("cy: open legacy@3\ncy: link legacy vrm@4 1\ncy: commit")
+      == printed(["cy: committed legacy@5"])
+  })
+}
+
 test "a mistake stops the script, and is named with its line" with scenarios {
   (lines, message) = each(
     ("ann: open vrm", "line 2: ann already has atlas open"),
     ("bob: commit", "line 2: bob has no board open"),
+    ("bob: open atlas@2", "line 2: there's no revision atlas@2"),
     ("ann: part vrm", "line 2: expected ENGINEER: part LIST PART QUANTITY"),
     ("ann: part legacy led 1", "line 2: atlas doesn't reach legacy through unpinned links"),
     ("ann: link vrm video 1", "line 2: there's no list named video"),

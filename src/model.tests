@@ -80,6 +80,13 @@ pub fn Model.revisions(self, name: Str, last: Int) -> List<Int> {
   numbers
 }
 
+// The last commit after which this was the list's latest revision.
+pub fn Model.last_moment(self, name: Str, revision: Int) -> Int {
+  var moment = @now()
+  while @revisions(name, moment).last() != revision { moment -= 1 }
+  moment
+}
+
 pub fn Model.total(self, world: World, name: Str, part: Str) -> Int {
   sheet = world[name]
   var total = sheet.parts.get(part) else 0

@@ -52,6 +52,17 @@ pub fn Revisions.as_of(self, name: Str, stamp: Stamp) -> Stamp? {
   numbers[..numbers.partition_point(number => number <= stamp)].last()
 }
 
+// The first revision after that commit.
+pub fn Revisions.next_after(self, name: Str, stamp: Stamp) -> Stamp? {
+  claim if result is some(found) { found > stamp and @lists(name, found) }
+  claim every number: Stamp {
+    if number > stamp and @lists(name, number) { result is some(found) and found <= number }
+  }
+
+  numbers = @of(name)
+  numbers.get(numbers.partition_point(number => number <= stamp))
+}
+
 // The revisions that are later than `first` and earlier than `last`.
 pub fn Revisions.between(self, name: Str, first: Stamp, last: Stamp) -> [Stamp] {
   numbers = @of(name)

@@ -2,7 +2,7 @@
 import ./expansion
 import ./reports
 import ./script { Step }
-import ./session { Session }
+import ./session { Session, is_last_moment }
 import ./store { Store }
 
 pub type Runner {
@@ -28,25 +28,32 @@ pub fn Runner.play(edit self, step: Step) -> Text {
     Session.apply(_, _, list, change) returned _
   }
 
-  claim before Session.open(_, _) { Store.refresh returned _ }
+  claim before Session.open(_, _, _) { Store.refresh returned _ }
   claim before Session.create(_, _) { Store.refresh returned _ }
 
-  // A session starts from the latest commit, and keeps its board and that stamp until it's closed.
+  // A session starts from the moment that's asked for, and keeps its board and that stamp until
+  // it's closed.
   claim if @sessions.get(step.engineer) is some(work) {
     if (old @sessions).get(step.engineer) is some(earlier) {
       work.board == earlier.board and work.opened_at == earlier.opened_at
     } else {
-      step.action is :open(board) | :create(board)
-        and work.board == board
-        and work.opened_at == @store.catalog.versions.last_commit()
+      match step.action {
+        :open(board, revision) => {
+          work.board == board and is_last_moment(@store.catalog, board, revision, work.opened_at)
+        }
+        :create(board) => {
+          work.board == board and work.opened_at == @store.catalog.versions.last_commit()
+        }
+        else => false
+      }
     }
   }
 
   engineer = step.engineer
   match step.action {
-    :open(board) => {
+    :open(board, revision) => {
       @prepare_to_open(engineer)
-      @sessions[engineer] = Session.open(@store.catalog, board)
+      @sessions[engineer] = Session.open(@store.catalog, board, revision)
     }
     :create(board) => {
       @prepare_to_open(engineer)

@@ -38,10 +38,26 @@ fn Trial.any_name(edit self) -> Text { "list{@rng.below(7)}" }
 fn Trial.open(edit self, who: Int) -> Desk {
   @runner_of[who] = @rng.below(@runners.size)
   board = @any_name()
-  var world = @model.worlds[@model.now()]
-  _ = @say(who, if world.has(board) { "open {board}" } else { "create {board}" })
+  revisions = @model.revisions(board, @model.now())
+  var opened_at = @model.now()
+  if revisions.is_empty() {
+    _ = @say(who, "create {board}")
+  } else if @rng.below(4) > 0 {
+    _ = @say(who, "open {board}")
+  } else {
+    number = @rng.below(@model.now() + 2)
+    if not revisions.has(number) {
+      expect @say(who, "open {board}@{number}") fails Flaw.no_revision(_, _)
+    }
+
+    revision = revisions[@rng.below(revisions.size)]
+    _ = @say(who, "open {board}@{revision}")
+    opened_at = @model.last_moment(board, revision)
+  }
+
+  var world = @model.worlds[opened_at]
   if not world.has(board) { world[board] = Sheet {} }
-  Desk { board, opened_at: @model.now(), editable: reach(world, board), world }
+  Desk { board, opened_at, editable: reach(world, board), world }
 }
 
 fn Trial.change(edit self, who: Int, edit desk: Desk) {
@@ -301,5 +317,5 @@ test "a trial has plenty of commits and of refusals, and every kind of step" {
 }
 
 test "a trial tries to commit an edit that its board no longer follows" {
-  expect run_trial(2).counts.has("unfollowed")
+  expect run_trial(3).counts.has("unfollowed")
 }

@@ -5,7 +5,7 @@ import ./session { Edit }
 pub data Step { engineer: Text, action: Action }
 
 pub type Action =
-  | open(board: Text)
+  | open(board: Text, revision: Stamp?)
   | create(board: Text)
   | change(list: Text, Edit)
   | review
@@ -27,7 +27,7 @@ pub type SyntaxError =
 
 pub table Verb | usage: Str {
   create       | "create BOARD"
-  open         | "open BOARD"
+  open         | "open BOARD[@REVISION]"
   part         | "part LIST PART QUANTITY"
   remove       | "remove LIST PART"
   subassembly  | "subassembly LIST NEW QUANTITY"
@@ -79,7 +79,10 @@ pub fn parse_reference(word: Str) -> Reference {
 fn parse_action(verb: Verb, operands: [Str]) -> Action {
   match (verb, operands) {
     (:create, [board]) => :create(parse_name(board))
-    (:open, [board]) => :open(parse_name(board))
+    (:open, [board]) => {
+      Reference { name, revision } = parse_reference(board)
+      :open(name, revision)
+    }
     (:part, [list, part, quantity]) => :change(list, :set_part(part, parse_quantity(quantity)))
     (:remove, [list, part]) => :change(list, :remove_part(part))
     (:subassembly, [list, child, quantity]) => {

@@ -1,7 +1,8 @@
 fn action_of(line: Str) -> Action? { parse_line(line)?.action }
 
 test "a line names an engineer and an action" {
-  expect parse_line(" ann:\topen  atlas ") == Step { engineer: "ann", action: :open("atlas") }
+  expect parse_line(" ann:\topen  atlas ") == Step { engineer: "ann", action: :open("atlas", none) }
+  expect action_of("ann: open atlas@3") == :open("atlas", 3)
   expect action_of("ann: link atlas power@3 2")
     == :change("atlas", :set_link("power", Link { quantity: 2, pin: 3 }))
   expect action_of("ann: pin atlas power") == :change("atlas", :pin("power", none))

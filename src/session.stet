@@ -86,14 +86,29 @@ spec fn Edit.child(self) -> Text? {
   }
 }
 
-pub fn Session.open(catalog: Catalog, board: Str) -> Session {
+// Whether `moment` is the last commit after which that revision was the board's latest. With no
+// revision, it's the store's latest commit.
+pub spec fn is_last_moment(catalog: Catalog, board: Str, revision: Stamp?, moment: Stamp) -> Bool {
+  last = catalog.versions.last_commit()
+  number = revision else return moment == last
+  catalog.revisions.lists(board, number)
+    and number <= moment <= last
+    and (moment == last or catalog.revisions.lists(board, moment + 1))
+    and every later: Stamp {
+      if number < later <= moment { not catalog.revisions.lists(board, later) }
+    }
+}
+
+pub fn Session.open(catalog: Catalog, board: Str, revision: Stamp? = none) -> Session {
   claim if succeeds {
     result.board == board
-      and result.opened_at == catalog.versions.last_commit()
+      and is_last_moment(catalog, board, revision, result.opened_at)
       and result.drafts.is_empty()
   }
 
-  var session = Session.empty(catalog, board)
+  if catalog.versions.latest(board) is none { fail Flaw.no_list(board) }
+
+  var session = Session.empty(board, last_moment(catalog, board, revision))
   session.reach(catalog, board)
   session
 }
@@ -107,7 +122,7 @@ pub fn Session.create(catalog: Catalog, board: Str) -> Session {
       and result.drafts.keys() == [board]
   }
 
-  var session = Session.empty(catalog, board)
+  var session = Session.empty(board, catalog.versions.last_commit())
   session.add_list(catalog, board)
   session
 }
@@ -163,8 +178,8 @@ pub fn Session.into_proposal(take self, catalog: Catalog, engineer: Str) -> Prop
   Proposal { board, opened_at, commit: Commit { engineer, lists } }
 }
 
-fn Session.empty(catalog: Catalog, board: Str) -> Session {
-  Session { board, opened_at: catalog.versions.last_commit(), drafts: Map(), editable: Set() }
+fn Session.empty(board: Str, opened_at: Stamp) -> Session {
+  Session { board, opened_at, drafts: Map(), editable: Set() }
 }
 
 fn Session.add_list(edit self, catalog: Catalog, name: Str) {
@@ -206,6 +221,17 @@ fn Session.set_link(edit self, catalog: Catalog, list: Str, child: Str, link: Li
   }
 
   @draft(catalog, list).links[child] = link
+}
+
+fn last_moment(catalog: Catalog, board: Str, revision: Stamp?) -> Stamp {
+  claim fails == (revision is some(number) and not catalog.revisions.lists(board, number))
+  claim if succeeds { is_last_moment(catalog, board, revision, result) }
+
+  number = revision else return catalog.versions.last_commit()
+  if not catalog.revisions.has(board, number) { fail Flaw.no_revision(board, number) }
+
+  next = catalog.revisions.next_after(board, number) else return catalog.versions.last_commit()
+  next - 1
 }
 
 fn committed(catalog: Catalog, name: Str, stamp: Stamp) -> read PartsList {

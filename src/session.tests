@@ -48,6 +48,17 @@ test "a new list needs a free name, and has no revision to pin" {
   expect changes("audio", [add, ("audio", :pin("amp", none))]) fails EditError.nothing_to_pin("amp")
 }
 
+test "a revision is opened at the last moment when it was the latest" {
+  var catalog = three_boards()
+  catalog.add(commit_of([("audio", holding("codec", 2))]))
+  catalog.add(commit_of([("vrm", holding("cap", 6))]))
+  catalog.add(commit_of([("legacy", holding("led", 1))]))
+  expect [2, 3, 4].map(number => Session.open(catalog, "atlas", number).opened_at) == [2, 3, 5]
+  expect Session.open(catalog, "power", 1).opened_at == 3
+  expect Session.open(catalog, "atlas", each(0, 1, 5, 6)) fails Flaw.no_revision("atlas", _)
+  expect Session.open(catalog, "missing", 1) fails Flaw.no_list("missing")
+}
+
 test "a session doesn't see what's committed after it opens" {
   var catalog = three_boards()
   var session = Session.open(catalog, "borealis")
