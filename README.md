@@ -33,9 +33,13 @@ and ann changes a regulator in the power section:
     legacy@5
       part fan-header 1
       link power@1 1 pinned
+    $ tmp/assemblies data diff borealis@2 borealis
+    borealis@2 -> borealis@4
+      cap-10uF: 16 -> 24
 
 A revision has the number of the commit that made it, and a name alone means the latest. `list`
-prints the latest revision of every list.
+prints the latest revision of every list. `diff` compares the totals of any two revisions, even of
+different lists.
 
 ## Scripts
 

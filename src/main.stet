@@ -16,11 +16,12 @@ import ./mark
 data Options { folder: cli.File, command: Command }
 
 type Command =
-  | run(script: cli.File?)  // play a script of engineers' edits, or standard input
-  | list                    // print the latest revision of each parts list
-  | show(name: Text)        // print the parts and links of NAME, or of NAME@REVISION
-  | expand(name: Text)      // print the total of each part in NAME, or in NAME@REVISION
-  | history(name: Text)     // print the revisions of NAME, and what caused each
+  | run(script: cli.File?)      // play a script of engineers' edits, or standard input
+  | list                        // print the latest revision of each parts list
+  | show(name: Text)            // print the parts and links of NAME, or of NAME@REVISION
+  | expand(name: Text)          // print the total of each part in NAME, or in NAME@REVISION
+  | history(name: Text)         // print the revisions of NAME, and what caused each
+  | diff(old: Text, new: Text)  // print each part whose total differs between two expansions
 
 Options is cli.Cli { folder as "STORE", command as "COMMAND" }
 
@@ -59,6 +60,13 @@ fn perform(folder: Path, command: Command) -> u8 {
     :show(name) => queries.show(store.load(folder), script.parse_reference(name))
     :expand(name) => queries.expand(store.load(folder), script.parse_reference(name))
     :history(name) => queries.history(store.load(folder), script.parse_reference(name))
+    :diff(earlier, later) => {
+      queries.diff(
+        store.load(folder),
+        script.parse_reference(earlier),
+        script.parse_reference(later),
+      )
+    }
   }
 
   io.write_stdout(answer)

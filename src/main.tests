@@ -378,6 +378,49 @@ test "list, show and history" with scenarios {
   })
 }
 
+test "diff shows the totals that differ between any two revisions" with scenarios {
+  with_boards(() => {
+    _ = play(change_power)
+    _ = play("ann: open atlas\nann: part vrm mosfet 3\nann: commit")
+    expect run_command("db diff borealis@2 borealis") == printed([
+      "borealis@2 -> borealis@5",
+      "  cap-10uF: 16 -> 24",
+      "  fuse: none -> 2",
+      "  mosfet: 8 -> 12",
+    ])
+    expect run_command("db diff atlas@1 legacy")
+      == printed(["atlas@1 -> legacy@3", "  socket-am5: 1 -> none"])
+    expect run_command("db diff power@1 legacy") == printed(["power@1 -> legacy@3"])
+  })
+}
+
+test "diff compares totals exactly, at any size" with scenarios {
+  scenarios.run(main, autostart: false, () => {
+    _ = play("""
+      ann: create a
+      ann: subassembly a b 4294967296
+      ann: part b cap 4294967296
+      ann: part b fet 4294967296
+      ann: commit
+      ann: open a
+      ann: part a cap 1
+      ann: commit
+      """)
+    expect run_command("db diff a@1 a")
+      == printed(["a@1 -> a@2", "  cap: 18446744073709551616 -> 18446744073709551617"])
+  })
+}
+
+test "diff fails for either revision as expand would" with scenarios {
+  wanted = each("comet", "atlas@2", "a@")
+  with_boards(() => {
+    failure = run_command("db expand {wanted}")
+    expect failure.exit_code == 2
+    expect run_command("db diff {wanted} atlas") == failure
+    expect run_command("db diff atlas {wanted}") == failure
+  })
+}
+
 test "a query for what isn't there says so" with scenarios {
   with_boards(() => {
     query = each("show", "expand", "history")

@@ -28,6 +28,15 @@ pub fn expand(catalog: Catalog, wanted: Reference) -> Text {
   reports.totals("{wanted.name}@{revision}", totals)
 }
 
+// The parts whose totals differ between two revisions, which needn't be of the same list.
+pub fn diff(catalog: Catalog, first: Reference, second: Reference) -> Text {
+  from = resolve(catalog, first)
+  to = resolve(catalog, second)
+  before = expansion.expand(catalog, first.name, from)
+  after = expansion.expand(catalog, second.name, to)
+  reports.changed_totals("{first.name}@{from} -> {second.name}@{to}", before, after)
+}
+
 // A revision's own parts and links, with the revision that each link leads to.
 pub fn show(catalog: Catalog, wanted: Reference) -> Text {
   revision = resolve(catalog, wanted)

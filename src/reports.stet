@@ -1,5 +1,6 @@
 // What a script prints, and the layout that queries share. Each report ends with a newline.
 import ./conflicts { Conflict }
+import ./entries
 import ./expansion { Totals }
 import ./parts { Stamp }
 import ./versions { Versions }
@@ -26,6 +27,16 @@ pub fn refused(engineer: Str, board: Str, conflicts: [Conflict], versions: Versi
 
 pub fn totals(heading: Str, by_part: Totals) -> Text {
   section(heading, by_part.keys().sorted().map(part => "{part} {by_part[part]}"))
+}
+
+pub fn changed_totals(heading: Str, before: Totals, after: Totals) -> Text {
+  section(heading, entries.differing(before, after).map(part => {
+    "{part}: {total_text(before, part)} -> {total_text(after, part)}"
+  }))
+}
+
+fn total_text(by_part: Totals, part: Str) -> Text {
+  if by_part.get(part) is some(total) { "{total}" } else { "none" }
 }
 
 pub fn section(heading: Str, lines: [Text]) -> Text {

@@ -226,6 +226,23 @@ fn total_lines(model: Model, world: World, name: Str) -> Text {
   lines
 }
 
+fn diff_lines(model: Model, name: Str, number: Int, other: Str) -> Text {
+  var lines = ""
+  for part in part_names {
+    before = model.total(model.worlds[number], name, part)
+    after = model.total(model.worlds[model.now()], other, part)
+    if before != after {
+      lines.add("  {part}: {amount_text(before)} -> {amount_text(after)}\n")
+    }
+  }
+
+  lines
+}
+
+fn amount_text(amount: Int) -> Text {
+  if amount == 0 { "none" } else { "{amount}" }
+}
+
 fn show_lines(model: Model, name: Str, number: Int) -> Text {
   sheet = model.worlds[number][name]
   parts = sheet.parts.map((part, quantity) => "  part {part} {quantity}\n")
@@ -272,6 +289,11 @@ fn check_queries(model: Model) {
         == heading + total_lines(model, model.worlds[number], name)
       expect queries.show(catalog, wanted) == heading + show_lines(model, name, number)
       expect queries.history(catalog, wanted) == history
+
+      other = now.key_at(number % now.size)
+      expect queries.diff(catalog, wanted, Reference { name: other, revision: none })
+        == "{name}@{number} -> {other}@{model.revisions(other, model.now()).last() else 0}\n"
+          + diff_lines(model, name, number, other)
     }
 
     // The latest revision may be an old one, but it has the parts that the list has now.
