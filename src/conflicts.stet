@@ -20,20 +20,20 @@ pub fn is_stale(catalog: Catalog, proposal: Proposal) -> Bool {
 }
 
 // Whether the path is whole in this view, and leads from the board or an edited list to `name`,
-// which someone else has edited since the board was opened.
-pub spec fn leads_to_change(view: View, path: [Text], name: Str) -> Bool {
+// which someone else has edited since the board was opened, in a commit up to `until`.
+pub spec fn leads_to_change(view: View, until: Stamp, path: [Text], name: Str) -> Bool {
   view.has_path(path, name)
     and (path[0] == view.proposal.board or view.proposal.commit.lists.has(path[0]))
-    and view.versions.edited_at(name) > view.proposal.opened_at
+    and view.versions.edited_as_of(name, until) > view.proposal.opened_at
 }
 
 // Whether the conflict shows a real path, on one side of the engineer's edits, to a real change.
-pub spec fn Conflict.is_real(self, versions: Versions, proposal: Proposal) -> Bool {
+pub spec fn Conflict.is_real(self, versions: Versions, proposal: Proposal, until: Stamp) -> Bool {
   @path.last() is some(name)
-    and @commits.last() == versions.edited_at(name)
-    and (every commit in @commits { commit > proposal.opened_at })
+    and @commits.last() == versions.edited_as_of(name, until)
+    and (every commit in @commits { proposal.opened_at < commit <= until })
     and any side: Side {
-      leads_to_change(View { versions, proposal, side }, @path, name)
+      leads_to_change(View { versions, proposal, side }, until, @path, name)
     }
 }
 
@@ -46,19 +46,22 @@ pub spec fn is_as_good(path: [Text], other: [Text], board: Str) -> Bool {
   }
 }
 
-// Every list that makes the proposal stale, each with a shortest path. A path starts at the board,
-// or if there's no such path, at a list that the engineer edited. The board's come first, and then
-// the nearest.
-pub fn explain(catalog: Catalog, proposal: Proposal) -> List<Conflict> {
+// Every list that had made the proposal stale by commit `until`, each with a shortest path. A path
+// starts at the board, or if there's no such path, at a list that the engineer edited. The board's
+// come first, and then the nearest.
+pub fn explain(catalog: Catalog, proposal: Proposal, until: Stamp) -> List<Conflict> {
   // A refusal always has a reason to show.
-  claim if is_stale(catalog, proposal) { not result.is_empty() }
-  claim every conflict in result { conflict.is_real(catalog.versions, proposal) }
+  claim if until == catalog.versions.last_commit() and is_stale(catalog, proposal) {
+    not result.is_empty()
+  }
+
+  claim every conflict in result { conflict.is_real(catalog.versions, proposal, until) }
 
   // Whatever path leads to a change, that list is shown, with a path that's as good.
   claim every side: Side {
     every path: List<Text> {
       every name: Text {
-        if leads_to_change(View { versions: catalog.versions, proposal, side }, path, name) {
+        if leads_to_change(View { versions: catalog.versions, proposal, side }, until, path, name) {
           any conflict in result {
             conflict.path.last() == name and is_as_good(conflict.path, path, proposal.board)
           }
@@ -70,26 +73,27 @@ pub fn explain(catalog: Catalog, proposal: Proposal) -> List<Conflict> {
   opened = View { versions: catalog.versions, proposal, side: :opened }
   drafted = View { ..opened, side: :drafted }
   var best = Map<Text, Conflict>()
-  before = search_side(opened, edit best)
-  after = if drafted.is_relinked() { search_side(drafted, edit best) } else { before }
+  before = search_side(opened, until, edit best)
+  after = if drafted.is_relinked() { search_side(drafted, until, edit best) } else { before }
 
   // If nothing was found, the lists that were looked at are unedited, and only pins lead out of
   // them.
-  proof if best.is_empty() {
+  proof if until == catalog.versions.last_commit() and best.is_empty() {
+    catalog.versions.last_edit_is_as_of_now()
     guarantees.no_other_change_disturbs(catalog, proposal, before.union(after))
   }
 
   prove every side: Side {
     every path: List<Text> {
       every name: Text {
-        if leads_to_change(View { ..opened, side }, path, name) {
+        if leads_to_change(View { ..opened, side }, until, path, name) {
           has_as_good(best, name, path, proposal.board)
         }
       }
     }
   } by {
     cases side
-    prove leads_to_change(opened, path, name) or drafted.is_relinked()
+    prove leads_to_change(opened, until, path, name) or drafted.is_relinked()
   }
 
   in_order(best, proposal.board)
@@ -105,13 +109,19 @@ fn in_order(best: Map<Text, Conflict>, board: Str) -> List<Conflict> {
 }
 
 // Adds the changes that are found on one side. For proofs, it returns the lists that it looked at.
-fn search_side(view: View, edit best: Map<Text, Conflict>) -> ProofOnly<SpecSet<Text>> {
-  proved require are_real(best, view.versions, view.proposal)
-  claim are_real(best, view.versions, view.proposal)
+fn search_side(
+  view: View,
+  until: Stamp,
+  edit best: Map<Text, Conflict>,
+) -> ProofOnly<SpecSet<Text>> {
+  proved require are_real(best, view.versions, view.proposal, until)
+  claim are_real(best, view.versions, view.proposal, until)
   claim improves(best, old best, view.proposal.board)
   claim every path: List<Text> {
     every name: Text {
-      if leads_to_change(view, path, name) { has_as_good(best, name, path, view.proposal.board) }
+      if leads_to_change(view, until, path, name) {
+        has_as_good(best, name, path, view.proposal.board)
+      }
     }
   }
 
@@ -126,7 +136,7 @@ fn search_side(view: View, edit best: Map<Text, Conflict>) -> ProofOnly<SpecSet<
 
   claim every name: Text {
     if result.has(name) and not best.has(name) {
-      view.versions.edited_at(name) <= view.proposal.opened_at
+      view.versions.edited_as_of(name, until) <= view.proposal.opened_at
     }
   }
 
@@ -134,13 +144,15 @@ fn search_side(view: View, edit best: Map<Text, Conflict>) -> ProofOnly<SpecSet<
   beneath = Trails.search(view, board)
   cut_off = view.proposal.commit.lists.keys().filter(name => not beneath.has(name))
   elsewhere = Trails.search(view, cut_off)
-  note_changes(beneath, edit best)
-  note_changes(elsewhere, edit best)
+  note_changes(beneath, until, edit best)
+  note_changes(elsewhere, until, edit best)
   proof beneath.is_closed()
   proof elsewhere.is_closed()
   prove every path: List<Text> {
     every name: Text {
-      if leads_to_change(view, path, name) { has_as_good(best, name, path, view.proposal.board) }
+      if leads_to_change(view, until, path, name) {
+        has_as_good(best, name, path, view.proposal.board)
+      }
     }
   } by {
     if path[0] == view.proposal.board { beneath.covers(path, name) }
@@ -151,30 +163,31 @@ fn search_side(view: View, edit best: Map<Text, Conflict>) -> ProofOnly<SpecSet<
 }
 
 // Keeps the best path so far to each changed list.
-fn note_changes(found: Trails, edit best: Map<Text, Conflict>) {
+fn note_changes(found: Trails, until: Stamp, edit best: Map<Text, Conflict>) {
   spec board = found.view.proposal.board
   proved require every top in found.tops {
     top == board or found.view.proposal.commit.lists.has(top)
   }
 
-  proved require are_real(best, found.view.versions, found.view.proposal)
-  claim are_real(best, found.view.versions, found.view.proposal)
+  proved require are_real(best, found.view.versions, found.view.proposal, until)
+  claim are_real(best, found.view.versions, found.view.proposal, until)
   claim improves(best, old best, board)
   claim every name: Text {
-    if found.has(name) { is_noted(best, found, name) }
+    if found.has(name) { is_noted(best, found, until, name) }
   }
 
   proposal = found.view.proposal
   names = found.names()
   for done, name in names {
-    invariant every other in names[..done] { is_noted(best, found, other) }
+    invariant every other in names[..done] { is_noted(best, found, until, other) }
 
-    commits = found.view.versions.edits_after(name, proposal.opened_at)
+    commits = found.view.versions.edits_after(name, proposal.opened_at, until)
     if commits.is_empty() { continue }
 
     path = found.path_to(name)
     prove leads_to_change(
       View { versions: found.view.versions, proposal, side: found.view.side },
+      until,
       path,
       name,
     )
@@ -187,9 +200,14 @@ fn note_changes(found: Trails, edit best: Map<Text, Conflict>) {
 // Lower is better.
 fn rank(path: [Text], board: Str) -> (Bool, Int) { (path.first() != board, path.size) }
 
-spec fn are_real(best: Map<Text, Conflict>, versions: Versions, proposal: Proposal) -> Bool {
+spec fn are_real(
+  best: Map<Text, Conflict>,
+  versions: Versions,
+  proposal: Proposal,
+  until: Stamp,
+) -> Bool {
   every name, conflict in best {
-    conflict.path.last() == name and conflict.is_real(versions, proposal)
+    conflict.path.last() == name and conflict.is_real(versions, proposal, until)
   }
 }
 
@@ -202,8 +220,8 @@ spec fn improves(best: Map<Text, Conflict>, earlier: Map<Text, Conflict>, board:
 }
 
 // If the list has changed, whether it has a path that's as good as the one that this search found.
-spec fn is_noted(best: Map<Text, Conflict>, found: Trails, name: Str) -> Bool {
-  if found.view.versions.edited_at(name) <= found.view.proposal.opened_at { return true }
+spec fn is_noted(best: Map<Text, Conflict>, found: Trails, until: Stamp, name: Str) -> Bool {
+  if found.view.versions.edited_as_of(name, until) <= found.view.proposal.opened_at { return true }
 
   conflict = best.get(name) else return false
   is_from_board = conflict.path.first() == found.view.proposal.board

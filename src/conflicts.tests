@@ -6,7 +6,7 @@ fn paths(board: Str, mine: [(Text, PartsList)], theirs: [(Text, PartsList)]) -> 
   var catalog = three_boards()
   catalog.add(commit_of(theirs, "bob"))
   proposal = Proposal { board, opened_at: 2, commit: commit_of(mine) }
-  found = explain(catalog, proposal)
+  found = explain(catalog, proposal, 3)
   expect is_stale(catalog, proposal) == not found.is_empty()
   expect found.all(conflict => conflict.commits == [3])
   found.map(conflict => conflict.path.join(">"))
@@ -62,4 +62,15 @@ test "a path that the board doesn't lead to starts at the nearest edited list" {
 
 test "two engineers can't create the same name" {
   expect paths("comet", edits_of(["comet"]), edits_of(["comet"])) == ["comet"]
+}
+
+test "a refusal at an earlier moment leaves out the commits after it" {
+  var catalog = three_boards()
+  catalog.add(commit_of(edits_of(["vrm"])))
+  catalog.add(commit_of([("audio", holding("codec", 2)), ("vrm", holding("cap", 6))]))
+  proposal = Proposal { board: "atlas", opened_at: 2, commit: commit_of([]) }
+  expect explain(catalog, proposal, 2) == []
+  expect explain(catalog, proposal, 3)
+    == [Conflict { path: ["atlas", "power", "vrm"], commits: [3] }]
+  expect explain(catalog, proposal, 4).map(conflict => conflict.commits) == [[4], [3, 4]]
 }

@@ -56,7 +56,7 @@ pub fn show(catalog: Catalog, wanted: Reference) -> Text {
 pub fn history(catalog: Catalog, wanted: Reference) -> Text {
   last = resolve(catalog, wanted)
   name = wanted.name
-  edits = catalog.versions.edits_after(name, 0).filter(number => number <= last)
+  edits = catalog.versions.edits_after(name, 0, last)
   var text = ""
   for i, edited in edits {
     text.add(history_line(catalog, name, edited, if i == 0 { "created" } else { "edited" }))

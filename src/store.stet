@@ -76,7 +76,7 @@ fn Store.decide(edit self, edit turn: io.Appender, take proposal: Proposal) -> O
   spec is_stale = conflicts.is_stale(old @catalog, old proposal)
   claim if succeeds { (result is :refused(_)) == is_stale }
   claim if succeeds and result is :refused(shown) {
-    identical(shown, conflicts.explain(old @catalog, proposal))
+    identical(shown, conflicts.explain(old @catalog, proposal, old @catalog.versions.last_commit()))
   }
 
   // Any other proposal is committed, unless it's empty, integrity.check finds a flaw in it, or it
@@ -133,7 +133,7 @@ fn Store.decide(edit self, edit turn: io.Appender, take proposal: Proposal) -> O
   claim if succeeds and result is :committed(number, _) { mark.save(_, number) returned _ }
 
   if conflicts.is_stale(@catalog, proposal) {
-    return :refused(conflicts.explain(@catalog, proposal))
+    return :refused(conflicts.explain(@catalog, proposal, @catalog.versions.last_commit()))
   }
 
   if proposal.commit.lists.is_empty() { return :unchanged }

@@ -21,6 +21,13 @@ pub spec fn Versions.edited_at(self, name: Str) -> Int {
   history.last()?.stamp else 0
 }
 
+// The last commit up to `until` that edited the list itself, or 0 if none had.
+pub spec fn Versions.edited_as_of(self, name: Str, until: Stamp) -> Int {
+  history = @by_name.get(name) else return 0
+  count = history.partition_point(version => version.stamp <= until)
+  if count == 0 { 0 } else { history[count - 1].stamp }
+}
+
 // Whether `parent` had an unpinned link to `child` after that commit.
 pub spec fn Versions.follows(self, parent: Str, child: Str, stamp: Stamp) -> Bool {
   @at(parent, stamp) is some(list) and list.follows(child)
@@ -128,12 +135,14 @@ pub fn Versions.at(self, name: Str, stamp: Stamp) -> read PartsList? {
 
 pub fn Versions.latest(self, name: Str) -> read PartsList? { @at(name, @last_commit()) }
 
-// The commits after `since` that edited the list itself, oldest first.
-pub fn Versions.edits_after(self, name: Str, since: Stamp) -> List<Stamp> {
-  claim result.last() == if @edited_at(name) > since { some(@edited_at(name)) } else { none }
-  claim every stamp in result { since < stamp <= @last_commit() }
+// The commits after `since`, and up to `until`, that edited the list itself, oldest first.
+pub fn Versions.edits_after(self, name: Str, since: Stamp, until: Stamp) -> List<Stamp> {
+  spec edited = @edited_as_of(name, until)
+  claim result.last() == if edited > since { some(edited) } else { none }
+  claim every stamp in result { since < stamp <= until and stamp <= @last_commit() }
 
-  history = @by_name.get(name) else return []
+  whole = @by_name.get(name) else return []
+  history = whole[..whole.partition_point(version => version.stamp <= until)]
   first = history.partition_point(version => version.stamp <= since)
   history[first..].map(version => version.stamp)
 }
@@ -164,4 +173,8 @@ pub proof fn Versions.unedited_is_latest(self, since: Stamp) {
   claim every name: Text {
     if @edited_at(name) <= since { identical(@at(name, since), @latest(name)) }
   }
+}
+
+pub proof fn Versions.last_edit_is_as_of_now(self) {
+  claim every name: Text { @edited_as_of(name, @last_commit()) == @edited_at(name) }
 }
