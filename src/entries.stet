@@ -9,3 +9,26 @@ pub fn differing<V: Equal>(one: Map<Text, V>, other: Map<Text, V>) -> List<Text>
   names = one.keys() + other.keys().filter(name => not one.has(name))
   names.filter(name => one.get(name) != other.get(name)).sorted()
 }
+
+pub fn clashes<V: Equal>(opened: V?, mine: V?, theirs: V?) -> Bool {
+  mine != opened and theirs != opened and mine != theirs
+}
+
+// Their entries, with each that I changed or removed as I left it. It's none if any clashes.
+pub fn merged<V: Equal + Copy + Owned>(
+  opened: Map<Text, V>,
+  mine: Map<Text, V>,
+  theirs: Map<Text, V>,
+) -> Map<Text, V>? {
+  if differing(opened, mine)
+      .any(name => clashes(opened.get(name), mine.get(name), theirs.get(name))) {
+    return none
+  }
+
+  var entries = theirs.filter((name, _) => mine.has(name) or not opened.has(name))
+  for name, value in mine {
+    if opened.get(name) != value { entries[name] = value }
+  }
+
+  entries
+}

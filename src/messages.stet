@@ -35,6 +35,7 @@ pub fn of_edit(error: EditError) -> Text {
     :no_link(list, child) => "{list} has no link to {child}"
     :nothing_to_pin(name) => "{name} has no committed revision to pin"
     :too_new(name, revision) => "there was no {name}@{revision} when the board was opened"
+    :too_old(board, revision, open) => "{board}@{revision} is older than the open {board}@{open}"
   }
 }
 

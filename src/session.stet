@@ -1,7 +1,9 @@
 // One engineer's work on one opened board. It sees the store as it was when the board was opened,
-// along with its own drafts, and nobody else sees those until they're committed.
+// along with its own drafts, and nobody else sees those until they're committed. An update replaces
+// it with a session that's opened later.
 import graph
 import ./catalog { Catalog }
+import ./entries
 import ./integrity { Flaw }
 import ./parts { Commit, Link, PartsList, Proposal, Quantity, Stamp }
 import ./versions { Versions }
@@ -32,6 +34,7 @@ pub type EditError =
   | no_link(list: Text, child: Text)
   | nothing_to_pin(Text)
   | too_new(name: Text, revision: Stamp)
+  | too_old(board: Text, revision: Stamp, open: Stamp)
 
 // Whether the proposal has this session's board and opening stamp, and just those of its drafts
 // that differ from what was opened.
@@ -168,6 +171,33 @@ pub fn Session.apply(edit self, catalog: Catalog, list: Str, change: Edit) {
   }
 }
 
+// The moment that an update to this revision would move to.
+pub fn Session.moment_of(self, catalog: Catalog, revision: Stamp?) -> Stamp {
+  moment = last_moment(catalog, @board, revision)
+  if revision is some(wanted)
+      and catalog.revisions.as_of(@board, @opened_at) is some(open)
+      and wanted < open {
+    fail EditError.too_old(@board, wanted, open)
+  }
+
+  moment
+}
+
+// The same edits, on the board as it was at a later moment. It's none if any of them clashes.
+pub fn Session.updated(self, catalog: Catalog, moment: Stamp) -> Session? {
+  var drafts = Map<Text, PartsList>()
+  for name, draft in @drafts {
+    opened = catalog.versions.at(name, @opened_at)
+    drafts[name] = try carried_over(opened, draft, catalog.versions.at(name, moment))
+  }
+
+  editable = graph.reachable(@editable.keys(), name => {
+    (drafts.get(name) else committed(catalog, name, moment)).followed()
+  })
+
+  Session { board: @board, opened_at: moment, drafts, editable }
+}
+
 // Ends the session. A draft that has come back to what was opened isn't a change.
 pub fn Session.into_proposal(take self, catalog: Catalog, engineer: Str) -> Proposal {
   claim @proposes(catalog.versions, result) and result.commit.engineer == engineer
@@ -232,6 +262,19 @@ fn last_moment(catalog: Catalog, board: Str, revision: Stamp?) -> Stamp {
 
   next = catalog.revisions.next_after(board, number) else return catalog.versions.last_commit()
   next - 1
+}
+
+// A draft's edits, made to the list as others have left it. It's none if they clash.
+fn carried_over(opened: read PartsList?, draft: PartsList, theirs: read PartsList?) -> PartsList? {
+  if theirs == opened { return draft }
+
+  // No list is ever deleted, so one of these is only missing if my new list's name has been taken.
+  before = try opened
+  after = try theirs
+  PartsList {
+    parts: try entries.merged(before.parts, draft.parts, after.parts),
+    links: try entries.merged(before.links, draft.links, after.links),
+  }
 }
 
 fn committed(catalog: Catalog, name: Str, stamp: Stamp) -> read PartsList {

@@ -70,3 +70,57 @@ test "a session doesn't see what's committed after it opens" {
   lists = session.into_proposal(catalog, "ann").commit.lists
   expect lists["vrm"] == holding("cap", 5) and lists["borealis"].links["power"].pin == 1
 }
+
+// Opens the board and makes my edits. Then a colleague commits theirs, and the session is updated.
+fn update(board: Str, mine: [(Text, Edit)], theirs: [(Text, PartsList)]) -> Session? {
+  var catalog = three_boards()
+  var session = Session.open(catalog, board)
+  for (list, change) in mine { session.apply(catalog, list, change) }
+  catalog.add(commit_of(theirs, "bob"))
+  session.updated(catalog, 3)
+}
+
+test "an update keeps my edits and my new lists, and takes every other entry" {
+  mine: List<(Text, Edit)> = [
+    ("vrm", :set_part("fet", 2)),
+    ("atlas", :pin("power", none)),
+    ("atlas", :add_subassembly("fan", 1)),
+  ]
+  theirs: List<(Text, PartsList)> = [("vrm", holding("cap", 6)), ("atlas", following(["power"]))]
+  session = update("atlas", mine, theirs) else panic("nothing clashes")
+  expect session.opened_at == 3 and session.drafts["fan"] == PartsList {}
+  expect session.drafts["vrm"].parts == Map.of_pairs([("cap", 6), ("fet", 2)])
+  expect session.drafts["atlas"].links
+    == Map.of_pairs([("power", Link { quantity: 1, pin: 1 }), ("fan", Link { quantity: 1 })])
+}
+
+test "an edit that I undid doesn't undo anyone else's" {
+  mine: List<(Text, Edit)> = [("vrm", :remove_part("cap")), ("vrm", :set_part("cap", 4))]
+  expect update("vrm", mine, [("vrm", holding("cap", 6))])?.drafts.get("vrm") == holding("cap", 6)
+}
+
+test "a link's quantity and pin are one value" {
+  theirs: List<(Text, PartsList)> = [("power", following(["vrm"], 3))]
+  expect update("power", [("power", :pin("vrm", none))], theirs) is none
+}
+
+test "a new list clashes with one of its name, even if they're alike" {
+  expect update("vrm", [("vrm", :add_subassembly("fan", 1))], [("fan", PartsList {})]) is none
+}
+
+test "after an update, lists stay editable, and so is all that they now follow" {
+  mine: List<(Text, Edit)> = [("borealis", :remove_link("power"))]
+  theirs: List<(Text, PartsList)> = [("power", following(["audio"]))]
+  expect update("borealis", mine, theirs)?.editable.keys().sorted()
+    == ["audio", "borealis", "power", "vrm"]
+}
+
+test "an update can't go back, or to a revision that the board never had" {
+  var catalog = three_boards()
+  catalog.add(commit_of([("vrm", holding("cap", 6))]))
+  session = Session.open(catalog, "power")
+  catalog.add(commit_of([("audio", holding("codec", 2))]))
+  expect session.moment_of(catalog, each(none, 3)) == 4
+  expect session.moment_of(catalog, 1) fails EditError.too_old("power", 1, 3)
+  expect session.moment_of(catalog, each(0, 2, 4, 5)) fails Flaw.no_revision("power", _)
+}
