@@ -57,13 +57,29 @@ use one store at once.
 | `link LIST CHILD[@REVISION] QUANTITY`, `unlink LIST CHILD` | Sets or removes a link. It's pinned if it names a revision |
 | `pin LIST CHILD[@REVISION]`, `unpin LIST CHILD` | Pins a link, by default to the revision that was opened, or lets it follow again |
 | `review` | Expands the board as it was opened, with this engineer's edits |
+| `update [REVISION]` | Moves the board to the store's latest commit, or to where `open` would put that revision, and keeps this engineer's edits |
 | `commit`, `abort` | Closes the board, with or without saving |
 
 A commit may only change or create the board, and lists that the board follows once the edits are
 made. Committing an edit that a `pin` or an `unlink` has cut off is a mistake, and saves nothing.
 
-The exit code is 1 if a commit was refused, 2 for a mistake in the script or on the command line, and
-3 if a file can't be read or written, or the store is damaged.
+An update saves nothing. It prints the lines that a refusal would have, each with the parts and links
+that differ. After the two examples above, `open atlas@1`, `part vrm mosfet 3` and `update` print:
+
+    bob: updated atlas@4
+      atlas -> power -> vrm: changed by ann in commit 4
+        part cap-10uF: 4 -> 6
+
+If both sides have changed a part or a link, to different values, the update clashes and the board
+stays as it was. So it does if someone has taken the name of a new list. To settle a part or a link,
+undo the edit, update, and edit it again.
+
+    bob: can't update atlas
+      atlas -> power -> vrm: changed by ann in commit 4
+        part cap-10uF: 4 -> 6, clashes with my 5
+
+The exit code is 1 if a commit was refused or an update clashed, 2 for a mistake in the script or on
+the command line, and 3 if a file can't be read or written, or the store is damaged.
 
 ## How it's stored
 

@@ -137,10 +137,219 @@ test "an old revision is reviewed as it was, and can't be committed over" with s
   })
 }
 
+test "an update shows what shifted, and keeps my edits" with scenarios {
+  with_boards(() => {
+    _ = play(change_power)
+    outcome = play("""
+      ann: open atlas@1
+      ann: part vrm mosfet 3
+      ann: part power fuse 1
+      ann: update
+      ann: review
+      ann: commit
+      """)
+    expect outcome == printed([
+      "ann: updated atlas@4",
+      "  atlas -> power: changed by bob in commit 4",
+      "    part fuse: none -> 1",
+      "  atlas -> power -> vrm: changed by bob in commit 4",
+      "    part cap-10uF: 4 -> 6",
+      "ann: reviewed atlas",
+      "  atx-24pin 1",
+      "  cap-10uF 12",
+      "  fuse 1",
+      "  mosfet 6",
+      "  socket-am5 1",
+      "ann: committed atlas@5 borealis@5 power@5 vrm@5",
+    ])
+  })
+}
+
+// The store goes on to commit 5, in which ann has changed the regulator too.
+fn with_five_commits(scene: fn()) {
+  with_boards(() => {
+    expect play(change_power + "\nann: open atlas\nann: part vrm mosfet 3\nann: commit").exit_code
+      == 0
+    scene()
+  })
+}
+
+test "a clash moves nothing, and undoing the edit settles it" with scenarios {
+  with_five_commits(() => {
+    outcome = play("""
+      cy: open vrm@1
+      cy: part vrm cap-10uF 5
+      cy: remove vrm mosfet
+      cy: update
+      cy: review
+      cy: part vrm cap-10uF 4
+      cy: update 4
+      cy: review
+      cy: commit
+      """)
+    expect outcome == printed(
+      [
+        "cy: can't update vrm",
+        "  vrm: changed by bob in commit 4, ann in commit 5",
+        "    part cap-10uF: 4 -> 6, clashes with my 5",
+        "    part mosfet: 2 -> 3, clashes with my none",
+        "cy: reviewed vrm",
+        "  cap-10uF 5",
+        "cy: updated vrm@4",
+        "  vrm: changed by bob in commit 4",
+        "    part cap-10uF: 4 -> 6",
+        "cy: reviewed vrm",
+        "  cap-10uF 6",
+        "cy: refused, because vrm has shifted",
+        "  vrm: changed by ann in commit 5",
+      ],
+      exit_code: 1,
+    )
+  })
+}
+
+test "an update shows no change behind a pin, and no entry for one that was undone" with scenarios {
+  with_five_commits(() => {
+    outcome = play("""
+      cy: open legacy@3
+      cy: link legacy vrm@5 1
+      bob: open vrm
+      bob: part vrm choke 1
+      bob: commit
+      cy: update
+      cy: commit
+      ann: open atlas@5
+      ann: part atlas fan-header 2
+      bob: open vrm
+      bob: remove vrm choke
+      bob: commit
+      ann: update
+      ann: commit
+      """)
+    expect outcome == printed([
+      "bob: committed atlas@6 borealis@6 power@6 vrm@6",
+      "cy: updated legacy@3",
+      "cy: committed legacy@7",
+      "bob: committed atlas@8 borealis@8 power@8 vrm@8",
+      "  this shifts atlas, which ann has open",
+      "ann: updated atlas@8",
+      "  atlas -> power -> vrm: changed by bob in commit 6, bob in commit 8",
+      "ann: committed atlas@9",
+    ])
+  })
+}
+
+// And on to commit 9, in which ann has added a fan header to atlas.
+fn with_nine_commits(scene: fn()) {
+  with_five_commits(() => {
+    outcome = play("""
+      bob: open vrm
+      bob: part vrm choke 1
+      bob: commit
+      cy: open legacy
+      cy: link legacy vrm@5 1
+      cy: commit
+      bob: open vrm
+      bob: remove vrm choke
+      bob: commit
+      ann: open atlas
+      ann: part atlas fan-header 2
+      ann: commit
+      """)
+    expect outcome.exit_code == 0
+    scene()
+  })
+}
+
+test "links and new names clash too, and what others link becomes editable" with scenarios {
+  with_nine_commits(() => {
+    outcome = play("""
+      ann: open atlas
+      ann: subassembly atlas fan 1
+      ann: link atlas power 2
+      cy: open atlas
+      cy: part atlas led 1
+      di: create comet
+      di: link comet vrm 1
+      bob: open atlas
+      bob: subassembly atlas fan 3
+      bob: part fan blade 7
+      bob: pin atlas power
+      bob: commit
+      ann: update
+      ann: abort
+      cy: update
+      cy: part fan blade 9
+      cy: commit
+      di: update
+      di: commit
+      """)
+    expect outcome == printed(
+      [
+        "bob: committed atlas@10 fan@10",
+        "  this shifts atlas, which ann has open",
+        "  this shifts atlas, which cy has open",
+        "ann: can't update atlas",
+        "  atlas: changed by bob in commit 10",
+        "    link fan: none -> 3 following, clashes with my 1 following",
+        "    link power: 1 following -> 1 pinned at 8, clashes with my 2 following",
+        "  atlas -> fan: changed by bob in commit 10",
+        "    the name is taken",
+        "cy: updated atlas@10",
+        "  atlas: changed by bob in commit 10",
+        "    link fan: none -> 3 following",
+        "    link power: 1 following -> 1 pinned at 8",
+        "cy: committed atlas@11 fan@11",
+        "di: updated comet",
+        "di: committed comet@12",
+      ],
+      exit_code: 1,
+    )
+
+    // Bob's pin cuts off an edit, which stops the commit and not the updates.
+    expect play("""
+      ann: open atlas@9
+      ann: part vrm mosfet 4
+      ann: update 10
+      ann: update
+      ann: commit
+      """)
+      == CommandResult {
+        ..printed(
+          [
+            "ann: updated atlas@10",
+            "  atlas: changed by bob in commit 10",
+            "    link fan: none -> 3 following",
+            "    link power: 1 following -> 1 pinned at 8",
+            "ann: updated atlas@11",
+            "  atlas: changed by cy in commit 11",
+            "    part led: none -> 1",
+            "  atlas -> fan: changed by cy in commit 11",
+            "    part blade: 7 -> 9",
+          ],
+          exit_code: 2,
+        ),
+        stderr: "assemblies: line 5: atlas no longer follows these edited lists: vrm\n",
+      }
+  })
+}
+
+test "an update can stay at the revision that's open, and can't go back" with scenarios {
+  with_nine_commits(() => {
+    expect play("ann: open atlas@5\nann: update 5\nann: update 4\nann: abort") == CommandResult {
+      ..failed(2, "line 3: atlas@4 is older than the open atlas@5"),
+      stdout: "ann: updated atlas@5\n",
+    }
+  })
+}
+
 test "a mistake stops the script, and is named with its line" with scenarios {
   (lines, message) = each(
     ("ann: open vrm", "line 2: ann already has atlas open"),
     ("bob: commit", "line 2: bob has no board open"),
+    ("bob: update", "line 2: bob has no board open"),
+    ("ann: update 2", "line 2: there's no revision atlas@2"),
+    ("ann: update last", "line 2: expected a revision's number, but found last"),
     ("bob: open atlas@2", "line 2: there's no revision atlas@2"),
     ("ann: part vrm", "line 2: expected ENGINEER: part LIST PART QUANTITY"),
     ("ann: part legacy led 1", "line 2: atlas doesn't reach legacy through unpinned links"),

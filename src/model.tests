@@ -14,6 +14,11 @@ pub fn Model.new() -> Model { Model { worlds: [Map()] } }
 
 pub fn Model.now(self) -> Int { @worlds.size - 1 }
 
+// The store as it was after commit n.
+pub fn Model.up_to(self, n: Int) -> Model {
+  Model { worlds: copy @worlds[..n + 1], engineers: copy @engineers[..n] }
+}
+
 pub fn follows(world: World, parent: Str, child: Str) -> Bool {
   world.get(parent) is some(sheet) and sheet.uses.get(child) is some(use) and use.pin == 0
 }
@@ -95,4 +100,35 @@ pub fn Model.total(self, world: World, name: Str, part: Str) -> Int {
   }
 
   total
+}
+
+// Each entry's value, as an update prints it. `show` puts parts first, which is what the 0 is for.
+fn printed_values(sheet: Sheet) -> Map<(Int, Text), Text> {
+  var values = Map<(Int, Text), Text>()
+  for part, quantity in sheet.parts { values[(0, part)] = "{quantity}" }
+  for child, use in sheet.uses {
+    kind = if use.pin == 0 { "following" } else { "pinned at {use.pin}" }
+    values[(1, child)] = "{use.quantity} {kind}"
+  }
+
+  values
+}
+
+// What an update makes of one list, and the lines that it prints under that list's.
+pub fn combine(opened: Sheet, mine: Sheet, theirs: Sheet) -> (Sheet, List<Text>) {
+  values = [opened, mine, theirs].map(printed_values)
+  var sheet = Sheet {}, lines = List<Text>()
+  for key in Set.of(values.flat_map(side => side.keys())).keys().sorted() {
+    [was, kept, now] = values.map(side => side.get(key) else "none") else panic("there are three")
+    (kind, name) = key
+    source = if kept != was { mine } else { theirs }
+    if kind == 0 and source.parts.has(name) { sheet.parts[name] = source.parts[name] }
+    if kind == 1 and source.uses.has(name) { sheet.uses[name] = source.uses[name] }
+    if now == was { continue }
+
+    clash = if kept == was or kept == now { "" } else { ", clashes with my {kept}" }
+    lines.push("    {if kind == 0 { "part" } else { "link" }} {name}: {was} -> {now}{clash}")
+  }
+
+  (sheet, lines)
 }

@@ -1,8 +1,9 @@
 // What a script prints, and the layout that queries share. Each report ends with a newline.
 import ./conflicts { Conflict }
-import ./entries
+import ./entries { Difference }
 import ./expansion { Totals }
-import ./parts { Stamp }
+import ./parts { Link, Stamp }
+import ./shifts { Shift }
 import ./versions { Versions }
 
 pub fn committed(engineer: Str, number: Stamp, revised: Set<Text>) -> Text {
@@ -20,9 +21,62 @@ pub fn unchanged(engineer: Str, board: Str) -> Text {
 
 pub fn refused(engineer: Str, board: Str, conflicts: [Conflict], versions: Versions) -> Text {
   section("{engineer}: refused, because {board} has shifted", conflicts.map(conflict => {
-    authors = conflict.commits.map(number => "{versions.engineer(number)} in commit {number}")
-    "{conflict.path.join(" -> ")}: changed by {authors.join(", ")}"
+    conflict_line(conflict, versions)
   }))
+}
+
+// A board that the engineer created has no revision.
+pub fn updated(
+  engineer: Str,
+  board: Str,
+  revision: Stamp?,
+  shown: [Shift],
+  versions: Versions,
+) -> Text {
+  suffix = if revision is some(number) { "@{number}" } else { "" }
+  section(
+    "{engineer}: updated {board}{suffix}",
+    shown.flat_map(shift => shift_lines(shift, versions)),
+  )
+}
+
+pub fn clashed(engineer: Str, board: Str, shown: [Shift], versions: Versions) -> Text {
+  section("{engineer}: can't update {board}", shown.flat_map(shift => shift_lines(shift, versions)))
+}
+
+fn conflict_line(conflict: Conflict, versions: Versions) -> Text {
+  authors = conflict.commits.map(number => "{versions.engineer(number)} in commit {number}")
+  "{conflict.path.join(" -> ")}: changed by {authors.join(", ")}"
+}
+
+fn shift_lines(shift: Shift, versions: Versions) -> List<Text> {
+  var lines: List<Text> = [conflict_line(shift.conflict, versions)]
+  match shift.detail {
+    :name_taken => lines.push("  the name is taken")
+    :changed(parts, links) => {
+      for part in parts {
+        lines.push("  part {entry_text(part, quantity => "{quantity}")}")
+      }
+
+      for link in links { lines.push("  link {entry_text(link, link_text)}") }
+    }
+  }
+
+  lines
+}
+
+fn entry_text<V: Equal + Copy + Owned>(entry: Difference<V>, text: fn(V) -> Text) -> Text {
+  opened = entry.opened.map(text) else "none"
+  theirs = entry.theirs.map(text) else "none"
+  change = "{entry.name}: {opened} -> {theirs}"
+  if not entries.clashes(entry.opened, entry.mine, entry.theirs) { return change }
+
+  "{change}, clashes with my {entry.mine.map(text) else "none"}"
+}
+
+fn link_text(link: Link) -> Text {
+  pin = link.pin else return "{link.quantity} following"
+  "{link.quantity} pinned at {pin}"
 }
 
 pub fn totals(heading: Str, by_part: Totals) -> Text {

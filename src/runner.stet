@@ -1,14 +1,16 @@
 // Plays a script's steps against a store. Any number of engineers can each have a board open.
 import ./expansion
+import ./parts { Stamp }
 import ./reports
 import ./script { Step }
 import ./session { Session, is_last_moment }
+import ./shifts
 import ./store { Store }
 
 pub type Runner {
   store: Store,
   pub readonly sessions: Map<Text, Session> = Map(),  // by engineer
-  pub readonly has_refusals: Bool = false,
+  pub readonly has_refusals: Bool = false,            // of commits, or of updates that clashed
 }
 
 pub type OrderError = already_open(engineer: Text, board: Text) | nothing_open(engineer: Text)
@@ -32,10 +34,11 @@ pub fn Runner.play(edit self, step: Step) -> Text {
   claim before Session.create(_, _) { Store.refresh returned _ }
 
   // A session starts from the moment that's asked for, and keeps its board and that stamp until
-  // it's closed.
+  // it's closed. Only an update moves the stamp.
   claim if @sessions.get(step.engineer) is some(work) {
     if (old @sessions).get(step.engineer) is some(earlier) {
-      work.board == earlier.board and work.opened_at == earlier.opened_at
+      work.board == earlier.board
+        and (work.opened_at == earlier.opened_at or step.action is :update(_))
     } else {
       match step.action {
         :open(board, revision) => {
@@ -64,6 +67,7 @@ pub fn Runner.play(edit self, step: Step) -> Text {
       work.apply(@store.catalog, list, change)
     }
     :review => return @review(engineer)
+    :update(revision) => return @update(engineer, revision)
     :commit => return @commit(engineer)
     :abort => _ = @close(engineer)
   }
@@ -92,6 +96,24 @@ fn Runner.review(self, engineer: Str) -> Text {
   work = @sessions.get(engineer) else fail OrderError.nothing_open(engineer)
   totals = expansion.expand(@store.catalog, work.board, work.opened_at, work.drafts)
   reports.totals("{engineer}: reviewed {work.board}", totals)
+}
+
+fn Runner.update(edit self, engineer: Str, revision: Stamp?) -> Text {
+  work = @sessions.get(engineer) else fail OrderError.nothing_open(engineer)
+  @store.refresh()
+
+  catalog = @store.catalog
+  moment = work.moment_of(catalog, revision)
+  shown = shifts.find(catalog, (copy work).into_proposal(catalog, engineer), moment)
+  moved = work.updated(catalog, moment) else {
+    @has_refusals = true
+    return reports.clashed(engineer, work.board, shown, catalog.versions)
+  }
+
+  reached = catalog.revisions.as_of(moved.board, moment)
+  report = reports.updated(engineer, moved.board, reached, shown, catalog.versions)
+  @sessions[engineer] = moved
+  report
 }
 
 fn Runner.commit(edit self, engineer: Str) -> Text {

@@ -3,7 +3,7 @@ import random
 import system { FakeDisk }
 import ./integrity { Flaw }
 import ./messages
-import ./model { Model, Sheet, Use, World, distance, follows, has_cycle, is_path, reach }
+import ./model { Model, Sheet, Use, World, combine, distance, follows, has_cycle, is_path, reach }
 import ./queries
 import ./script { Reference }
 import ./session { EditError }
@@ -140,22 +140,97 @@ fn Trial.review(edit self, who: Int, desk: Desk) {
   }
 }
 
-fn Trial.commit(edit self, who: Int, desk: Desk) {
-  opened = @model.worlds[desk.opened_at]
-  edited = desk.world.keys().filter(name => opened.get(name) != desk.world[name])
-  var reviewed = Set<Text>(), merged = @model.worlds[@model.now()]
-  for top in edited + [desk.board] {
-    reviewed.add_all(reach(opened, top).union(reach(desk.world, top)))
+fn Desk.edited(self, model: Model) -> List<Text> {
+  @world.keys().filter(name => model.worlds[@opened_at].get(name) != @world[name])
+}
+
+// The lists that would have the commit refused.
+fn Desk.changed(self, model: Model) -> List<Text> {
+  var reviewed = Set<Text>()
+  for top in @edited(model) + [@board] {
+    reviewed.add_all(reach(model.worlds[@opened_at], top).union(reach(@world, top)))
   }
 
+  reviewed.keys().filter(name => not model.edits(name, @opened_at).is_empty())
+}
+
+fn Trial.update(edit self, who: Int, edit desk: Desk) {
+  revisions = @model.revisions(desk.board, @model.now())
+  var action = "update", moment = @model.now()
+  if @rng.below(2) == 0 {
+    number = if @rng.below(4) == 0 or revisions.is_empty() {
+      @rng.below(@model.now() + 2)
+    } else {
+      revisions[revisions.size - 1 - @rng.below(min(revisions.size, 3))]
+    }
+
+    action = "update {number}"
+    if not revisions.has(number) {
+      expect @say(who, action) fails Flaw.no_revision(_, _)
+      return
+    }
+
+    if @model.revisions(desk.board, desk.opened_at).any(seen => seen > number) {
+      expect @say(who, action) fails EditError.too_old(_, _, _)
+      return
+    }
+
+    moment = @model.last_moment(desk.board, number)
+  }
+
+  past = @model.up_to(moment)
+  opened = past.worlds[desk.opened_at]
+  var world = past.worlds[moment], details = Map<Text, List<Text>>()
+  for name, mine in desk.world {
+    if opened.has(name) {
+      (sheet, lines) = combine(opened[name], mine, world[name])
+      world[name] = sheet
+      details[name] = lines
+    } else if world.has(name) {
+      details[name] = ["    the name is taken"]
+    } else {
+      world[name] = mine
+    }
+  }
+
+  lines = @say(who, action).lines().map(line => copy line)
+  listed = lines[1..].filter(line => not line.starts_with("    "))
+  check_paths(listed, past, desk)
+  expect lines[1..] == listed.flat_map(line => {
+    [copy line] + details[line.cut(':').0.words().last() else panic("a path has a list")]
+  })
+
+  if details.any(
+    (_, shown) => shown.any(line => line.contains("clashes") or line.contains("taken"))
+  ) {
+    @counts.increment("clash")
+    expect lines[0] == "{engineers[who]}: can't update {desk.board}"
+    return
+  }
+
+  if desk.edited(past).any(name => not past.edits(name, desk.opened_at).is_empty()) {
+    @counts.increment("merge")
+  }
+
+  suffix = if past.revisions(desk.board, moment).last() is some(number) { "@{number}" } else { "" }
+  expect lines[0] == "{engineers[who]}: updated {desk.board}{suffix}"
+  for name in desk.editable.keys() { desk.editable.add_all(reach(world, name)) }
+  desk.world = world
+  desk.opened_at = moment
+}
+
+fn Trial.commit(edit self, who: Int, desk: Desk) {
+  edited = desk.edited(@model)
+  var merged = @model.worlds[@model.now()]
   for name in edited { merged[name] = desk.world[name] }
-  changed = reviewed.keys().filter(name => not @model.edits(name, desk.opened_at).is_empty())
   beneath = reach(desk.world, desk.board)
   unfollowed = edited.filter(name => not beneath.has(name)).sorted()
 
-  if not changed.is_empty() {
+  if not desk.changed(@model).is_empty() {
     @counts.increment("refusal")
-    check_refusal(@say(who, "commit"), @model, desk, edited, changed)
+    lines = @say(who, "commit").lines().map(line => copy line)
+    expect lines[0].ends_with(": refused, because {desk.board} has shifted")
+    check_paths(lines[1..], @model, desk)
   } else if edited.is_empty() {
     expect @say(who, "commit")
       == "{engineers[who]}: nothing to commit, and {desk.board} hasn't shifted\n"
@@ -194,17 +269,17 @@ fn Trial.shift_lines(edit self, who: Int) -> Text {
 
 // Each changed list has one shortest path, which is whole before the edits or whole after them. It
 // starts at the board if there's such a path, and otherwise at an edited list.
-fn check_refusal(report: Str, model: Model, desk: Desk, edited: [Text], changed: [Text]) {
-  lines = report.lines()
-  expect lines[0].ends_with(": refused, because {desk.board} has shifted")
-  paths = lines[1..].map(line => line.cut(':').0.trim().split_text(" -> ").list())
+fn check_paths(lines: [Text], model: Model, desk: Desk) {
+  edited = desk.edited(model)
+  changed = desk.changed(model)
+  paths = lines.map(line => line.cut(':').0.trim().split_text(" -> ").list())
   expect paths.map(path => path[path.size - 1]).sorted().join(" ") == changed.sorted().join(" ")
 
   worlds: List<World> = [model.worlds[desk.opened_at], desk.world]
   for i, path in paths {
     end = path[path.size - 1]
     authors = model.edits(end, desk.opened_at).map(n => "{model.engineers[n - 1]} in commit {n}")
-    expect lines[i + 1].ends_with("{end}: changed by {authors.join(", ")}")
+    expect lines[i].ends_with("{end}: changed by {authors.join(", ")}")
 
     is_beneath = worlds.any(world => reach(world, desk.board).has(end))
     tops: List<Text> = if is_beneath { [desk.board] } else { edited }
@@ -309,14 +384,18 @@ fn check_queries(model: Model) {
 
 fn run_trial(seed: u64) -> Trial {
   var trial = Trial { rng: random.new(seed), runners: engineers.map(_ => Runner(Store.open("db"))) }
-  for _ in 0..300 {
+  for _ in 0..330 {
     who = trial.rng.below(engineers.size)
     var desk = trial.desks.swap_remove(who) else trial.open(who)
-    match trial.rng.below(30) {
+    match trial.rng.below(33) {
       0..=5 => trial.commit(who, desk)
       6 => expect trial.say(who, "abort") == ""
       7..=9 => {
         trial.review(who, desk)
+        trial.desks[who] = desk
+      }
+      10..=12 => {
+        trial.update(who, edit desk)
         trial.desks[who] = desk
       }
       else => {
@@ -340,4 +419,9 @@ test "a trial has plenty of commits and of refusals, and every kind of step" {
 
 test "a trial tries to commit an edit that its board no longer follows" {
   expect run_trial(3).counts.has("unfollowed")
+}
+
+test "a trial has updates that clash, and ones that merge two engineers' edits of a list" {
+  counts = run_trial(1).counts
+  expect counts.has("clash") and counts.has("merge")
 }

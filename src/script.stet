@@ -9,6 +9,7 @@ pub type Action =
   | create(board: Text)
   | change(list: Text, Edit)
   | review
+  | update(revision: Stamp?)
   | commit
   | abort
 
@@ -23,6 +24,7 @@ pub type SyntaxError =
   | usage(Verb)
   | bad_name(Text)
   | bad_reference(Text)
+  | bad_revision(Text)
   | bad_quantity(Text)
 
 pub table Verb | usage: Str {
@@ -36,6 +38,7 @@ pub table Verb | usage: Str {
   pin          | "pin LIST CHILD[@REVISION]"
   unpin        | "unpin LIST CHILD"
   review       | "review"
+  update       | "update [REVISION]"
   commit       | "commit"
   abort        | "abort"
 }
@@ -99,6 +102,8 @@ fn parse_action(verb: Verb, operands: [Str]) -> Action {
     }
     (:unpin, [list, child]) => :change(list, :unpin(parse_name(child)))
     (:review, []) => :review
+    (:update, []) => :update(none)
+    (:update, [revision]) => :update(parse_revision(revision))
     (:commit, []) => :commit
     (:abort, []) => :abort
     else => fail SyntaxError.usage(verb)
@@ -108,6 +113,11 @@ fn parse_action(verb: Verb, operands: [Str]) -> Action {
 fn parse_name(word: Str) -> Text {
   if word.has('@') { fail SyntaxError.bad_name(word) }
   word
+}
+
+fn parse_revision(word: Str) -> Stamp {
+  number = word.parse_digits(10) else fail SyntaxError.bad_revision(word)
+  Stamp.of(number) else fail SyntaxError.bad_revision(word)
 }
 
 fn parse_quantity(word: Str) -> Quantity {

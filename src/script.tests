@@ -5,6 +5,7 @@ test "a line names an engineer and an action" {
   expect action_of("ann: open atlas@3") == :open("atlas", 3)
   expect action_of("ann: link atlas power@3 2")
     == :change("atlas", :set_link("power", Link { quantity: 2, pin: 3 }))
+  expect action_of("ann: update") == :update(none) and action_of("ann: update 4") == :update(4)
   expect action_of("ann: pin atlas power") == :change("atlas", :pin("power", none))
 }
 
@@ -24,6 +25,10 @@ test "other mistakes are told apart" {
   expect parse_line(each("open atlas", "ann:", ": commit")) fails :no_engineer
   expect parse_line("ann: solder") fails :unknown_verb("solder")
   expect parse_line(each("ann: open", "ann: open a b")) fails :usage(:open)
+  expect parse_line("ann: update 1 2") fails :usage(:update)
+  expect parse_line(
+    "ann: update {each("-1", "atlas@4", "9223372036854775807")}"
+  ) fails :bad_revision(_)
   expect parse_line("ann: create atlas@2") fails :bad_name(_)
   expect parse_reference(
     each("@1", "a@", "a@-1", "a@1@2", "a@9223372036854775807")
