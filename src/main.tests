@@ -343,6 +343,47 @@ test "an update can stay at the revision that's open, and can't go back" with sc
   })
 }
 
+test "a cycle doesn't stop an update, and is a mistake to review or commit" with scenarios {
+  verb = each("review", "commit")
+  with_boards(() => {
+    outcome = play("""
+      ann: open atlas
+      ann: link atlas legacy 1
+      bob: open legacy
+      bob: link legacy atlas 1
+      bob: commit
+      ann: update
+      ann: {verb}
+      """)
+    expect outcome == CommandResult {
+      ..failed(2, "line 7: atlas would contain itself: atlas -> legacy -> atlas"),
+      stdout: printed([
+        "bob: committed legacy@4",
+        "ann: updated atlas@1",
+        "  atlas -> legacy: changed by bob in commit 4",
+        "    link atlas: none -> 1 following",
+      ]).stdout,
+    }
+  })
+}
+
+test "a new board clashes once its name is taken, with or without a revision" with scenarios {
+  action = each("update", "update 4")
+  with_boards(() => {
+    expect play("ann: create comet\nbob: create comet\nbob: commit\nann: {action}\nann: abort")
+      == printed(
+        [
+          "bob: committed comet@4",
+          "  this shifts comet, which ann has open",
+          "ann: can't update comet",
+          "  comet: changed by bob in commit 4",
+          "    the name is taken",
+        ],
+        exit_code: 1,
+      )
+  })
+}
+
 test "a mistake stops the script, and is named with its line" with scenarios {
   (lines, message) = each(
     ("ann: open vrm", "line 2: ann already has atlas open"),
@@ -479,6 +520,14 @@ test "a comment doesn't swallow the actions after a CR" with scenarios {
     }
 
     expect run_command("db show atlas") == printed(["atlas@1"])
+  })
+}
+
+test "a comment runs past a form feed or a Unicode separator" with scenarios {
+  separator = Char.of(each(u32(0x0c), 0x85, 0x2028, 0x2029)) else panic("those are characters")
+  scenarios.run(main, autostart: false, () => {
+    expect play("ann: create atlas # new{separator}ann: abort\nann: commit")
+      == printed(["ann: committed atlas@1"])
   })
 }
 
@@ -655,6 +704,27 @@ test "a board that's open in one process is shifted by a commit in another" with
     bob.close_input()
     expect bob.wait_for_exit(1s) == 1
     expect bob.stdout().ends_with("  borealis -> power -> vrm: changed by ann in commit 4\n")
+  })
+}
+
+test "an update takes in another process's commit, and saves nothing" with scenarios {
+  action = each("update", "update 4")
+  with_boards(() => {
+    bob = start_command("db run")
+    bob.type_text("bob: open borealis\nbob: part vrm choke 1\nbob: review\n")
+    expect becomes_true(1s, () => bob.stdout().contains("reviewed"))
+
+    expect play(edit_two_lists).exit_code == 0
+    saved = read_file("db/journal")
+    bob.type_text("bob: {action}\n")
+    expect becomes_true(1s, () => bob.stdout().ends_with("    part mosfet: 2 -> 3\n"))
+    expect read_file("db/journal") == saved
+
+    bob.type_text("bob: commit\n")
+    bob.close_input()
+    expect bob.wait_for_exit(1s) == 0
+    expect run_command("db show vrm")
+      == printed(["vrm@5", "  part cap-10uF 4", "  part choke 1", "  part mosfet 3"])
   })
 }
 

@@ -55,6 +55,18 @@ awk -v depth=$depth 'BEGIN {
 names=$(seq $depth | sed 's/^/n/' | LC_ALL=C sort | paste -sd , - | sed 's/,/, /g')
 [ "$(cat out)" = "assemblies: line $((depth + 3)): n0 no longer follows these edited lists: $names" ]
 
+# That edit of every list is carried past the change at the bottom. Then it's committed, and an
+# update that stops short of it spends nothing on those lists' paths.
+awk -v depth=$depth 'BEGIN {
+  print "e: open n0@1"
+  for (n = 1; n <= depth; n++) print "e: part n" n " fuse 1"
+  print "e: update\ne: commit"
+}' | quickly deep run > out
+
+[ "$(sed -n 3p out)" = "    part cap: none -> 7" ]
+[ "$(printf 'e: open n0@1\ne: update 2\ne: abort\n' | quickly deep run)" = "$(head -n 3 out)" ]
+[ "$(quickly deep diff n0@1 n0 | paste -sd ,)" = "n0@1 -> n0@3,  cap: none -> 7,  fuse: none -> $depth" ]
+
 # Each board is pinned at a commit of its own, and all follow one library, which never changes.
 awk -v size=$pinned 'BEGIN {
   print "e: create library"
@@ -77,6 +89,27 @@ awk -v revisions=$revisions 'BEGIN {
 }' | "$PROGRAM" busy run > /dev/null
 
 [ "$(quickly busy history board | grep -c 'followed s0$')" = $revisions ]
+
+# An engineer steps through every revision of that small list.
+awk -v revisions=$revisions 'BEGIN {
+  print "e: open s0@1\ne: part s0 fuse 1"
+  for (n = 1; n <= revisions; n++) print "e: update " (n + 1)
+  print "e: abort"
+}' | quickly busy run > out
+
+[ "$(grep -c '^    part cap' out)" = $revisions ]
+
+# Every one of the board's parts clashes.
+code=0
+awk 'BEGIN {
+  print "mine: open board\ne: open board"
+  for (s = 0; s < 20000; s++) print "mine: part board p" s " 2\ne: part board p" s " 3"
+  print "e: commit\nmine: update\nmine: abort"
+}' | quickly busy run > out || code=$?
+
+[ $code = 1 ]
+[ "$(grep -c ': 1 -> 3, clashes with my 2$' out)" = 20000 ]
+[ "$(quickly busy diff board@1 board | grep -c ': 1 -> 3$')" = 20000 ]
 
 # Whatever a store's shape, no query takes much longer than reading it.
 for query in show expand history; do

@@ -33,3 +33,21 @@ for worker in $workers; do wait "$worker"; done
 
 [ "$("$PROGRAM" db expand a | grep -c '^  ')" = 100 ]
 [ "$("$PROGRAM" db history power | grep -c edited)" = 100 ]
+
+# They race again, each starting from the list's first revision and updating. A merge that dropped
+# either side's edits would leave a part out.
+merge() {
+  for n in $(seq 25); do
+    printf 'e: open power@1\ne: part power %s 2\ne: update\ne: commit\n' "$1-$n-new" > "$1.script"
+    retry "$1"
+  done
+}
+
+workers=
+for board in a b c d; do
+  merge "$board" &
+  workers="$workers $!"
+done
+for worker in $workers; do wait "$worker"; done
+
+[ "$("$PROGRAM" db expand a | grep -c '^  ')" = 200 ]
