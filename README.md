@@ -95,7 +95,8 @@ from a journal alone, remove `last-commit`. The numbers of any lost revisions wi
 
 These hold for the store in one process's memory, and for the calls that it makes on the journal.
 They cover calls that finish, don't rule out a panic, and stop before a result is turned into text.
-src/guarantees.stet states SPEC.md's three rules.
+src/guarantees.stet states SPEC.md's three rules. "Opened" means the moment that `open` took, or that
+the last update moved to.
 
 **Which commits are refused**
 - A commit is refused if, since its board was opened, someone has edited a list that the board then
@@ -121,6 +122,18 @@ src/guarantees.stet states SPEC.md's three rules.
 - Each path is real: it's whole in the lists as they were opened, or whole with the engineer's edits.
   It starts at the board if any such path does, and it's a shortest one. The order of the lines, that
   none is repeated, and the full list of commits on each, are only tested.
+
+**Opening a revision, and updating**
+- `open` and `update` take the last commit at which the named revision was the board's latest, or with
+  no revision, the store's latest. Nothing but an update moves that moment.
+- An update's revision is a mistake just when the board never had it, or it's older than the open one.
+- After an update, the engineer sees each part and link that they changed as they left it, and each
+  that others changed as the new moment has it. Their new lists stay, and no other entry changes.
+- It clashes just when an entry has three different values, or a new list's name is taken. Then every
+  open board stays as it was.
+- An update only moves a board along with a report of what a refusal at the new moment names. For each
+  of those lists, that has just the entries that differ, with their values. That the clashing ones are
+  among them and are marked, and which lists are then editable, are only tested. So is `diff`.
 
 **Revisions**
 - A commit revises the lists that it edits and all that follow them, and none that reaches those only
@@ -159,11 +172,12 @@ The proofs rely on what Stet's libraries claim of graphs, big numbers, JSON and 
 ## What's only tested
 
 - Three engineers are interleaved at random, in shared and separate runners, and take every action.
-  Their reviews, commits and refusals are compared with a plain model, and so are `list`, `show`, `expand` and
-  `history` of every revision.
+  Their reviews, updates, commits and refusals are compared with a plain model, and so are `list`,
+  `show`, `expand`, `history` and a `diff` of every revision.
 - Saving, replaying and locking are tested under simulated kills, power cuts and disk failures, with
   real processes that race, and on a journal that the first release wrote. Journals are also cut short
   and overwritten at random.
-- Each query has a time limit on large stores of four shapes.
+- `show`, `expand` and `history` have time limits on large stores of four shapes, and `update` and
+  `diff` on two of those.
 - Scripts with random mixes of actions, comments and line ends are run through the command. The rest
   of parsing, the wording of errors and the exit codes have example tests.

@@ -1,10 +1,12 @@
-// SPEC.md's three rules, and which lists a commit may change. Those about conflicts are in terms of
-// links and edits alone, and don't mention the stamps or the index that the engine decides by.
+// SPEC.md's three rules, which lists a commit may change, and what an update keeps. Those about
+// conflicts are in terms of links and edits alone, and don't mention the stamps or the index that
+// the engine decides by.
 import ./amounts { Snapshot, later_commits_are_unread }
 import ./catalog { Catalog }
 import ./conflicts { is_stale }
 import ./expansion { Totals, are_totals_of, counted, expand }
 import ./parts { PartsList, Proposal, Stamp }
+import ./session { Session }
 import ./trails { View }
 import ./versions { Versions }
 
@@ -82,6 +84,30 @@ pub proof fn a_followed_list_is_reached(
   } by {
     drafted_path_is_unshifted(catalog, proposal, path, name)
     catalog.versions.unedited_is_latest(proposal.opened_at)
+  }
+}
+
+// Whether `kept` has each part and link that `changed` added, altered or removed, just as it was
+// left.
+spec fn keeps_changes(kept: PartsList?, opened: PartsList?, changed: PartsList?) -> Bool {
+  (changed is none or kept is not none) and every entry: Text {
+    (changed?.parts.get(entry) == opened?.parts.get(entry)
+        or kept?.parts.get(entry) == changed?.parts.get(entry))
+      and (changed?.links.get(entry) == opened?.links.get(entry)
+        or kept?.links.get(entry) == changed?.links.get(entry))
+  }
+}
+
+// After an update, the engineer sees all of their own changes to any list, and all of everyone
+// else's.
+pub proof fn an_update_loses_no_edit(catalog: Catalog, work: Session, moment: Stamp, name: Text) {
+  spec opened = catalog.versions.at(name, work.opened_at)
+
+  require work.opened_at <= moment
+
+  claim if work.updated(catalog, moment) is some(moved) {
+    keeps_changes(moved.sees(catalog, name), opened, work.sees(catalog, name))
+      and keeps_changes(moved.sees(catalog, name), opened, catalog.versions.at(name, moment))
   }
 }
 

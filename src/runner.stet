@@ -24,10 +24,17 @@ pub fn Runner.play(edit self, step: Step) -> Text {
     other == step.engineer or identical(@sessions.get(other), (old @sessions).get(other))
   }
 
-  // No commit or edit is skipped, and a board is only opened after catching up with the journal.
+  // No commit, edit or update is skipped, and a board is only opened after catching up with the
+  // journal.
   claim if succeeds and step.action is :commit { Runner.commit(_, step.engineer) returned _ }
   claim if succeeds and step.action is :change(list, change) {
     Session.apply(_, _, list, change) returned _
+  }
+
+  claim if succeeds and step.action is :update(revision) {
+    Runner.update(_, step.engineer, revision) returned _
+      and last Runner.update returned report
+      and report == result
   }
 
   claim before Session.open(_, _, _) { Store.refresh returned _ }
@@ -99,6 +106,35 @@ fn Runner.review(self, engineer: Str) -> Text {
 }
 
 fn Runner.update(edit self, engineer: Str, revision: Stamp?) -> Text {
+  claim before Session.moment_of(_, _, _) { Store.refresh returned _ }
+
+  // The session only moves to the moment that's asked for, and only with a report of what had
+  // shifted under its edits by then. A clash or a mistake leaves it as it was.
+  claim if fails { identical(@sessions, old @sessions) }
+  claim if succeeds {
+    (old @sessions).get(engineer) is some(work)
+      and any shifts.find(catalog, proposal, moment) returned shown {
+        identical(catalog, @store.catalog)
+          and work.proposes(catalog.versions, proposal)
+          and is_last_moment(catalog, work.board, revision, moment)
+          and if work.updated(catalog, moment) is some(moved) {
+            identical(@sessions.get(engineer), some(moved))
+              and @has_refusals == old @has_refusals
+              and result == reports.updated(
+                engineer,
+                work.board,
+                catalog.revisions.as_of(work.board, moment),
+                shown,
+                catalog.versions,
+              )
+          } else {
+            identical(@sessions, old @sessions)
+              and @has_refusals
+              and result == reports.clashed(engineer, work.board, shown, catalog.versions)
+          }
+      }
+  }
+
   work = @sessions.get(engineer) else fail OrderError.nothing_open(engineer)
   @store.refresh()
 

@@ -3,7 +3,7 @@
 // it with a session that's opened later.
 import graph
 import ./catalog { Catalog }
-import ./entries
+import ./entries { has_three_values, is_merge }
 import ./integrity { Flaw }
 import ./parts { Commit, Link, PartsList, Proposal, Quantity, Stamp }
 import ./versions { Versions }
@@ -48,8 +48,31 @@ pub spec fn Session.proposes(self, versions: Versions, proposal: Proposal) -> Bo
   }
 }
 
-spec fn Session.sees(self, catalog: Catalog, name: Str) -> PartsList? {
+pub spec fn Session.sees(self, catalog: Catalog, name: Str) -> PartsList? {
   @drafts.get(name) else catalog.versions.at(name, @opened_at)
+}
+
+// Whether an entry of the list clashes, or it's new and its name has been taken.
+pub spec fn is_clash(opened: PartsList?, mine: PartsList, theirs: PartsList?) -> Bool {
+  if theirs is some(after) and opened is some(before) {
+    has_three_values(before.parts, mine.parts, after.parts)
+      or has_three_values(before.links, mine.links, after.links)
+  } else {
+    theirs != opened
+  }
+}
+
+// Whether the list has each entry that I changed as I left it, and every other as they did.
+pub spec fn is_carried_over(
+  list: PartsList,
+  opened: PartsList?,
+  mine: PartsList,
+  theirs: PartsList?,
+) -> Bool {
+  before = opened else PartsList {}
+  after = theirs else PartsList {}
+  is_merge(list.parts, before.parts, mine.parts, after.parts)
+    and is_merge(list.links, before.links, mine.links, after.links)
 }
 
 // Whether `after` is `before` with this edit. Which revision a default pin takes is only tested.
@@ -173,6 +196,17 @@ pub fn Session.apply(edit self, catalog: Catalog, list: Str, change: Edit) {
 
 // The moment that an update to this revision would move to.
 pub fn Session.moment_of(self, catalog: Catalog, revision: Stamp?) -> Stamp {
+  claim fails
+    == (revision is some(wanted)
+      and (not catalog.revisions.lists(@board, wanted) or any number: Stamp {
+        wanted < number <= @opened_at and catalog.revisions.lists(@board, number)
+      }))
+
+  claim if succeeds { is_last_moment(catalog, @board, revision, result) }
+
+  // An update never goes back.
+  claim if succeeds and @opened_at <= catalog.versions.last_commit() { result >= @opened_at }
+
   moment = last_moment(catalog, @board, revision)
   if revision is some(wanted)
       and catalog.revisions.as_of(@board, @opened_at) is some(open)
@@ -185,6 +219,26 @@ pub fn Session.moment_of(self, catalog: Catalog, revision: Stamp?) -> Stamp {
 
 // The same edits, on the board as it was at a later moment. It's none if any of them clashes.
 pub fn Session.updated(self, catalog: Catalog, moment: Stamp) -> Session? {
+  claim (result is none) == any name, draft in @drafts {
+    is_clash(catalog.versions.at(name, @opened_at), draft, catalog.versions.at(name, moment))
+  }
+
+  claim if result is some(moved) {
+    moved.board == @board and moved.opened_at == moment and every name: Text {
+      if @drafts.get(name) is some(draft) {
+        moved.drafts.get(name) is some(list)
+          and is_carried_over(
+            list,
+            catalog.versions.at(name, @opened_at),
+            draft,
+            catalog.versions.at(name, moment),
+          )
+      } else {
+        not moved.drafts.has(name)
+      }
+    }
+  }
+
   var drafts = Map<Text, PartsList>()
   for name, draft in @drafts {
     opened = catalog.versions.at(name, @opened_at)
@@ -266,6 +320,9 @@ fn last_moment(catalog: Catalog, board: Str, revision: Stamp?) -> Stamp {
 
 // A draft's edits, made to the list as others have left it. It's none if they clash.
 fn carried_over(opened: read PartsList?, draft: PartsList, theirs: read PartsList?) -> PartsList? {
+  claim (result is none) == is_clash(opened, draft, theirs)
+  claim if result is some(list) { is_carried_over(list, opened, draft, theirs) }
+
   if theirs == opened { return draft }
 
   // No list is ever deleted, so one of these is only missing if my new list's name has been taken.
