@@ -108,6 +108,11 @@ fn Runner.review(self, engineer: Str) -> Text {
 fn Runner.update(edit self, engineer: Str, revision: Stamp?) -> Text {
   claim before Session.moment_of(_, _, _) { Store.refresh returned _ }
 
+  // It never goes back, so guarantees.an_update_loses_no_edit applies.
+  claim before Session.updated(work, catalog, moment) {
+    if work.opened_at <= catalog.versions.last_commit() { work.opened_at <= moment }
+  }
+
   // The session only moves to the moment that's asked for, and only with a report of what had
   // shifted under its edits by then. A clash or a mistake leaves it as it was.
   claim if fails { identical(@sessions, old @sessions) }
