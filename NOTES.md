@@ -1,9 +1,12 @@
 # Notes
 
 ## Open questions
-- I create a board, someone else commits one of that name as revision 7, and I say `update 7`. Is
-  that a revision that my board never had? For now it isn't a mistake: the update clashes, and says
-  that the name is taken.
+- What should `replace` do if my board has OLD beneath a pin? The ticket says "everywhere", but a
+  pinned revision can't change (rule 3), and moving the pin could change other totals (rule 12). For
+  now it's a mistake, and nothing is replaced. The other choice is to replace the rest, and warn.
+- Should an update warn me if it brings back a part that I've replaced? For now it doesn't, since the
+  ticket has it treat a replacement as ordinary edits. It shows the entry if someone added the part to
+  a list that I follow, but only the link if they linked or repinned a list that has the part.
 
 ## Rules that must always hold
 1. My commit is refused if anything that my opened assembly reaches through unpinned links has
@@ -22,6 +25,9 @@
 9. An update never loses an edit of mine, or undoes anyone else's.
 10. If a change would refuse my commit, I can only commit over it after an update has shown it to me.
 11. An update that clashes changes nothing.
+12. A replacement never gains or loses a piece. My board's totals of OLD and NEW add up to what they
+    did, and no other part's total changes.
+13. A part that I've replaced is never left in my board without my knowing.
 
 ## Other rules
 - `open BOARD@REVISION` opens the board at the last moment when that revision was its latest. An
@@ -34,10 +40,17 @@
   If they agree, it's no longer my edit.
 - A list that I created clashes if its name is taken at the new moment, even by the same contents, and
   even if I've unlinked it. Only `abort` gets past that.
+- If someone else's board has taken my new board's name, an update to one of its revisions is that
+  same clash, and not a mistake.
 - An update shows the lines of a refusal at the new moment. So a list that someone else has only just
   linked appears as that link, with no line of its own.
 - A cycle, or an edited list that the board no longer follows, doesn't stop an update.
 - A clash leaves the board open and the script going. The exit code is 1, even if it's then settled.
+- `replace` changes the lists that my board follows at that point, with my edits. It leaves alone a
+  list that I've unlinked, even though that's still editable. A cycle doesn't stop it.
+- A replacement is whole or not at all. Its mistakes are reported in this order: OLD and NEW are the
+  same, my board has no OLD, a sum is too large for a list that it follows, OLD is beneath a pin.
+- OLD counts as beneath a pin even if my board also follows the same list by another path.
 - `diff` compares the totals of any two revisions, of one list or of two. Its exit code is 0 whether or
   not they differ.
 - A board gets a new revision when a list that it follows changes.
