@@ -56,6 +56,7 @@ use one store at once.
 | `subassembly LIST NEW QUANTITY` | Creates an empty list, which LIST follows |
 | `link LIST CHILD[@REVISION] QUANTITY`, `unlink LIST CHILD` | Sets or removes a link. It's pinned if it names a revision |
 | `pin LIST CHILD[@REVISION]`, `unpin LIST CHILD` | Pins a link, by default to the revision that was opened, or lets it follow again |
+| `replace OLD NEW` | Swaps one part for another in the board and every list that it follows. Where a list has both, they're added |
 | `review` | Expands the board as it was opened, with this engineer's edits |
 | `update [REVISION]` | Moves the board to the store's latest commit, or to where `open` would put that revision, and keeps this engineer's edits |
 | `commit`, `abort` | Closes the board, with or without saving |

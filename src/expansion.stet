@@ -11,7 +11,7 @@ pub type Totals = Map<Text, Nat>
 
 // A list somewhere in an assembly, and the revision at which a pin above it has frozen it. So one
 // assembly can hold several revisions of a list.
-data Member { name: Text, pin: Stamp? }
+pub data Member { name: Text, pin: Stamp? }
 
 // How many copies of each member have been reached, and have yet to be counted.
 type Copies = Map<Member, Nat>
@@ -62,8 +62,7 @@ pub fn expand(
   }
 
   view = Snapshot { catalog, stamp, drafts }
-  top = Member { name: root, pin: none }
-  count_in_order(view, root, top_down(view, top))
+  count_in_order(view, root, top_down(view, root))
 }
 
 // The totals are right whatever the order is, so long as it leaves no copy uncounted.
@@ -253,7 +252,7 @@ spec fn beneath(
   )
 }
 
-fn contents(view: Snapshot, member: Member) -> read PartsList {
+pub fn contents(view: Snapshot, member: Member) -> read PartsList {
   if member.pin is none and view.drafts.get(member.name) is some(draft) { return draft }
   view.catalog.versions.at(member.name, member.pin else view.stamp)
     else panic("every link leads to a list")
@@ -268,9 +267,15 @@ fn children(view: Snapshot, member: Member) -> List<Member> {
   contents(view, member).links.map((name, link) => member.child(view, name, link))
 }
 
-// Each member after all of its parents, and only once, however many paths lead to it.
-fn top_down(view: Snapshot, top: Member) -> List<Member> {
-  members = graph.reachable([top], member => children(view, member)).keys()
+// Each member of the assembly only once, however many paths lead to it.
+pub fn members_of(view: Snapshot, root: Str) -> List<Member> {
+  top = Member { name: root, pin: none }
+  graph.reachable([top], member => children(view, member)).keys()
+}
+
+// Each member after all of its parents.
+fn top_down(view: Snapshot, root: Str) -> List<Member> {
+  members = members_of(view, root)
   links = members.flat_map(member => children(view, member).map(child => (member, child)))
   match graph.dependency_order(members, links) {
     :sorted(bottom_up) => bottom_up.reversed()

@@ -6,6 +6,7 @@ import ./catalog { Catalog }
 import ./integrity { Flaw }
 import ./messages
 import ./queries
+import ./replacement { ReplaceError }
 import ./runner { OrderError, Runner }
 import ./script { SyntaxError }
 import ./session { EditError }
@@ -103,6 +104,7 @@ fn play_line(edit player: Runner, line: [u8]) -> Text {
       SyntaxError(e) => messages.of_syntax(e)
       OrderError(e) => messages.of_order(e)
       EditError(e) => messages.of_edit(e)
+      ReplaceError(e) => messages.of_replace(e)
       Flaw(e) => messages.of_flaw(e)
       Damage(e) => fail e
       io.Error(e) => fail e

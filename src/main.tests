@@ -384,11 +384,157 @@ test "a new board clashes once its name is taken, with or without a revision" wi
   })
 }
 
+// Ann replaces a capacitor throughout atlas, whose power section borealis shares, in commit 3.
+fn with_replaced_capacitor(scene: fn()) {
+  scenarios.run(main, autostart: false, () => {
+    outcome = play("""
+      ann: create atlas
+      ann: part atlas socket-am5 1
+      ann: part atlas cap-10uF 3
+      ann: subassembly atlas vrm 1
+      ann: part vrm cap-10uF 4
+      ann: part vrm mosfet 2
+      ann: subassembly atlas power 1
+      ann: part power cap-10uF 1
+      ann: part power cap-22uF 2
+      ann: link power vrm 2
+      ann: commit
+      bob: create borealis
+      bob: part borealis cap-10uF 5
+      bob: link borealis power 2
+      bob: commit
+      ann: open atlas
+      ann: replace cap-10uF cap-22uF
+      ann: review
+      ann: commit
+      """)
+    expect outcome == printed([
+      "ann: committed atlas@1 power@1 vrm@1",
+      "bob: committed borealis@2",
+      "ann: replaced cap-10uF with cap-22uF",
+      "  in atlas: 3",
+      "  in power: 1",
+      "  in vrm: 4",
+      "ann: reviewed atlas",
+      "  cap-22uF 18",
+      "  mosfet 6",
+      "  socket-am5 1",
+      "ann: committed atlas@3 borealis@3 power@3 vrm@3",
+    ])
+    scene()
+  })
+}
+
+test "a replacement changes each of my lists once, and no other list" with scenarios {
+  with_replaced_capacitor(() => {
+    expect run_command("db diff borealis@2 borealis")
+      == printed(["borealis@2 -> borealis@3", "  cap-10uF: 23 -> 5", "  cap-22uF: 4 -> 22"])
+    expect play("ann: open atlas\nann: replace cap-10uF cap-22uF\nann: commit")
+      == failed(2, "line 2: there's no part cap-10uF anywhere in atlas")
+  })
+}
+
+test "replacements can cancel out, and leave a list of the part's name alone" with scenarios {
+  with_replaced_capacitor(() => {
+    outcome = play("""
+      cy: open atlas
+      cy: replace mosfet fet
+      cy: replace fet mosfet
+      cy: commit
+      cy: open atlas
+      cy: subassembly atlas fan 2
+      cy: part fan fan 3
+      cy: replace fan blower
+      cy: review
+      cy: commit
+      """)
+    expect outcome == printed([
+      "cy: replaced mosfet with fet",
+      "  in vrm: 2",
+      "cy: replaced fet with mosfet",
+      "  in vrm: 2",
+      "cy: nothing to commit, and atlas hasn't shifted",
+      "cy: replaced fan with blower",
+      "  in fan: 3",
+      "cy: reviewed atlas",
+      "  blower 6",
+      "  cap-22uF 18",
+      "  mosfet 6",
+      "  socket-am5 1",
+      "cy: committed atlas@4 fan@4",
+    ])
+  })
+}
+
+test "a replacement clashes as its edits would, and is settled the same way" with scenarios {
+  with_replaced_capacitor(() => {
+    outcome = play("""
+      bob: open borealis
+      bob: replace mosfet fet
+      ann: open vrm
+      ann: part vrm mosfet 3
+      ann: commit
+      bob: update
+      bob: replace fet mosfet
+      bob: update
+      bob: replace mosfet fet
+      bob: commit
+      """)
+    expect outcome == printed(
+      [
+        "bob: replaced mosfet with fet",
+        "  in vrm: 2",
+        "ann: committed atlas@4 borealis@4 power@4 vrm@4",
+        "  this shifts borealis, which bob has open",
+        "bob: can't update borealis",
+        "  borealis -> power -> vrm: changed by ann in commit 4",
+        "    part mosfet: 2 -> 3, clashes with my none",
+        "bob: replaced fet with mosfet",
+        "  in vrm: 2",
+        "bob: updated borealis@4",
+        "  borealis -> power -> vrm: changed by ann in commit 4",
+        "    part mosfet: 2 -> 3",
+        "bob: replaced mosfet with fet",
+        "  in vrm: 3",
+        "bob: committed atlas@5 borealis@5 power@5 vrm@5",
+      ],
+      exit_code: 1,
+    )
+  })
+}
+
+test "a sum may reach the largest quantity, and the first list to pass it is named" with scenarios {
+  // Atlas links to vrm before power, so a walk would meet them in the other order.
+  (in_power, first) = each(("1", "vrm"), ("9223372036854775807", "power"))
+  with_replaced_capacitor(() => {
+    outcome = play("""
+      ann: open atlas
+      ann: part vrm choke 9223372036854775805
+      ann: part power choke {in_power}
+      ann: replace mosfet choke
+      ann: replace cap-22uF choke
+      ann: commit
+      """)
+    expect outcome == CommandResult {
+      ..failed(2, "line 5: {first} would hold more than 9223372036854775807 of choke"),
+      stdout: "ann: replaced mosfet with choke\n  in vrm: 2\n",
+    }
+  })
+}
+
 test "a mistake stops the script, and is named with its line" with scenarios {
   (lines, message) = each(
     ("ann: open vrm", "line 2: ann already has atlas open"),
     ("bob: commit", "line 2: bob has no board open"),
     ("bob: update", "line 2: bob has no board open"),
+    ("bob: replace mosfet fet", "line 2: bob has no board open"),
+    ("ann: replace mosfet", "line 2: expected ENGINEER: replace OLD NEW"),
+    ("ann: replace socket-am5 socket-am5", "line 2: socket-am5 can't be replaced with itself"),
+    ("ann: replace vrm regulator", "line 2: there's no part vrm anywhere in atlas"),
+    (
+      "ann: pin atlas power\nann: replace mosfet fet",
+      "line 3: mosfet can't be replaced beneath a pin, in vrm@1",
+    ),
     ("ann: update 2", "line 2: there's no revision atlas@2"),
     ("ann: update last", "line 2: expected a revision's number, but found last"),
     ("bob: open atlas@2", "line 2: there's no revision atlas@2"),

@@ -1,5 +1,7 @@
 // The words for each way that a run can fail.
+import ./expansion { Member }
 import ./integrity { Flaw }
+import ./replacement { ReplaceError }
 import ./runner { OrderError }
 import ./script { SyntaxError, Verb }
 import ./session { EditError }
@@ -38,6 +40,21 @@ pub fn of_edit(error: EditError) -> Text {
     :too_new(name, revision) => "there was no {name}@{revision} when the board was opened"
     :too_old(board, revision, open) => "{board}@{revision} is older than the open {board}@{open}"
   }
+}
+
+pub fn of_replace(error: ReplaceError) -> Text {
+  match error {
+    :same_part(part) => "{part} can't be replaced with itself"
+    :absent(board, part) => "there's no part {part} anywhere in {board}"
+    :too_many(list, part) => "{list} would hold more than {Int.max_value()} of {part}"
+    :frozen(part, holders) => {
+      "{part} can't be replaced beneath a pin, in {holders.map(member_text).sorted().join(", ")}"
+    }
+  }
+}
+
+fn member_text(member: Member) -> Text {
+  if member.pin is some(revision) { "{member.name}@{revision}" } else { member.name }
 }
 
 pub fn of_flaw(flaw: Flaw) -> Text {

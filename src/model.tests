@@ -102,6 +102,13 @@ pub fn Model.total(self, world: World, name: Str, part: Str) -> Int {
   total
 }
 
+// Whether a pinned link of a list that `top` follows brings in the part.
+pub fn Model.has_frozen(self, world: World, top: Str, part: Str) -> Bool {
+  reach(world, top).any(name => {
+    world[name].uses.any((child, use) => use.pin > 0 and @total(@worlds[use.pin], child, part) > 0)
+  })
+}
+
 // Each entry's value, as an update prints it. `show` puts parts first, which is what the 0 is for.
 fn printed_values(sheet: Sheet) -> Map<(Int, Text), Text> {
   var values = Map<(Int, Text), Text>()

@@ -3,6 +3,7 @@ import ./conflicts { Conflict }
 import ./entries { Difference }
 import ./expansion { Totals }
 import ./parts { Link, Stamp }
+import ./replacement { Swap }
 import ./shifts { Shift }
 import ./versions { Versions }
 
@@ -23,6 +24,11 @@ pub fn refused(engineer: Str, board: Str, conflicts: [Conflict], versions: Versi
   section("{engineer}: refused, because {board} has shifted", conflicts.map(conflict => {
     conflict_line(conflict, versions)
   }))
+}
+
+pub fn replaced(engineer: Str, old_part: Str, new_part: Str, swaps: [Swap]) -> Text {
+  lines = swaps.map(made => "in {made.list}: {made.moved}")
+  section("{engineer}: replaced {old_part} with {new_part}", lines)
 }
 
 // A board that the engineer created has no revision.

@@ -73,6 +73,11 @@ pub fn Runner.play(edit self, step: Step) -> Text {
       edit work = @sessions.get(engineer) else fail OrderError.nothing_open(engineer)
       work.apply(@store.catalog, list, change)
     }
+    :replace(old_part, new_part) => {
+      edit work = @sessions.get(engineer) else fail OrderError.nothing_open(engineer)
+      swaps = work.replace(@store.catalog, old_part, new_part)
+      return reports.replaced(engineer, old_part, new_part, swaps)
+    }
     :review => return @review(engineer)
     :update(revision) => return @update(engineer, revision)
     :commit => return @commit(engineer)

@@ -5,6 +5,7 @@ import ./integrity { Flaw }
 import ./messages
 import ./model { Model, Sheet, Use, World, combine, distance, follows, has_cycle, is_path, reach }
 import ./queries
+import ./replacement { ReplaceError }
 import ./script { Reference }
 import ./session { EditError }
 
@@ -128,6 +129,32 @@ fn Trial.pin(edit self, who: Int, edit desk: Desk, list: Str) {
   } else {
     expect @say(who, "pin {list} {child}@{number}") fails Flaw.no_revision(_, _)
   }
+}
+
+fn Trial.replace(edit self, who: Int, edit desk: Desk) {
+  choice = @rng.below(2)
+  old_part = part_names[choice]
+  new_part = part_names[1 - choice]
+  action = "replace {old_part} {new_part}"
+  holders =
+    reach(desk.world, desk.board).keys().filter(name => desk.world[name].parts.has(old_part))
+  if @model.has_frozen(desk.world, desk.board, old_part) {
+    @counts.increment("frozen")
+    expect @say(who, action) fails ReplaceError.frozen(_, _)
+  } else if holders.is_empty() {
+    expect @say(who, action) fails ReplaceError.absent(_, _)
+  } else {
+    var expected = "{engineers[who]}: replaced {old_part} with {new_part}\n"
+    for name in holders.sorted() {
+      quantity = desk.world[name].parts.swap_remove(old_part) else panic("it has the part")
+      desk.world[name].parts.get_or_insert(new_part, 0) += quantity
+      expected.add("  in {name}: {quantity}\n")
+    }
+
+    expect @say(who, action) == expected
+  }
+
+  @review(who, desk)
 }
 
 fn Trial.review(edit self, who: Int, desk: Desk) {
@@ -384,10 +411,10 @@ fn check_queries(model: Model) {
 
 fn run_trial(seed: u64) -> Trial {
   var trial = Trial { rng: random.new(seed), runners: engineers.map(_ => Runner(Store.open("db"))) }
-  for _ in 0..330 {
+  for _ in 0..360 {
     who = trial.rng.below(engineers.size)
     var desk = trial.desks.swap_remove(who) else trial.open(who)
-    match trial.rng.below(33) {
+    match trial.rng.below(36) {
       0..=5 => trial.commit(who, desk)
       6 => expect trial.say(who, "abort") == ""
       7..=9 => {
@@ -396,6 +423,10 @@ fn run_trial(seed: u64) -> Trial {
       }
       10..=12 => {
         trial.update(who, edit desk)
+        trial.desks[who] = desk
+      }
+      13..=15 => {
+        trial.replace(who, edit desk)
         trial.desks[who] = desk
       }
       else => {
@@ -418,10 +449,14 @@ test "a trial has plenty of commits and of refusals, and every kind of step" {
 }
 
 test "a trial tries to commit an edit that its board no longer follows" {
-  expect run_trial(3).counts.has("unfollowed")
+  expect run_trial(2).counts.has("unfollowed")
 }
 
 test "a trial has updates that clash, and ones that merge two engineers' edits of a list" {
   counts = run_trial(1).counts
   expect counts.has("clash") and counts.has("merge")
+}
+
+test "a trial tries to replace a part that's beneath a pin" {
+  expect run_trial(1).counts.has("frozen")
 }

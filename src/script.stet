@@ -8,6 +8,7 @@ pub type Action =
   | open(board: Text, revision: Stamp?)
   | create(board: Text)
   | change(list: Text, Edit)
+  | replace(old_part: Text, new_part: Text)
   | review
   | update(revision: Stamp?)
   | commit
@@ -37,6 +38,7 @@ pub table Verb | usage: Str {
   unlink       | "unlink LIST CHILD"
   pin          | "pin LIST CHILD[@REVISION]"
   unpin        | "unpin LIST CHILD"
+  replace      | "replace OLD NEW"
   review       | "review"
   update       | "update [REVISION]"
   commit       | "commit"
@@ -101,6 +103,7 @@ fn parse_action(verb: Verb, operands: [Str]) -> Action {
       :change(list, :pin(name, revision))
     }
     (:unpin, [list, child]) => :change(list, :unpin(parse_name(child)))
+    (:replace, [old_part, new_part]) => :replace(old_part, new_part)
     (:review, []) => :review
     (:update, []) => :update(none)
     (:update, [revision]) => :update(parse_revision(revision))

@@ -2,10 +2,12 @@
 // along with its own drafts, and nobody else sees those until they're committed. An update replaces
 // it with a session that's opened later.
 import graph
+import ./amounts { Snapshot }
 import ./catalog { Catalog }
 import ./entries { has_three_values, is_merge }
 import ./integrity { Flaw }
 import ./parts { Commit, Link, PartsList, Proposal, Quantity, Stamp }
+import ./replacement { Swap }
 import ./versions { Versions }
 
 pub type Session {
@@ -192,6 +194,19 @@ pub fn Session.apply(edit self, catalog: Catalog, list: Str, change: Edit) {
       @set_link(catalog, list, child, Link { ..link, pin: none })
     }
   }
+}
+
+// Swaps a part for another in every list of the board, or in none.
+pub fn Session.replace(edit self, catalog: Catalog, old_part: Str, new_part: Str) -> List<Swap> {
+  view = Snapshot { catalog, stamp: @opened_at, drafts: @drafts }
+  swaps = replacement.plan(view, @board, old_part, new_part)
+  for planned in swaps {
+    edit list = @draft(catalog, planned.list)
+    _ = list.parts.swap_remove(old_part)
+    list.parts[new_part] = planned.sum
+  }
+
+  swaps
 }
 
 // The moment that an update to this revision would move to.
