@@ -64,6 +64,13 @@ use one store at once.
 A commit may only change or create the board, and lists that the board follows once the edits are
 made. Committing an edit that a `pin` or an `unlink` has cut off is a mistake, and saves nothing.
 
+A replacement makes ordinary edits, and prints how many of OLD each changed list held. It's a mistake,
+and changes nothing, if OLD is NEW, if the board has no OLD, or if a sum would pass 2^63 - 1. So it is
+if any OLD is beneath a pin, where it would stay. Unpin, repin or unlink what the message names, and
+try again. In legacy, `replace mosfet fet` says:
+
+    mosfet can't be replaced in vrm@1, beneath these pins: legacy -> power@1
+
 An update saves nothing. It prints the lines that a refusal would have, each with the parts and links
 that differ. After the two examples above, `open atlas@1`, `part vrm mosfet 3` and `update` print:
 

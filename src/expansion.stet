@@ -258,7 +258,7 @@ pub fn contents(view: Snapshot, member: Member) -> read PartsList {
     else panic("every link leads to a list")
 }
 
-fn children(view: Snapshot, member: Member) -> List<Member> {
+pub fn children(view: Snapshot, member: Member) -> List<Member> {
   // A member's pin is one of its own revisions, so no two members stand for the same one.
   claim every child in result {
     if child.pin is some(revision) { view.catalog.revisions.lists(child.name, revision) }

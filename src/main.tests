@@ -522,6 +522,42 @@ test "a sum may reach the largest quantity, and the first list to pass it is nam
   })
 }
 
+test "a replacement names the pins that hold its part, and works once they're gone" with scenarios {
+  // Legacy's own pin is beneath one of atlas's, and the pin to fan holds no mosfet.
+  setup = """
+    ann: open atlas
+    ann: link atlas legacy@3 1
+    ann: link atlas fan@4 1
+    ann: link atlas vrm@1 1
+    """
+  with_boards(() => {
+    expect play("cy: create fan\ncy: part fan fet 1\ncy: commit").exit_code == 0
+    expect play("{setup}\nann: replace mosfet fet\nann: commit") == failed(
+      2,
+      "line 5: mosfet can't be replaced in vrm@1, beneath these pins: "
+        + "atlas -> legacy@3, atlas -> vrm@1",
+    )
+
+    outcome = play("""
+      {setup}
+      ann: unlink atlas legacy
+      ann: unpin atlas vrm
+      ann: replace mosfet fet
+      ann: review
+      ann: abort
+      """)
+    expect outcome == printed([
+      "ann: replaced mosfet with fet",
+      "  in vrm: 2",
+      "ann: reviewed atlas",
+      "  atx-24pin 1",
+      "  cap-10uF 12",
+      "  fet 7",
+      "  socket-am5 1",
+    ])
+  })
+}
+
 test "a mistake stops the script, and is named with its line" with scenarios {
   (lines, message) = each(
     ("ann: open vrm", "line 2: ann already has atlas open"),
@@ -533,7 +569,7 @@ test "a mistake stops the script, and is named with its line" with scenarios {
     ("ann: replace vrm regulator", "line 2: there's no part vrm anywhere in atlas"),
     (
       "ann: pin atlas power\nann: replace mosfet fet",
-      "line 3: mosfet can't be replaced beneath a pin, in vrm@1",
+      "line 3: mosfet can't be replaced in vrm@1, beneath these pins: atlas -> power@1",
     ),
     ("ann: update 2", "line 2: there's no revision atlas@2"),
     ("ann: update last", "line 2: expected a revision's number, but found last"),

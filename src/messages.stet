@@ -47,8 +47,10 @@ pub fn of_replace(error: ReplaceError) -> Text {
     :same_part(part) => "{part} can't be replaced with itself"
     :absent(board, part) => "there's no part {part} anywhere in {board}"
     :too_many(list, part) => "{list} would hold more than {Int.max_value()} of {part}"
-    :frozen(part, holders) => {
-      "{part} can't be replaced beneath a pin, in {holders.map(member_text).sorted().join(", ")}"
+    :frozen(part, holders, pins) => {
+      revisions = holders.map(member_text).sorted().join(", ")
+      links = pins.map(pin => "{pin.list} -> {member_text(pin.child)}").sorted().join(", ")
+      "{part} can't be replaced in {revisions}, beneath these pins: {links}"
     }
   }
 }

@@ -102,11 +102,18 @@ pub fn Model.total(self, world: World, name: Str, part: Str) -> Int {
   total
 }
 
-// Whether a pinned link of a list that `top` follows brings in the part.
-pub fn Model.has_frozen(self, world: World, top: Str, part: Str) -> Bool {
-  reach(world, top).any(name => {
-    world[name].uses.any((child, use) => use.pin > 0 and @total(@worlds[use.pin], child, part) > 0)
-  })
+// The pinned links that bring the part into a list that `top` follows.
+pub fn Model.pins_holding(self, world: World, top: Str, part: Str) -> List<Text> {
+  var pins = List<Text>()
+  for name in reach(world, top) {
+    for child, use in world[name].uses {
+      if use.pin > 0 and @total(@worlds[use.pin], child, part) > 0 {
+        pins.push("{name} -> {child}@{use.pin}")
+      }
+    }
+  }
+
+  pins.sorted()
 }
 
 // Each entry's value, as an update prints it. `show` puts parts first, which is what the 0 is for.

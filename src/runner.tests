@@ -138,9 +138,11 @@ fn Trial.replace(edit self, who: Int, edit desk: Desk) {
   action = "replace {old_part} {new_part}"
   holders =
     reach(desk.world, desk.board).keys().filter(name => desk.world[name].parts.has(old_part))
-  if @model.has_frozen(desk.world, desk.board, old_part) {
+  pins = @model.pins_holding(desk.world, desk.board, old_part)
+  if not pins.is_empty() {
     @counts.increment("frozen")
-    expect @say(who, action) fails ReplaceError.frozen(_, _)
+    answer = @say(who, action) catch ReplaceError(error) { messages.of_replace(error) }
+    expect answer.ends_with("beneath these pins: {pins.join(", ")}")
   } else if holders.is_empty() {
     expect @say(who, action) fails ReplaceError.absent(_, _)
   } else {
