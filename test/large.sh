@@ -67,6 +67,11 @@ awk -v depth=$depth 'BEGIN {
 [ "$(printf 'e: open n0@1\ne: update 2\ne: abort\n' | quickly deep run)" = "$(head -n 3 out)" ]
 [ "$(quickly deep diff n0@1 n0 | paste -sd ,)" = "n0@1 -> n0@3,  cap: none -> 7,  fuse: none -> $depth" ]
 
+# A part is replaced in every list of the chain.
+printf 'e: open n0\ne: replace fuse cap\ne: commit\n' | quickly deep run > out
+[ "$(sed -n 's/^  in n\(.*\): 1$/\1/p' out)" = "$(seq $depth | LC_ALL=C sort)" ]
+[ "$(quickly deep expand n0 | paste -sd ,)" = "n0@4,  cap $((depth + 7))" ]
+
 # Each board is pinned at a commit of its own, and all follow one library, which never changes.
 awk -v size=$pinned 'BEGIN {
   print "e: create library"
@@ -79,6 +84,12 @@ awk -v size=$pinned 'BEGIN {
 }' | "$PROGRAM" pinned run > /dev/null
 
 [ "$(quickly pinned expand all | grep cap)" = "  cap $((pinned * pinned))" ]
+
+# Every one of those pins stops a replacement.
+code=0
+printf 'e: open all\ne: replace cap fuse\n' | quickly pinned run 2> out || code=$?
+[ $code = 2 ]
+[ "$(tr , '\n' < out | grep -c 'all -> b')" = $pinned ]
 
 # A board with many parts and links follows one small list through many revisions.
 awk -v revisions=$revisions 'BEGIN {
