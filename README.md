@@ -71,6 +71,8 @@ try again. In legacy, `replace mosfet fet` says:
 
     mosfet can't be replaced in vrm@1, beneath these pins: legacy -> power@1
 
+A later edit or update can bring OLD back, even by a link alone, so `review` before you commit.
+
 An update saves nothing. It prints the lines that a refusal would have, each with the parts and links
 that differ. After the two examples above, `open atlas@1`, `part vrm mosfet 3` and `update` print:
 
@@ -114,8 +116,8 @@ the last update moved to.
 - A commit only replaces a list that's still as it was when the board was opened.
 - What's judged is the engineer's own session: its board, the commit at which it was opened, and just
   the drafts that differ from what was opened.
-- An action changes just the part or link that it names. Which lists may be edited, and which revision
-  `pin` takes by default, are only tested.
+- An edit of one list changes just the part or link that it names. Which lists may be edited, and which
+  revision `pin` takes by default, are only tested.
 
 **Which lists a commit may change**
 - Each list that a new commit changes or creates is its board, or one that the board reaches through
@@ -142,6 +144,15 @@ the last update moved to.
 - An update only moves a board along with a report of what a refusal at the new moment names. For each
   of those lists, that has just the entries that differ, with their values. That the clashing ones are
   among them and are marked, and which lists are then editable, are only tested. So is `diff`.
+
+**Replacing a part**
+- After a replacement, a review shows no OLD, pinned or not. NEW has both totals, and no other part's
+  total changes.
+- It changes just the lists that it reports, and only OLD and NEW in those. Each is reported with the
+  quantity of OLD that it held. Their order, and that none is repeated, are only tested.
+- Its search misses no list of the board. That it finds no others is only tested.
+- It's a mistake just when OLD is NEW, no list that was found has OLD, or one that has it is beneath a
+  pin or would pass the largest quantity. Then nothing changes. What the mistake names is only tested.
 
 **Revisions**
 - A commit revises the lists that it edits and all that follow them, and none that reaches those only
@@ -180,12 +191,12 @@ The proofs rely on what Stet's libraries claim of graphs, big numbers, JSON and 
 ## What's only tested
 
 - Three engineers are interleaved at random, in shared and separate runners, and take every action.
-  Their reviews, updates, commits and refusals are compared with a plain model, and so are `list`,
-  `show`, `expand`, `history` and a `diff` of every revision.
+  Their reviews, replacements, updates, commits and refusals are compared with a plain model, and so
+  are `list`, `show`, `expand`, `history` and a `diff` of every revision.
 - Saving, replaying and locking are tested under simulated kills, power cuts and disk failures, with
   real processes that race, and on a journal that the first release wrote. Journals are also cut short
   and overwritten at random.
-- `show`, `expand` and `history` have time limits on large stores of four shapes, and `update` and
-  `diff` on two of those.
+- `show`, `expand` and `history` have time limits on large stores of four shapes, and `update`,
+  `replace` and `diff` on two of those.
 - Scripts with random mixes of actions, comments and line ends are run through the command. The rest
   of parsing, the wording of errors and the exit codes have example tests.

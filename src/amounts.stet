@@ -143,3 +143,29 @@ pub proof fn later_commits_are_unread(
     }
   }
 }
+
+// No draft changes what's beneath a pin.
+pub proof fn drafts_are_unread(
+  one: Snapshot,
+  other: Snapshot,
+  part: Str,
+  name: Str,
+  pin: Stamp,
+  levels: Int,
+) {
+  require identical(one.catalog, other.catalog)
+  decreases levels
+  claim other.ends_within(name, pin, levels) == one.ends_within(name, pin, levels)
+  claim other.amount(part, name, pin, levels) == one.amount(part, name, pin, levels)
+
+  if levels > 0 and one.list(name, pin) is some(list) {
+    prove every child, link in list.links {
+      other.ends_within(child, link.pin else pin, levels - 1)
+          == one.ends_within(child, link.pin else pin, levels - 1)
+        and other.amount(part, child, link.pin else pin, levels - 1)
+          == one.amount(part, child, link.pin else pin, levels - 1)
+    } by {
+      drafts_are_unread(one, other, part, child, link.pin else pin, levels - 1)
+    }
+  }
+}

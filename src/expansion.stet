@@ -240,7 +240,7 @@ spec fn uncounted(view: Snapshot, copies: Copies, part: Str, levels: Int) -> Int
 }
 
 // How many of the part these links bring in.
-spec fn beneath(
+pub spec fn beneath(
   view: Snapshot,
   links: [MapEntry<Text, Link>],
   pin: Stamp?,
@@ -264,13 +264,57 @@ pub fn children(view: Snapshot, member: Member) -> List<Member> {
     if child.pin is some(revision) { view.catalog.revisions.lists(child.name, revision) }
   }
 
+  claim member.leads_into(view, result)
+
   contents(view, member).links.map((name, link) => member.child(view, name, link))
+}
+
+pub spec fn is_closed(view: Snapshot, members: [Member]) -> Bool {
+  every member in members { member.leads_into(view, members) }
+}
+
+// Whether each of the member's links leads to one of these.
+spec fn Member.leads_into(self, view: Snapshot, members: [Member]) -> Bool {
+  view.list(@name, @pin) is some(list) and every name, link in list.links {
+    any child in members { child.stands_for(view, name, link.pin else @pin) }
+  }
+}
+
+proof fn Member.leads_into_more(self, view: Snapshot, fewer: [Member], more: [Member]) {
+  require @leads_into(view, fewer) and every member in fewer { more.has(member) }
+  claim @leads_into(view, more)
+}
+
+// Whether this is the list that a link leads to, given the nearest pin at or above that link.
+pub spec fn Member.stands_for(self, view: Snapshot, name: Str, pin: Stamp?) -> Bool {
+  @name == name and (@pin is none) == (pin is none) and view.is_alike(name, @pin, pin)
 }
 
 // Each member of the assembly only once, however many paths lead to it.
 pub fn members_of(view: Snapshot, root: Str) -> List<Member> {
-  top = Member { name: root, pin: none }
-  graph.reachable([top], member => children(view, member)).keys()
+  claim result.has(Member { name: root, pin: none }) and is_closed(view, result)
+
+  // graph.reachable finds the same members, but doesn't claim that each call of `children`
+  // returned.
+  var found = Set.of([Member { name: root, pin: none }]), done: Size = 0
+  while done < found.size {
+    invariant found.has(Member { name: root, pin: none })
+    invariant done <= found.size
+    invariant every i in 0..done { found.key_at(i).leads_into(view, found.keys()) }
+
+    below = children(view, found.key_at(done))
+    spec before = found
+    found.extend(below)
+    prove every i in 0..before.size { found.key_at(i) == before.key_at(i) }
+    prove every i in 0..=done { before.key_at(i).leads_into(view, found.keys()) } by {
+      before.key_at(i)
+        .leads_into_more(view, if i < done { before.keys() } else { below }, found.keys())
+    }
+
+    done += 1
+  }
+
+  found.keys()
 }
 
 // Each member after all of its parents.

@@ -1,9 +1,10 @@
-// SPEC.md's three rules, which lists a commit may change, and what an update keeps. Those about
-// conflicts are in terms of links and edits alone, and don't mention the stamps or the index that
-// the engine decides by.
+// SPEC.md's three rules, which lists a commit may change, and what an update or a replacement
+// keeps. Those about conflicts are in terms of links and edits alone, and don't mention the stamps
+// or the index that the engine decides by.
 import ./amounts { Snapshot, later_commits_are_unread }
 import ./catalog { Catalog }
 import ./conflicts { is_stale }
+import ./conservation { Move }
 import ./expansion { Totals, are_totals_of, counted, expand }
 import ./parts { PartsList, Proposal, Stamp }
 import ./session { Session }
@@ -108,6 +109,27 @@ pub proof fn an_update_loses_no_edit(catalog: Catalog, work: Session, moment: St
   claim if work.updated(catalog, moment) is some(moved) {
     keeps_changes(moved.sees(catalog, name), opened, work.sees(catalog, name))
       and keeps_changes(moved.sees(catalog, name), opened, catalog.versions.at(name, moment))
+  }
+}
+
+// Take a review on either side of a replacement. The second shows none of the old part, pinned or
+// not, and the new one has both totals. No other total changes.
+pub proof fn a_replacement_moves_every_piece(
+  move: Move,
+  board: Text,
+  first: Totals,
+  second: Totals,
+) {
+  require every levels: Size {
+    every other: Text { move.conserves(other, board, none, levels) }
+  }
+
+  require are_totals_of(first, move.before, board) and are_totals_of(second, move.after, board)
+  claim not second.has(move.old_part)
+  claim counted(second, move.new_part)
+    == counted(first, move.old_part) + counted(first, move.new_part)
+  claim every part: Text {
+    part == move.old_part or part == move.new_part or counted(second, part) == counted(first, part)
   }
 }
 

@@ -16,30 +16,90 @@ pub type ReplaceError =
   | too_many(list: Text, part: Text)
   | frozen(part: Text, holders: List<Member>, pins: List<Pin>)
 
+spec fn joined(view: Snapshot, name: Str, old_part: Str, new_part: Str) -> Int {
+  list = view.list(name, none) else return 0
+  (list.parts.get(old_part) else 0) + (list.parts.get(new_part) else 0)
+}
+
+spec fn holds(view: Snapshot, member: Member, part: Str) -> Bool {
+  view.list(member.name, member.pin) is some(list) and list.parts.has(part)
+}
+
+spec fn Swap.is_exact(self, view: Snapshot, old_part: Str, new_part: Str) -> Bool {
+  view.list(@list, none)?.parts.get(old_part) == @moved
+    and @sum == joined(view, @list, old_part, new_part)
+}
+
 // A swap for each list that has the old part, sorted by name.
 pub fn plan(view: Snapshot, board: Str, old_part: Str, new_part: Str) -> List<Swap> {
+  spec assembly = expansion.members_of(view, board)
+  claim succeeds
+    == (old_part != new_part
+      and (any member in assembly { holds(view, member, old_part) })
+      and every member in assembly {
+        if holds(view, member, old_part) {
+          member.pin is none and joined(view, member.name, old_part, new_part) <= Int.max_value()
+        }
+      })
+
+  claim if succeeds {
+    every member in assembly {
+      if holds(view, member, old_part) {
+        any planned in result { planned.list == member.name }
+      }
+    }
+  }
+
+  claim if succeeds {
+    every planned in result { planned.is_exact(view, old_part, new_part) }
+  }
+
   if old_part == new_part { fail ReplaceError.same_part(old_part) }
 
   members = expansion.members_of(view, board)
   holders = members.filter(member => contents(view, member).parts.has(old_part))
+  prove every member: Member {
+    holders.has(member) == (assembly.has(member) and holds(view, member, old_part))
+  }
+
   if holders.is_empty() { fail ReplaceError.absent(board, old_part) }
 
-  var swaps = List<Swap>()
-  for holder in holders.filter(member => member.pin is none).sorted_by(member => member.name[..]) {
-    held = contents(view, holder).parts
-    moved = held[old_part]
-    sum = moved.checked_add(held.get(new_part) else 0)
-      else fail ReplaceError.too_many(holder.name, new_part)
-    swaps.push(Swap { list: holder.name, moved, sum })
+  followed = holders.filter(member => member.pin is none).map(member => member.name).sorted()
+  prove every name: Text {
+    followed.has(name) == holders.has(Member { name, pin: none })
+  }
+
+  swaps = swaps_in(view, followed, old_part, new_part)
+  prove every name in followed {
+    any planned in swaps { planned.list == name }
   }
 
   // A pinned revision can't be changed, so the old part would stay in the board.
   frozen = holders.filter(member => member.pin is not none)
   if not frozen.is_empty() {
+    prove holders.has(frozen[0])
     fail ReplaceError.frozen(old_part, frozen, pins_above(view, members, frozen))
   }
 
   swaps
+}
+
+fn swaps_in(view: Snapshot, lists: [Text], old_part: Str, new_part: Str) -> List<Swap> {
+  claim succeeds
+    == every name in lists { joined(view, name, old_part, new_part) <= Int.max_value() }
+  claim if succeeds {
+    result.size == lists.size and every i, name in lists {
+      result[i].list == name and result[i].is_exact(view, old_part, new_part)
+    }
+  }
+
+  lists.map(name => {
+    held = contents(view, Member { name, pin: none }).parts
+    moved = held[old_part]
+    sum = moved.checked_add(held.get(new_part) else 0)
+      else fail ReplaceError.too_many(name, new_part)
+    Swap { list: name, moved, sum }
+  })
 }
 
 fn pins_above(view: Snapshot, members: [Member], frozen: [Member]) -> List<Pin> {

@@ -31,6 +31,12 @@ pub fn Runner.play(edit self, step: Step) -> Text {
     Session.apply(_, _, list, change) returned _
   }
 
+  claim if succeeds and step.action is :replace(old_part, new_part) {
+    Session.replace(_, _, old_part, new_part) returned _
+      and last Session.replace returned swaps
+      and result == reports.replaced(step.engineer, old_part, new_part, swaps)
+  }
+
   claim if succeeds and step.action is :update(revision) {
     Runner.update(_, step.engineer, revision) returned _
       and last Runner.update returned report

@@ -4,7 +4,9 @@
 import graph
 import ./amounts { Snapshot }
 import ./catalog { Catalog }
+import ./conservation { Move, is_swapped }
 import ./entries { has_three_values, is_merge }
+import ./expansion
 import ./integrity { Flaw }
 import ./parts { Commit, Link, PartsList, Proposal, Quantity, Stamp }
 import ./replacement { Swap }
@@ -52,6 +54,10 @@ pub spec fn Session.proposes(self, versions: Versions, proposal: Proposal) -> Bo
 
 pub spec fn Session.sees(self, catalog: Catalog, name: Str) -> PartsList? {
   @drafts.get(name) else catalog.versions.at(name, @opened_at)
+}
+
+pub fn Session.view(self, catalog: Catalog) -> Snapshot {
+  Snapshot { catalog, stamp: @opened_at, drafts: @drafts }
 }
 
 // Whether an entry of the list clashes, or it's new and its name has been taken.
@@ -196,14 +202,68 @@ pub fn Session.apply(edit self, catalog: Catalog, list: Str, change: Edit) {
   }
 }
 
+// Whether this is `earlier` with the part swapped in just these lists.
+spec fn Session.has_swapped(
+  self,
+  earlier: Session,
+  catalog: Catalog,
+  swaps: [Swap],
+  old_part: Str,
+  new_part: Str,
+) -> Bool {
+  every name: Text {
+    if any made in swaps { made.list == name } {
+      earlier.sees(catalog, name) is some(before)
+        and @drafts.get(name) is some(after)
+        and is_swapped(before, after, old_part, new_part)
+    } else {
+      identical(@drafts.get(name), earlier.drafts.get(name))
+    }
+  }
+}
+
 // Swaps a part for another in every list of the board, or in none.
 pub fn Session.replace(edit self, catalog: Catalog, old_part: Str, new_part: Str) -> List<Swap> {
-  view = Snapshot { catalog, stamp: @opened_at, drafts: @drafts }
-  swaps = replacement.plan(view, @board, old_part, new_part)
-  for planned in swaps {
+  claim fails == (replacement.plan((old self).view(catalog), @board, old_part, new_part) fails)
+  claim if fails { identical(self, old self) }
+
+  // It changes just the lists that it returns, and says how many of the old part each had.
+  claim if succeeds { @has_swapped(old self, catalog, result, old_part, new_part) }
+  claim if succeeds {
+    every made in result {
+      (old self).sees(catalog, made.list)?.parts.get(old_part) == made.moved
+    }
+  }
+
+  claim if succeeds {
+    every levels: Size {
+      every other: Text {
+        Move {
+          before: (old self).view(catalog),
+          after: @view(catalog),
+          old_part,
+          new_part,
+        }.conserves(other, @board, none, levels)
+      }
+    }
+  }
+
+  swaps = replacement.plan(@view(catalog), @board, old_part, new_part)
+  for done, planned in swaps {
+    invariant @has_swapped(old self, catalog, swaps[..done], old_part, new_part)
+
     edit list = @draft(catalog, planned.list)
     _ = list.parts.swap_remove(old_part)
     list.parts[new_part] = planned.sum
+  }
+
+  spec move = Move { before: (old self).view(catalog), after: @view(catalog), old_part, new_part }
+  spec members = expansion.members_of(move.before, @board)
+  prove move.covers(members)
+  prove every levels: Size {
+    every other: Text { move.conserves(other, @board, none, levels) }
+  } by {
+    move.adds_up(members, other, @board, levels)
   }
 
   swaps
