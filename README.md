@@ -104,27 +104,33 @@ from a journal alone, remove `last-commit`. The numbers of any lost revisions wi
 ## What's proved
 
 These hold for the store in one process's memory, and for the calls that it makes on the journal.
-They cover calls that finish, don't rule out a panic, and stop before a result is turned into text.
-src/guarantees.stet states SPEC.md's three rules. "Opened" means the moment that `open` took, or that
-the last update moved to.
+They cover calls that finish, and don't rule out a panic. src/guarantees.stet states SPEC.md's three
+rules. "Opened" means the moment that `open` took, or that the last update moved to.
+
+They all depend on three jobs that are only tested: reading a line as the right action, keeping an
+edit or a replacement for the script's later lines, and printing a result.
 
 **Which commits are refused**
 - A commit is refused if, since its board was opened, someone has edited a list that the board then
   reached through unpinned links, at any depth.
-- It isn't refused over any other edit, unless the commit itself edits that list, or edits or
-  follows one that reached it through unpinned links.
-- A commit only replaces a list that's still as it was when the board was opened.
-- What's judged is the engineer's own session: its board, the commit at which it was opened, and just
-  the drafts that differ from what was opened.
-- An edit of one list changes just the part or link that it names. Which lists may be edited, and which
-  revision `pin` takes by default, are only tested.
+- Each list that the commit edits, and each that those follow, is judged in the same way as the board.
+  No other edit gets a commit refused.
+- A commit only overwrites a list that's still as it was when the board was opened.
+- A commit is judged by the engineer's own board, from the moment that it was opened. A list only
+  counts as edited if the engineer has left it different.
+
+**Editing**
+- An edit changes just the part or link that it names, and leaves other lists alone. The exception is
+  the new list of a `subassembly`: that it starts empty, and never overwrites a list of the same name,
+  is only tested.
+- Which edits are accepted, and which revision `pin` takes by default, are only tested.
 
 **Which lists a commit may change**
 - Each list that a new commit changes or creates is its board, or one that the board reaches through
   unpinned links once the commit is in.
-- The mistake of editing any other list names the edited lists that the board doesn't reach with the
-  engineer's edits, in sorted order, and no others. It's only reported if there are some, and there's
-  no conflict or cycle. That old stores with such commits still open is only tested.
+- Committing an edit of any other list is a mistake, which names just those lists, in sorted order. It
+  always names at least one, and a conflict or a cycle is reported ahead of it. That old stores with
+  such commits still open is only tested.
 
 **What a refusal shows**
 - It names at least one list. It names every changed list that the board or an edited list leads to,
@@ -135,24 +141,26 @@ the last update moved to.
 
 **Opening a revision, and updating**
 - `open` and `update` take the last commit at which the named revision was the board's latest, or with
-  no revision, the store's latest. Nothing but an update moves that moment.
+  no revision, the store's latest. Nothing but an update moves that moment. That `open` accepts every
+  board and revision that exists is only tested.
 - An update's revision is a mistake just when the board never had it, or it's older than the open one.
 - After an update, the engineer sees each part and link that they changed as they left it, and each
   that others changed as the new moment has it. Their new lists stay, and no other entry changes.
-- It clashes just when an entry has three different values, or a new list's name is taken. Then every
-  open board stays as it was.
-- An update only moves a board along with a report of what a refusal at the new moment names. For each
-  of those lists, that has just the entries that differ, with their values. That the clashing ones are
-  among them and are marked, and which lists are then editable, are only tested. So is `diff`.
+- It clashes just when both sides have changed a part or a link, to different values, or a new list's
+  name is taken. Then every open board stays as it was.
+- An update reports each list that a refusal at the new moment would name, with just the parts and
+  links that differ, and their values. That every clash is shown and marked, and which lists are
+  editable afterwards, are only tested. So is `diff`.
 
 **Replacing a part**
-- After a replacement, a review shows no OLD, pinned or not. NEW has both totals, and no other part's
-  total changes.
+- Straight after a replacement, the board has no OLD, pinned or not. NEW has both totals, and no other
+  part's total changes. That needn't last until the commit: a `pin` or an update can bring OLD back,
+  and if someone else replaces OLD with a different part, an update keeps both new parts.
 - It changes just the lists that it reports, and only OLD and NEW in those. Each is reported with the
   quantity of OLD that it held. Their order, and that none is repeated, are only tested.
-- Its search misses no list of the board. That it finds no others is only tested.
-- It's a mistake just when OLD is NEW, no list that was found has OLD, or one that has it is beneath a
-  pin or would pass the largest quantity. Then nothing changes. What the mistake names is only tested.
+- It looks in every list of the board. That it looks in no other, and so changes none, is only tested.
+- It's a mistake just when OLD is NEW, it finds no OLD, it finds OLD beneath a pin, or a sum would pass
+  the largest quantity. Then nothing changes. What the mistake names is only tested.
 
 **Revisions**
 - A commit revises the lists that it edits and all that follow them, and none that reaches those only
@@ -170,15 +178,15 @@ the last update moved to.
 - A commit that's accepted is added to the journal and to memory just as it was proposed, and is only
   reported once it's synced and its number has then been saved. One that's refused, empty or flawed
   adds nothing to either.
-- A journal with fewer commits than the number that was read from `last-commit` is rejected, and isn't
-  cut. That the number reads back as it was saved is only tested.
+- A journal with fewer commits than `last-commit` counts is rejected, and isn't cut. That the number
+  reads back as it was saved is only tested.
 - A record reads back as it was written, and replaying it adds just that commit. Splitting the file
   into records, and telling those from what a crash left, is only tested. So is all that happens across
   processes and crashes.
 
 **Scripts**
-- The parser rejects a line for a CR just when something other than CRs follows one. Splitting a script
-  into lines, and stopping at the mistake, are only tested.
+- A CR inside a line is always reported as a mistake, and CRs at its end never count as inside.
+  Splitting a script into lines, and stopping at the mistake, are only tested.
 
 The proofs rely on what Stet's libraries claim of graphs, big numbers, JSON and files.
 
