@@ -78,3 +78,70 @@ commits `part vrm old 5` as vrm@2.
   journal. Then `list` on the original says "the store's journal is damaged at commit 2".
 
 Both look like a crash to the program. Should it warn of a whole record that it drops, or keep it aside?
+
+## 2027-01-08, at b19a323
+
+I found one bug: commands that only read can hold off a commit for minutes. I saw no wrong answer and
+no lost data. The three gaps above still stand, and there's a fourth below.
+
+### Bug: a commit waits for as long as two readers keep going
+Make a store of the size that README.md measures, with 1,000 boards and 5 million revisions:
+
+    awk 'BEGIN {
+      print "e: create power\ne: commit"
+      for (b = 0; b < 1000; b++) print "e: create b" b "\ne: link b" b " power 1\ne: commit"
+      for (n = 1; n <= 5000; n++) print "e: open power\ne: part power cap " n "\ne: commit"
+    }' | tmp/main data run > /dev/null
+
+Expand every board, two at a time, as a report for purchasing might. Meanwhile, commit one edit:
+
+    tmp/main data list | xargs -P 2 -n 1 tmp/main data expand > report &
+    sleep 2
+    printf 'ann: open b1\nann: part b1 fuse 2\nann: commit\n' | tmp/main data run
+
+**The right answer** is a commit within a second or two. README.md says that several processes can use
+one store at once. Ann's script takes 0.3 s alone, and so does each `expand`.
+
+**What it did:** the script took **165 s**, and only got through once all 1,001 expansions had ended,
+though nearly all of them began after it. With three and four readers it also waited for the whole
+report, 105 s and 85 s. Each commit was then saved, with exit code 0.
+- It prints `waiting for the lock on data/journal: end the run that has it`, with advice about WASI.
+  But no other run lasts even a second, so there's none to end.
+- A board that's already open waits in the same way, at `commit`.
+- It needn't be a large store. With 200 boards and 1,000 edits, an `expand` takes 15 ms, and four loops
+  of those held off the script until I stopped them, 18 s later.
+- One loop of readers didn't hold it up, and nor did four with 50 boards and 200 edits. A busy writer
+  didn't hold up a reader, or another writer.
+
+### What else I tried
+- 1,078 random runs of four engineers, each in a live process of their own, against a model of my own.
+  They made 26,000 commits, 26,000 refusals and 28,000 updates. All 73,000 conflict paths were whole,
+  shortest, in order and shown once, with the right commits. Each update marked the right number of
+  clashes, and `history` and `show` agreed.
+- A write that fails at each byte of a commit, in a new store and an old one. Each exited with 3 and
+  saved nothing, and the same script then worked. Output that's closed or full also exits with 3.
+- SIGINT, SIGTERM and SIGHUP with a board open. Nothing was saved. A reader that's suspended as it
+  loads holds off `run` until it's resumed, and `run` says what it's waiting for after 10 s.
+- A diverged copy, of the same size or longer, written over the store while a board was open. All 14
+  were reported, even where the last records matched.
+- Stores written by the builds at 63b1b2b and 93f0238, with edits that the board no longer follows.
+  Every old revision read as before, also after a `replace`, an `update` and a `commit`.
+- Lists named `-5V`, `--` and `--help`, a store named `list`, a store inside another, a path that
+  isn't UTF-8, and scripts from a FIFO and from /dev/stdin. A journal that's a symbolic link out of its
+  store is refused with 3.
+
+### For the owner to decide
+**4. An invisible character makes a different part, which `replace` leaves behind.** Here `<NBSP>` is a
+no-break space, U+00A0, as a name that's pasted from a supplier's page may have:
+
+    ann: create atlas
+    ann: part atlas cap 1
+    ann: subassembly atlas vrm 1
+    ann: part vrm cap<NBSP> 4
+    ann: replace cap new
+    ann: review
+    ann: commit
+
+The exit code is 0. The replacement reports just `in atlas: 1`, and the review shows `new 1` and what
+looks like `cap  4`. That follows from names being compared exactly. Should such a character in a name
+be a mistake, as a control character is?
