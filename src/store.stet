@@ -33,6 +33,9 @@ pub type Damage =
 
 // Reads what has been committed, and changes nothing.
 pub fn load(folder: Path) -> Catalog {
+  // A replay takes most of a command's time, so nobody is kept waiting for it.
+  claim before Store.replay(_, _) { io.File.unlock returned _ }
+
   var store = Store.unread(folder)
   file = io.open(store.journal_path())
   file.lock(shared: true)

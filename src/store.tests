@@ -1,5 +1,6 @@
 import io
 import system { FakeDisk }
+import tasks
 import ./parts { Link, PartsList }
 import ./samples { commit_of, following, holding, pinning }
 
@@ -268,4 +269,42 @@ test "a new store opens after a kill as its mark was saved, and then a power cut
   expect store.put("vrm", holding("cap", 4), 0) fails io.Error { .. }
   Disk.restart(each(0..20))
   expect load("db").versions.last_commit() == 0
+}
+
+// Holds the journal as a command does while it reads, for a time that tests can see.
+fn read_slowly(time: Duration) {
+  file = io.open("db/journal")
+  file.lock(shared: true)
+  _ = tasks.sleep(time)
+}
+
+type Need = start | catch_up | commit
+
+test "a writer waits for a reader that had begun, and later readers wait for it" (
+  need: Need,
+  arrivals: [u8; 3],
+) {
+  var store = two_commits()
+  began = Clock.monotonic()
+  (wait, _, waits) = tasks.all(
+    () => {
+      _ = tasks.sleep(10ms)
+      match need {
+        :start => _ = Store.open("db")
+        :catch_up => store.refresh()
+        :commit => expect store.put("vrm", holding("cap", 9), 2) is :committed(3, _)
+      }
+
+      Clock.monotonic() - began
+    },
+    () => read_slowly(500ms),
+    () => tasks.map(arrivals, arrival => {
+      _ = tasks.sleep(20ms + Duration.from_ms(arrival))
+      expect load("db").versions.last_commit() == if need is :commit { 3 } else { 2 }
+      Clock.monotonic() - began
+    }),
+  )
+
+  expect 500ms <= wait < 600ms
+  expect waits.all(later => 500ms <= later < 600ms)
 }
