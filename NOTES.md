@@ -86,6 +86,7 @@
   names. A list is never deleted or renamed.
 - A quantity is a whole number from 1 to 2^63 - 1. Totals are exact at any size.
 - `run` creates a store that's missing, and the other commands don't.
+- A command that begins while a script is waiting for the journal waits behind it.
 - A commit that was in progress at a crash, or at an exit with 3, may have been saved. `history` tells.
 - A damaged journal stops every command, and is never repaired. That includes one that ends before
   the commit that `last-commit` names. Whatever a crash left after that commit is dropped.

@@ -97,6 +97,9 @@ the command line, and 3 if a file can't be read or written, or the store is dama
 Every command replays it into memory, so time and memory grow with the store's history. With 1,000
 boards and 5 million revisions, a command took 0.5 s and 150 MB.
 
+A command that only reads holds the journal's lock while it reads the bytes, and not while it replays
+them. Starting a script, `open`, `update` and `commit` wait only for readers that had already begun.
+
 A line is committed once its number is saved in `STORE/last-commit`. So a journal that has lost its
 end is reported as damaged. Back up the two files together, while nobody is committing. To carry on
 from a journal alone, remove `last-commit`. The numbers of any lost revisions will then be used again.
@@ -204,6 +207,7 @@ The proofs rely on what Stet's libraries claim of graphs, big numbers, JSON and 
 - Saving, replaying and locking are tested under simulated kills, power cuts and disk failures, with
   real processes that race, and on a journal that the first release wrote. Journals are also cut short
   and overwritten at random.
+- That readers don't hold off a script is tested in simulation, and with real readers that overlap.
 - `show`, `expand` and `history` have time limits on large stores of four shapes, and `update`,
   `replace` and `diff` on two of those.
 - Scripts with random mixes of actions, comments and line ends are run through the command. The rest

@@ -1,6 +1,10 @@
 // The storage engine: a catalog in memory, kept in step with a journal that several processes may
 // share. A process holds the journal's lock only while it catches up or commits, never while an
 // engineer edits.
+//
+// Waiters for a lock aren't served in order, so readers that overlap could keep a writer out for
+// good. The folder's lock is a gate in front of the journal's. Readers share it and pass straight
+// through, and a writer shuts it while it waits for those that are already past.
 import io
 import ./catalog { Catalog }
 import ./conflicts { Conflict }
@@ -31,15 +35,20 @@ pub type Damage =
   | unreadable_mark
   | rewritten  // Something else changed what this process had already read.
 
+// The store's files as they were between two commits: the mark, and the journal's bytes that
+// haven't been replayed.
+data Reading { marked: Stamp?, chunks: List<List<u8>> }
+
 // Reads what has been committed, and changes nothing.
 pub fn load(folder: Path) -> Catalog {
   // A replay takes most of a command's time, so nobody is kept waiting for it.
   claim before Store.replay(_, _) { io.File.unlock returned _ }
 
   var store = Store.unread(folder)
-  file = io.open(store.journal_path())
-  file.lock(shared: true)
-  store.read_new_commits(file)
+  file = store.lock_to_read()
+  reading = store.read_files(file)
+  file.unlock()
+  store.replay_commits(reading)
   take store.catalog
 }
 
@@ -74,6 +83,16 @@ pub fn Store.commit(edit self, take proposal: Proposal) -> Outcome {
 fn Store.unread(folder: Path) -> Store { Store { catalog: Catalog(), folder } }
 
 fn Store.journal_path(self) -> Path { "{@folder}/journal" }
+
+fn Store.shut_gate(self) -> io.Lock { io.lock("{@folder}/") }
+
+fn Store.lock_to_read(self) -> io.File {
+  // A store that's missing is reported by its journal, whether or not its folder is there.
+  _gate = io.lock("{@folder}/", shared: true) catch e { fail io.error(@journal_path(), e.reason) }
+  file = io.open(@journal_path())
+  file.lock(shared: true)
+  file
+}
 
 fn Store.decide(edit self, edit turn: io.Appender, take proposal: Proposal) -> Outcome {
   spec is_stale = conflicts.is_stale(old @catalog, old proposal)
@@ -165,12 +184,13 @@ fn Store.decide(edit self, edit turn: io.Appender, take proposal: Proposal) -> O
 fn Store.take_turn(edit self) -> io.Appender {
   // Only what follows the replayed commits is cut off, and only if no damage was found.
   claim before io.Appender.cut_to(_, size) {
-    last Store.read_new_commits returned end and size == end
+    last Store.replay_commits returned end and size == end
   }
 
+  _gate = @shut_gate()
   var turn = io.open_appender(@journal_path(), @bookmark.take())
   if turn.change is :other and @end > 0 { fail Damage.rewritten }
-  end = @read_new_commits(turn.file)
+  end = @replay_commits(@read_files(turn.file))
 
   // A crash may have left part of a commit. If that stayed under our bookmark, another process
   // would seem to rewrite the journal by replacing it.
@@ -185,23 +205,34 @@ fn Store.save_mark(edit self, number: Stamp) {
   @marked = number
 }
 
+// The caller holds the journal's lock.
+fn Store.read_files(self, file: io.File) -> Reading {
+  claim if succeeds { last mark.load returned saved and saved == result.marked }
+
+  marked = mark.load(@folder) catch mark.Unreadable(_) { fail Damage.unreadable_mark }
+  var chunks = List<List<u8>>()
+  file.read_with(at: @end, chunk => chunks.push(copy chunk))
+
+  // A writer may have been killed before its last sync. A revision mustn't be shown, or built on,
+  // while a power cut could still take it back.
+  if not chunks.is_empty() { file.sync() }
+  if marked != @marked { io.sync(@folder) }
+  Reading { marked, chunks }
+}
+
 // Returns where the last commit ends.
-fn Store.read_new_commits(edit self, file: io.File) -> ignorable Size {
+fn Store.replay_commits(edit self, take reading: Reading) -> ignorable Size {
   // A journal is only accepted if it has every commit that the mark counts.
   claim if succeeds {
-    result == @end
-      and last mark.load returned saved
-      and (saved else 0) <= @catalog.versions.last_commit()
+    result == @end and (reading.marked else 0) <= @catalog.versions.last_commit()
   }
 
-  known_mark = @marked
-  @marked = mark.load(@folder) catch mark.Unreadable(_) { fail Damage.unreadable_mark }
-  start = @end
+  @marked = reading.marked
   var line = List<u8>(), has_leftovers = false
-  file.read_with(at: start, chunk => {
+  for chunk in take reading.chunks {
     invariant @catalog.extends(old @catalog)
 
-    var rest = chunk
+    var rest = chunk[..]
     while rest.cut(journal.seal) is (ending, some(after)) {
       invariant @catalog.extends(old @catalog)
 
@@ -219,14 +250,9 @@ fn Store.read_new_commits(edit self, file: io.File) -> ignorable Size {
     }
 
     line.extend(rest)
-  })
+  }
 
   if not @can_end_with(line) { fail Damage.unreadable(@next_number()) }
-
-  // A writer may have been killed before its last sync. A revision mustn't be shown, or built on,
-  // while a power cut could still take it back.
-  if @end > start { file.sync() }
-  if @marked != known_mark { io.sync(@folder) }
   @end
 }
 
