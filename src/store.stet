@@ -54,6 +54,9 @@ pub fn load(folder: Path) -> Catalog {
 
 // Opens a store to commit to, and creates it if it's missing.
 pub fn Store.open(folder: Path) -> Store {
+  // As in `load`, nobody is kept waiting for the replay, since a script may only be reading too.
+  claim before Store.replay(_, _) { io.Appender.into_bookmark returned _ }
+
   io.make_folders(folder)
   var store = Store.unread(folder)
   store.refresh()
