@@ -97,7 +97,7 @@ the command line, and 3 if a file can't be read or written, or the store is dama
 Every command replays it into memory, so time and memory grow with the store's history. With 1,000
 boards and 5 million revisions, a command took 0.5 s and 150 MB.
 
-A command that only reads holds the journal's lock while it reads the bytes, and not while it replays
+A command that's starting holds the journal's lock while it reads the bytes, and not while it replays
 them. Starting a script, `open`, `update` and `commit` wait only for readers that had already begun.
 
 A line is committed once its number is saved in `STORE/last-commit`. So a journal that has lost its

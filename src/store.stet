@@ -59,6 +59,15 @@ pub fn Store.open(folder: Path) -> Store {
 
   io.make_folders(folder)
   var store = Store.unread(folder)
+  gate = store.shut_gate()
+  turn = io.open_appender(store.journal_path())
+  _ = take gate
+  size = turn.size
+  reading = store.read_files(turn.file)
+  store.bookmark = turn.into_bookmark()
+
+  // What a crash left can't stay under our bookmark, so then it's all read again during a turn.
+  if store.replay_commits(reading) < size { store = Store.unread(folder) }
   store.refresh()
   store
 }
