@@ -787,6 +787,33 @@ test "a revision at a damaged end of the journal isn't replaced by another" with
   })
 }
 
+// Atlas follows vrm, which has `old 4`, in commit 1.
+fn with_old_part(scene: fn()) {
+  scenarios.run(main, autostart: false, () => {
+    expect play("ann: create atlas\nann: subassembly atlas vrm 1\nann: part vrm old 4\nann: commit")
+      == printed(["ann: committed atlas@1 vrm@1"])
+    scene()
+  })
+}
+
+// Bob commits `old 5` as vrm@2, and then the earlier last-commit is restored.
+fn with_restored_mark(scene: fn()) {
+  with_old_part(() => {
+    earlier = read_file("db/last-commit") else panic("the store has a mark")
+    expect play("bob: open vrm\nbob: part vrm old 5\nbob: commit").exit_code == 0
+    write_file("db/last-commit", earlier)
+    scene()
+  })
+}
+
+test "a run keeps the commit that a restored last-commit leaves out" with scenarios {
+  with_restored_mark(() => {
+    expect play("cy: open vrm\ncy: review\ncy: part vrm old 6\ncy: commit")
+      == printed(["cy: reviewed vrm", "  old 5", "cy: committed atlas@3 vrm@3"])
+    expect run_command("db diff atlas@2 atlas") == printed(["atlas@2 -> atlas@3", "  old: 5 -> 6"])
+  })
+}
+
 test "a board's old revision keeps its parts, and its new one has the change" with scenarios {
   with_boards(() => {
     old_atlas =

@@ -26,3 +26,9 @@ bob: committed atlas@2 power@2
 ann: refused, because atlas has shifted
   atlas -> power: changed by bob in commit 2
 END
+
+# A copy by hard links shares the journal, and running it mustn't erase the original's commit.
+cp -al db copy
+printf 'bob: open power\nbob: part power cap 6\nbob: commit\n' | "$PROGRAM" db run > /dev/null
+"$PROGRAM" copy run < /dev/null
+[ "$("$PROGRAM" db expand power | paste -sd ,)" = "power@3,  cap 6" ]
