@@ -1,3 +1,4 @@
+import file_details
 import io
 import system { FakeDisk }
 import tasks
@@ -248,6 +249,86 @@ test "what's past the mark isn't dropped, if there's a commit after it" {
   mark.save("db", 0)
   io.save("db/journal", concat([each("", "x", "x\n"), io.read("db/journal")]))
   expect Store.open("db") fails Damage.unreadable(1)
+}
+
+table Place | folder: Str {
+  original  | "db"
+  linked    | "copy"
+}
+
+type Mishap = commit(Place) | run(Place) | restore_mark(Place) | tear(Place)
+
+test "however the mark falls behind, no run erases a reported commit" (mishaps: [Mishap; 8]) {
+  _ = two_commits()
+  io.make_folders("copy")
+  for name in io.list_names("db") { file_details.make_hard_link("db/{name}", "copy/{name}") }
+
+  var reported = List<(Place, Text)>()
+  for i, mishap in mishaps {
+    match mishap {
+      :restore_mark(place) => {
+        mark.save("./{place.folder}", max((mark.load("./{place.folder}") else 0) - 1, 0))
+      }
+      :tear(place) => {
+        file = io.open_to_write("./{place.folder}/journal")
+        file.write_at(file.size(), "dea78899 ")
+      }
+      :run(place) | :commit(place) => {
+        folder: Path = "./{place.folder}"
+        saved = io.read("{folder}/journal")
+        last = saved.count(byte => byte == journal.seal)
+        if last > (mark.load(folder) else 0) + 1 {
+          expect Store.open(folder) fails Damage.unreadable(_)
+          expect io.read("{folder}/journal") == saved
+        } else {
+          var store = Store.open(folder)
+          expect store.catalog.versions.last_commit() == last and load(folder) == store.catalog
+          if mishap is :commit(_) {
+            expect store.put("vrm", holding("part-{i}", 1), last) is :committed(_, _)
+            reported.push((place, "part-{i}"))
+          }
+        }
+      }
+    }
+
+    for (place, part) in reported { expect io.read("./{place.folder}/journal").contains(part) }
+  }
+}
+
+test "whatever fails as a commit past the mark is kept, a later run still has it" {
+  store = two_commits()
+  mark.save("db", 1)
+  changes = each(0..=16)
+  if each(true, false) {
+    Disk.power_loss_after = changes
+  } else {
+    Disk.failing_changes = [changes, each(0..3)]
+  }
+
+  is_open = (Store.open("db").catalog == store.catalog) catch io.Error(_) { false }
+  expect is_open or changes < 16  // So the faults cover the whole of it.
+  Disk.failing_changes = []
+  Disk.restart(each(0..5))
+  expect not is_open or load("db") == store.catalog
+  expect Store.open("db").catalog == store.catalog
+}
+
+test "a whole commit whose sync failed survives a power cut, once a run has shown it" {
+  var running = two_commits()
+  list = filling_journal_to(each(1000, 4096, 4097, 10_000))
+  record = Record { number: 3, commit: commit_of([("vrm", list)]), needs_mark: true }
+
+  // Its writer is killed before it can take the line back.
+  file = io.open_to_write("db/journal")
+  file.write_at(file.size(), "{journal.encode(record)}\n")
+  Disk.failing_syncs = 1
+  expect file.sync() fails io.Error { .. }
+
+  if each(true, false) { mark.save("db", 1) } else { _ = Store.open("db") }
+  running.refresh()
+  expect running.catalog.versions.at("vrm", 3) == list
+  Disk.restart(each(0..5))
+  expect load("db") == running.catalog
 }
 
 test "a mark that can't be read is reported" {
