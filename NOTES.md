@@ -16,7 +16,8 @@
    it gets no new revision, and my commit isn't refused.
 3. A committed revision always expands to the same parts and quantities.
 4. A commit that I was told is done survives a crash or a power cut. Any other is saved whole or
-   not at all, and a refused one changes nothing.
+   not at all, and a refused one changes nothing. A `run` never erases a commit that I was told is
+   done, and one that it has shown survives a power cut, even after a disk failure.
 5. A refusal shows me each list that changed, and a real path of unpinned links that leads to it.
 6. No assembly contains itself, or links to something that isn't there.
 7. My commit never changes or creates a list that my board, with my edits, doesn't reach through
@@ -87,9 +88,13 @@
 - A quantity is a whole number from 1 to 2^63 - 1. Totals are exact at any size.
 - `run` creates a store that's missing, and the other commands don't.
 - A command that begins while a script is waiting for the journal waits behind it.
-- A commit that was in progress at a crash, or at an exit with 3, may have been saved. `history` tells.
+- A commit that was in progress at a crash, or at an exit with 3, may have been saved. `history` tells,
+  after the next `run`.
 - A damaged journal stops every command, and is never repaired. That includes one that ends before
-  the commit that `last-commit` names. Whatever a crash left after that commit is dropped.
+  the commit that `last-commit` names, or that has two whole commits past it. Whatever a crash left
+  after that commit is dropped, unless it's the whole of the next one, with its newline.
+- A whole commit that's one past `last-commit`, and that links to what isn't there or makes a cycle, is
+  damage to `run`.
 - A store with no `last-commit` is read as far as its journal goes, and `run` gives it one. But its
   journal has to be empty or hold a commit, so that someone else's file of that name isn't erased.
 - The first release's stores can be used as they are. It can't read one that this build has committed to.

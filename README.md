@@ -100,9 +100,15 @@ boards and 5 million revisions, a command took 0.5 s and 150 MB.
 A command that's starting holds the journal's lock while it reads the bytes, and not while it replays
 them. Starting a script, `open`, `update` and `commit` wait only for readers that had already begun.
 
-A line is committed once its number is saved in `STORE/last-commit`. So a journal that has lost its
-end is reported as damaged. Back up the two files together, while nobody is committing. To carry on
-from a journal alone, remove `last-commit`. The numbers of any lost revisions will then be used again.
+A commit is reported once its number is saved in `STORE/last-commit`. So a journal that has lost its
+end is reported as damaged. `run` keeps a whole commit that's one past `last-commit`, whether a crash
+or a restored copy left it, and other commands leave it out until then. To be sure that it's on the
+disk, `run` writes the journal afresh, which takes room for a second copy.
+
+Back up the two files together, while nobody is committing. Hard links, as from `cp -al`, don't make a
+backup: the two stores share one journal, so a commit to either can turn up in the other, or leave it
+damaged. To carry on from a journal alone, remove `last-commit`. The numbers of any lost revisions will
+then be used again.
 
 ## What's proved
 
@@ -183,6 +189,8 @@ edit or a replacement for the script's later lines, and printing a result.
   adds nothing to either.
 - A journal with fewer commits than `last-commit` counts is rejected, and isn't cut. That the number
   reads back as it was saved is only tested.
+- A journal isn't cut if a whole commit was found past `last-commit`, and that number only catches up
+  once the journal has been saved afresh. Finding the commit, and what's saved, are only tested.
 - A record reads back as it was written, and replaying it adds just that commit. Splitting the file
   into records, and telling those from what a crash left, is only tested. So is all that happens across
   processes and crashes.
@@ -206,7 +214,7 @@ The proofs rely on what Stet's libraries claim of graphs, big numbers, JSON and 
   are `list`, `show`, `expand`, `history` and a `diff` of every revision.
 - Saving, replaying and locking are tested under simulated kills, power cuts and disk failures, with
   real processes that race, and on a journal that the first release wrote. Journals are also cut short
-  and overwritten at random.
+  and overwritten at random, and `last-commit` is set back in a store and in its hard-linked copy.
 - That readers don't hold off a script is tested in simulation, and with real readers that overlap.
 - `show`, `expand` and `history` have time limits on large stores of four shapes, and `update`,
   `replace` and `diff` on two of those.

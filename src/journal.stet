@@ -10,7 +10,7 @@ import ./parts { Commit, Stamp }
 pub const seal: u8 = '\n'
 
 // The number shows up a line that was lost, repeated or moved. A record with `needs_mark` is only
-// committed once the mark has reached it. The first release's were committed by their seals.
+// shown once the mark has reached it. The first release's were committed by their seals.
 pub data Record { number: Stamp, commit: Commit, needs_mark: Bool = false }
 
 Record is Json { is_saved = true }

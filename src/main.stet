@@ -30,8 +30,9 @@ Options is cli.Cli { folder as "STORE", command as "COMMAND" }
 claim never uses io.Appender.add except [Store.decide]
 claim never uses Catalog.add except [Store.decide, Store.replay]
 
-// No other code cuts the journal, or moves the mark.
+// No other code cuts or replaces the journal, or moves the mark.
 claim never uses io.Appender.cut_to except [Store.take_turn]
+claim never uses io.save_with except [Store.rewrite_journal]
 claim never uses mark.save except [Store.decide, Store.take_turn]
 
 const refused_code: u8 = 1

@@ -814,6 +814,19 @@ test "a run keeps the commit that a restored last-commit leaves out" with scenar
   })
 }
 
+test "whatever fails, a run keeps that commit whole" with scenarios {
+  with_restored_mark(() => { check_all_or_nothing("db run", reads: ["db expand atlas"]) })
+}
+
+test "two commands that find that commit at once act as if one ran after the other" with scenarios {
+  set_time_limit(120s)
+  with_restored_mark(() => {
+    write_file("cy", "cy: create fan\ncy: commit")
+    (first, second) = each(("run", "run cy"), ("expand atlas@1", "run cy"))
+    check_concurrent("db {first}", "db {second}", reads: ["db list"])
+  })
+}
+
 test "a board's old revision keeps its parts, and its new one has the change" with scenarios {
   with_boards(() => {
     old_atlas =

@@ -1,6 +1,6 @@
-// The file beside the journal that has the number of the last commit. Saving it is what commits a
-// record, because the journal can't vouch for its own end: one that has been cut short reads as an
-// older store, and a line whose sync failed still reads back, though it will never reach the disk.
+// The file beside the journal that has the number of the last commit. No record is shown until it's
+// saved here, because the journal can't vouch for its own end: one that has been cut short reads as
+// an older store, and a line whose sync failed still reads back, but will never reach the disk.
 import io
 import ./journal
 import ./parts { Stamp }

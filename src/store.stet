@@ -39,6 +39,10 @@ pub type Damage =
 // haven't been replayed.
 data Reading { marked: Stamp?, chunks: List<List<u8>> }
 
+// What follows the replayed commits in the journal. `unmarked` is the line of a whole commit that's
+// one past the mark. A crash may have left it, or it was reported before the mark was set back.
+data Remainder { start: Size, unmarked: List<u8>? }
+
 // Reads what has been committed, and changes nothing.
 pub fn load(folder: Path) -> Catalog {
   // A replay takes most of a command's time, so nobody is kept waiting for it.
@@ -66,8 +70,8 @@ pub fn Store.open(folder: Path) -> Store {
   reading = store.read_files(turn.file)
   store.bookmark = turn.into_bookmark()
 
-  // What a crash left can't stay under our bookmark, so then it's all read again during a turn.
-  if store.replay_commits(reading) < size { store = Store.unread(folder) }
+  // What's past the mark can't stay under our bookmark, so then it's all read again during a turn.
+  if store.replay_commits(reading).start < size { store = Store.unread(folder) }
   store.refresh()
   store
 }
@@ -194,22 +198,47 @@ fn Store.decide(edit self, edit turn: io.Appender, take proposal: Proposal) -> O
 
 // Locks the journal, and catches up with it.
 fn Store.take_turn(edit self) -> io.Appender {
-  // Only what follows the replayed commits is cut off, and only if no damage was found.
+  // Only what follows the replayed commits is cut off, and only if no damage and no whole commit
+  // was found there.
   claim before io.Appender.cut_to(_, size) {
-    last Store.replay_commits returned end and size == end
+    last Store.replay_commits returned rest and size == rest.start and rest.unmarked is none
+  }
+
+  // A mark that has fallen behind only moves once the commits past it have been saved afresh.
+  claim before mark.save(_, _) {
+    last mark.load returned saved and (saved is none or io.save_with returned _)
   }
 
   _gate = @shut_gate()
   var turn = io.open_appender(@journal_path(), @bookmark.take())
   if turn.change is :other and @end > 0 { fail Damage.rewritten }
-  end = @replay_commits(@read_files(turn.file))
 
-  // A crash may have left part of a commit. If that stayed under our bookmark, another process
-  // would seem to rewrite the journal by replacing it.
-  if turn.size > end { turn.cut_to(end) }
+  rest = @replay_commits(@read_files(turn.file))
+  if rest.unmarked is some(line) { @replay(line) }
   last = @catalog.versions.last_commit()
+  if @marked is some(number) and number < last {
+    @rewrite_journal(turn.file, rest)
+
+    // The gate is still shut, so nobody else has had the new file.
+    turn = io.open_appender(@journal_path())
+  } else if turn.size > rest.start {
+    // A crash may have left part of a commit. If that stayed under our bookmark, another process
+    // would seem to rewrite the journal by replacing it.
+    turn.cut_to(rest.start)
+  }
+
   if @marked != last { @save_mark(last) }
   turn
+}
+
+// Replaces the journal with a copy of its whole commits. One that's past the mark may not be on the
+// disk: a line whose sync failed still reads back, and neither another sync nor writing over it
+// will save it. Cutting it off to add it again could lose a commit that was reported.
+fn Store.rewrite_journal(self, file: io.File, rest: Remainder) {
+  io.save_with(@journal_path(), add => {
+    file.read_with(max_bytes: rest.start, chunk => add(chunk))
+    if rest.unmarked is some(line) { add(concat([line, [journal.seal]])) }
+  })
 }
 
 fn Store.save_mark(edit self, number: Stamp) {
@@ -232,25 +261,33 @@ fn Store.read_files(self, file: io.File) -> Reading {
   Reading { marked, chunks }
 }
 
-// Returns where the last commit ends.
-fn Store.replay_commits(edit self, take reading: Reading) -> ignorable Size {
+fn Store.replay_commits(edit self, take reading: Reading) -> ignorable Remainder {
   // A journal is only accepted if it has every commit that the mark counts.
   claim if succeeds {
-    result == @end and (reading.marked else 0) <= @catalog.versions.last_commit()
+    result.start == @end
+      and @marked == reading.marked
+      and (reading.marked else 0) <= @catalog.versions.last_commit()
   }
 
+  claim if succeeds and result.unmarked is not none { @marked == @catalog.versions.last_commit() }
+
   @marked = reading.marked
-  var line = List<u8>(), has_leftovers = false
+  var line = List<u8>(), has_leftovers = false, unmarked: List<u8>? = none
   for chunk in take reading.chunks {
     invariant @catalog.extends(old @catalog)
+    invariant unmarked is none or (has_leftovers and @marked == @catalog.versions.last_commit())
 
     var rest = chunk[..]
     while rest.cut(journal.seal) is (ending, some(after)) {
       invariant @catalog.extends(old @catalog)
+      invariant unmarked is none or (has_leftovers and @marked == @catalog.versions.last_commit())
 
       line.extend(ending)
       if @is_leftover(line) {
         has_leftovers = true
+      } else if unmarked is none and @is_unmarked(line) {
+        has_leftovers = true
+        unmarked = line
       } else if has_leftovers {
         fail Damage.unreadable(@next_number())
       } else {
@@ -265,16 +302,21 @@ fn Store.replay_commits(edit self, take reading: Reading) -> ignorable Size {
   }
 
   if not @can_end_with(line) { fail Damage.unreadable(@next_number()) }
-  @end
+  Remainder { start: @end, unmarked }
 }
 
 // Whether the line is what's left of a commit that never finished. After a power cut, that can hold
 // any bytes, including seals.
 fn Store.is_leftover(self, line: [u8]) -> Bool {
-  if @marked != @catalog.versions.last_commit() { return false }
+  @marked == @catalog.versions.last_commit() and journal.decode(line) is none
+}
 
-  record = journal.decode(line) else return true
-  record.needs_mark and record.number == @next_number()
+// Whether the line is a whole commit that's one past the mark.
+fn Store.is_unmarked(self, line: [u8]) -> Bool {
+  @marked == @catalog.versions.last_commit()
+    and journal.decode(line) is some(record)
+    and record.needs_mark
+    and record.number == @next_number()
 }
 
 // Whether no commit is lost by dropping `tail`, which follows the last seal.

@@ -78,7 +78,7 @@ test "a line that was cut short is ignored, and the next commit replaces it" {
   _ = two_commits()
   saved = io.read("db/journal")
   second_line = (saved.find('\n') else panic("there are two lines")) + 1
-  for size in second_line..=saved.size {
+  for size in second_line..saved.size {
     io.save("db/journal", concat([saved[..size], List.filled(size % 3, u8(0))]))
     mark.save("db", 1)
     var store = Store.open("db"), other = Store.open("db")
@@ -86,6 +86,46 @@ test "a line that was cut short is ignored, and the next commit replaces it" {
     other.refresh()
     expect other.catalog.versions.latest("vrm") == holding("fet", 1)
   }
+}
+
+test "a whole commit past the mark is kept, and what's torn beside it is dropped" {
+  store = two_commits()
+  saved = io.read("db/journal")
+  second_line = (saved.find('\n') else panic("there are two lines")) + 1
+  mark.save("db", 1)
+  io.save("db/journal", concat([
+    saved[..second_line],
+    each("", "x\n"),
+    saved[second_line..],
+    each("", "x", "x\ny"),
+  ]))
+  expect load("db").versions.last_commit() == 1
+  expect Store.open("db").catalog == store.catalog
+  expect io.read("db/journal") == saved and mark.load("db") == 2
+}
+
+test "a store that's open carries on after another process has kept a commit" {
+  var running = two_commits(), writer = Store.open("db")
+  expect writer.put("fan", holding("motor", 1), 2) is :committed(3, _)
+  mark.save("db", 2)
+  var keeper = Store.open("db")
+  expect running.put("vrm", holding("cap", 9), 2) is :committed(4, _)
+  expect writer.put("fan", holding("motor", 2), 3) is :committed(5, _)
+  keeper.refresh()
+  expect keeper.catalog == writer.catalog and load("db") == writer.catalog
+}
+
+test "a commit past the mark is damage if it makes no sense, or another has its number" {
+  _ = two_commits()
+  lists: List<PartsList> = each([following(["missing"])], [holding("cap", 8), holding("cap", 9)])
+  for list in lists {
+    record = Record { number: 3, commit: commit_of([("vrm", list)]), needs_mark: true }
+    io.append_lines("db/journal", "{journal.encode(record)}\n")
+  }
+
+  saved = io.read("db/journal")
+  expect Store.open("db") fails Damage.unreadable(3)
+  expect io.read("db/journal") == saved and mark.load("db") == 2
 }
 
 test "a write that a power cut left with stray bytes in it doesn't lock the store" {
@@ -298,7 +338,7 @@ test "however the mark falls behind, no run erases a reported commit" (mishaps: 
 test "whatever fails as a commit past the mark is kept, a later run still has it" {
   store = two_commits()
   mark.save("db", 1)
-  changes = each(0..=16)
+  changes = each(0..=24)
   if each(true, false) {
     Disk.power_loss_after = changes
   } else {
@@ -306,7 +346,7 @@ test "whatever fails as a commit past the mark is kept, a later run still has it
   }
 
   is_open = (Store.open("db").catalog == store.catalog) catch io.Error(_) { false }
-  expect is_open or changes < 16  // So the faults cover the whole of it.
+  expect is_open or changes < 24  // So the faults cover the whole of it.
   Disk.failing_changes = []
   Disk.restart(each(0..5))
   expect not is_open or load("db") == store.catalog
