@@ -558,6 +558,120 @@ test "a replacement names the pins that hold its part, and works once they're go
   })
 }
 
+// Atlas follows vrm, which has `old 4`, in commit 1.
+fn with_old_part(scene: fn()) {
+  scenarios.run(main, autostart: false, () => {
+    expect play("ann: create atlas\nann: subassembly atlas vrm 1\nann: part vrm old 4\nann: commit")
+      == printed(["ann: committed atlas@1 vrm@1"])
+    scene()
+  })
+}
+
+test "a replacement clashes with another change to either of its parts" with scenarios {
+  with_old_part(() => {
+    outcome = play("""
+      ann: open atlas
+      ann: replace old new
+      bob: open vrm
+      bob: replace old other
+      bob: commit
+      ann: update
+      ann: replace new old
+      ann: update
+      ann: replace other new
+      bob: open vrm
+      bob: part vrm new 4
+      bob: commit
+      ann: update
+      ann: review
+      ann: abort
+      """)
+    expect outcome == printed(
+      [
+        "ann: replaced old with new",
+        "  in vrm: 4",
+        "bob: replaced old with other",
+        "  in vrm: 4",
+        "bob: committed atlas@2 vrm@2",
+        "  this shifts atlas, which ann has open",
+        "ann: can't update atlas",
+        "  atlas -> vrm: changed by bob in commit 2",
+        "    part old: 4 -> none, clashes with my replacement",
+        "    part other: none -> 4",
+        "ann: replaced new with old",
+        "  in vrm: 4",
+        "ann: updated atlas@2",
+        "  atlas -> vrm: changed by bob in commit 2",
+        "    part old: 4 -> none",
+        "    part other: none -> 4",
+        "ann: replaced other with new",
+        "  in vrm: 4",
+        "bob: committed atlas@3 vrm@3",
+        "  this shifts atlas, which ann has open",
+        "ann: can't update atlas",
+        "  atlas -> vrm: changed by bob in commit 3",
+        "    part new: none -> 4, clashes with my replacement",
+        "ann: reviewed atlas",
+        "  new 4",
+      ],
+      exit_code: 1,
+    )
+  })
+}
+
+test "the same replacement on both sides merges, and a longer chain clashes" with scenarios {
+  with_old_part(() => {
+    outcome = play("""
+      ann: open atlas
+      ann: replace old new
+      ann: replace new newer
+      cy: open atlas
+      cy: replace old new
+      cy: part vrm fuse 1
+      bob: open vrm
+      bob: replace old new
+      bob: part vrm choke 2
+      bob: commit
+      cy: update
+      cy: review
+      ann: update
+      ann: abort
+      cy: commit
+      """)
+    expect outcome == printed(
+      [
+        "ann: replaced old with new",
+        "  in vrm: 4",
+        "ann: replaced new with newer",
+        "  in vrm: 4",
+        "cy: replaced old with new",
+        "  in vrm: 4",
+        "bob: replaced old with new",
+        "  in vrm: 4",
+        "bob: committed atlas@2 vrm@2",
+        "  this shifts atlas, which ann has open",
+        "  this shifts atlas, which cy has open",
+        "cy: updated atlas@2",
+        "  atlas -> vrm: changed by bob in commit 2",
+        "    part choke: none -> 2",
+        "    part new: none -> 4",
+        "    part old: 4 -> none",
+        "cy: reviewed atlas",
+        "  choke 2",
+        "  fuse 1",
+        "  new 4",
+        "ann: can't update atlas",
+        "  atlas -> vrm: changed by bob in commit 2",
+        "    part choke: none -> 2",
+        "    part new: none -> 4, clashes with my replacement",
+        "    part old: 4 -> none, clashes with my replacement",
+        "cy: committed atlas@3 vrm@3",
+      ],
+      exit_code: 1,
+    )
+  })
+}
+
 test "a mistake stops the script, and is named with its line" with scenarios {
   (lines, message) = each(
     ("ann: open vrm", "line 2: ann already has atlas open"),
@@ -784,15 +898,6 @@ test "a revision at a damaged end of the journal isn't replaced by another" with
     expect play("cy: create legacy\ncy: part legacy led 1\ncy: commit") == refusal
     expect run_command("db expand legacy@3") == refusal
     expect read_file("db/journal") == damaged
-  })
-}
-
-// Atlas follows vrm, which has `old 4`, in commit 1.
-fn with_old_part(scene: fn()) {
-  scenarios.run(main, autostart: false, () => {
-    expect play("ann: create atlas\nann: subassembly atlas vrm 1\nann: part vrm old 4\nann: commit")
-      == printed(["ann: committed atlas@1 vrm@1"])
-    scene()
   })
 }
 
