@@ -128,8 +128,24 @@ fn printed_values(sheet: Sheet) -> Map<(Int, Text), Text> {
   values
 }
 
+// The OLD and NEW of each of an engineer's replacements that changed one list.
+pub type Swaps = List<(Text, Text)>
+
+// The part, and all that a chain of these replacements leads to, in either direction.
+fn chain_of(part: Str, swaps: Swaps) -> List<Text> {
+  var chain: List<Text> = [part]
+  for _ in swaps {
+    for (old_part, new_part) in swaps {
+      if chain.has(old_part) { chain.push_unique(new_part) }
+      if chain.has(new_part) { chain.push_unique(old_part) }
+    }
+  }
+
+  chain
+}
+
 // What an update makes of one list, and the lines that it prints under that list's.
-pub fn combine(opened: Sheet, mine: Sheet, theirs: Sheet) -> (Sheet, List<Text>) {
+pub fn combine(opened: Sheet, mine: Sheet, theirs: Sheet, swaps: Swaps) -> (Sheet, List<Text>) {
   values = [opened, mine, theirs].map(printed_values)
   var sheet = Sheet {}, lines = List<Text>()
   for key in Set.of(values.flat_map(side => side.keys())).keys().sorted() {
@@ -140,7 +156,19 @@ pub fn combine(opened: Sheet, mine: Sheet, theirs: Sheet) -> (Sheet, List<Text>)
     if kind == 1 and source.uses.has(name) { sheet.uses[name] = source.uses[name] }
     if now == was { continue }
 
-    clash = if kept == was or kept == now { "" } else { ", clashes with my {kept}" }
+    chain = chain_of(name, swaps)
+    chain_values = Set.of([opened, mine, theirs].map(side => {
+      chain.map(part => side.parts.get(part) else 0)
+    }))
+
+    clash = if kept != was and kept != now {
+      ", clashes with my {kept}"
+    } else if kind == 0 and chain_values.size == 3 {
+      ", clashes with my replacement"
+    } else {
+      ""
+    }
+
     lines.push("    {if kind == 0 { "part" } else { "link" }} {name}: {was} -> {now}{clash}")
   }
 

@@ -3,7 +3,9 @@ import random
 import system { FakeDisk }
 import ./integrity { Flaw }
 import ./messages
-import ./model { Model, Sheet, Use, World, combine, distance, follows, has_cycle, is_path, reach }
+import ./model {
+  Model, Sheet, Swaps, Use, World, combine, distance, follows, has_cycle, is_path, reach,
+}
 import ./queries
 import ./replacement { ReplaceError }
 import ./script { Reference }
@@ -12,10 +14,16 @@ import ./session { EditError }
 with Fs, Disk, FileInfo, FileControl = FakeDisk.new()
 
 const engineers: List<Text> = ["ann", "bob", "cy"]
-const part_names: List<Text> = ["cap", "fet"]
+const part_names: List<Text> = ["cap", "fet", "led"]
 
 // An engineer's private copy of the world.
-data Desk { board: Text, opened_at: Int, world: World, editable: Set<Text> }
+data Desk {
+  board: Text,
+  opened_at: Int,
+  world: World,
+  editable: Set<Text>,
+  swaps: Map<Text, Swaps> = Map(),  // by list
+}
 
 // Each runner stands for a process. An engineer picks one for each board, and may share it.
 type Trial {
@@ -63,7 +71,7 @@ fn Trial.open(edit self, who: Int) -> Desk {
 
 fn Trial.change(edit self, who: Int, edit desk: Desk) {
   list = copy desk.editable.keys()[@rng.below(desk.editable.size)]
-  part = part_names[@rng.below(2)]
+  part = part_names[@rng.below(part_names.size)]
   child = @any_name()
   quantity = 1 + @rng.below(2)
   pin = @rng.below(@model.now() + 1)
@@ -132,9 +140,9 @@ fn Trial.pin(edit self, who: Int, edit desk: Desk, list: Str) {
 }
 
 fn Trial.replace(edit self, who: Int, edit desk: Desk) {
-  choice = @rng.below(2)
+  choice = @rng.below(part_names.size)
   old_part = part_names[choice]
-  new_part = part_names[1 - choice]
+  new_part = part_names[(choice + 1 + @rng.below(part_names.size - 1)) % part_names.size]
   action = "replace {old_part} {new_part}"
   holders =
     reach(desk.world, desk.board).keys().filter(name => desk.world[name].parts.has(old_part))
@@ -150,6 +158,7 @@ fn Trial.replace(edit self, who: Int, edit desk: Desk) {
     for name in holders.sorted() {
       quantity = desk.world[name].parts.swap_remove(old_part) else panic("it has the part")
       desk.world[name].parts.get_or_insert(new_part, 0) += quantity
+      desk.swaps.get_or_insert(name, []).push((old_part, new_part))
       expected.add("  in {name}: {quantity}\n")
     }
 
@@ -212,7 +221,7 @@ fn Trial.update(edit self, who: Int, edit desk: Desk) {
   var world = past.worlds[moment], details = Map<Text, List<Text>>()
   for name, mine in desk.world {
     if opened.has(name) {
-      (sheet, lines) = combine(opened[name], mine, world[name])
+      (sheet, lines) = combine(opened[name], mine, world[name], desk.swaps.get(name) else [])
       world[name] = sheet
       details[name] = lines
     } else if world.has(name) {
@@ -233,6 +242,7 @@ fn Trial.update(edit self, who: Int, edit desk: Desk) {
     (_, shown) => shown.any(line => line.contains("clashes") or line.contains("taken"))
   ) {
     @counts.increment("clash")
+    if lines.any(line => line.ends_with("my replacement")) { @counts.increment("tied") }
     expect lines[0] == "{engineers[who]}: can't update {desk.board}"
     return
   }

@@ -126,6 +126,45 @@ test "an update can't go back, or to a revision that the board never had" {
   expect session.moment_of(catalog, each(0, 2, 4, 5)) fails Flaw.no_revision("power", _)
 }
 
+type PartName = a | b | c | d
+type Count = Int where 0 <= it <= 2
+
+fn list_of(counts: [Int]) -> PartsList {
+  var list = PartsList {}
+  for part in PartName.all {
+    if Quantity.of(counts[Int(part)]) is some(quantity) { list.parts[part.name] = quantity }
+  }
+
+  list
+}
+
+fn pieces(list: PartsList) -> Int { list.parts.values().sum() }
+
+test "an update never doubles or loses the pieces that my replacements moved" (
+  counts: [Count; 4],
+  mine: [(PartName, PartName); 3],
+  their_old: PartName,
+  their_new: PartName,
+  added: Count,
+) {
+  var catalog = Catalog()
+  var quantities = counts.map(count => Int(count))
+  opened = list_of(quantities)
+  catalog.add(commit_of([("vrm", opened)]))
+  var session = Session.open(catalog, "vrm")
+  for (old_part, new_part) in mine {
+    _ = session.replace(catalog, old_part.name, new_part.name) catch ReplaceError(_) { [] }
+  }
+
+  // They replace a part too, or add some of one, or both.
+  moved = replace(edit quantities[Int(their_old)], 0)
+  quantities[Int(their_new)] += moved + added
+  theirs = list_of(quantities)
+  catalog.add(commit_of([("vrm", theirs)], "bob"))
+  updated = session.updated(catalog, 2) else return
+  expect pieces(updated.drafts.get("vrm") else theirs) == pieces(opened) + added
+}
+
 test "a replacement leaves alone a list that's been unlinked, though it's editable" {
   catalog = three_boards()
   var session = Session.open(catalog, "atlas")
