@@ -27,7 +27,7 @@
 10. If a change would refuse my commit, I can only commit over it after an update has shown it to me.
 11. An update that clashes changes nothing.
 12. A replacement never gains or loses a piece. My board's totals of OLD and NEW add up to what they
-    did, and no other part's total changes.
+    did, and no other part's total changes. An update never doubles or loses the pieces that it moved.
 13. A part that I've replaced is never left in my board without my knowing.
 
 ## Other rules
@@ -39,6 +39,8 @@
   entry that I've left different from what was opened, and takes every other from the new moment.
 - An entry clashes if my value and the new moment's differ from what was opened, and from each other.
   If they agree, it's no longer my edit.
+- Parts are tied list by list, through any replacements that share a part there, whichever way they
+  went. They stay tied after an update, and after I've undone the replacement.
 - A list that I created clashes if its name is taken at the new moment, even by the same contents, and
   even if I've unlinked it. Only `abort` gets past that.
 - If someone else's board has taken my new board's name, an update to one of its revisions is that

@@ -88,6 +88,13 @@ undo the edit, update, and edit it again.
       atlas -> power -> vrm: changed by ann in commit 4
         part cap-10uF: 4 -> 6, clashes with my 5
 
+In each list that a replacement changed, OLD and NEW count as one entry until the board is closed. So
+does a chain, such as a with b, and then b with c. If each side has left those parts different from what
+was opened, and from each other, the update clashes. Each of them that the other side changed then ends
+in `, clashes with my replacement`, unless it has a clash of its own. The same replacement on both sides
+merges. Only your own `replace` ties parts together: a `remove` and a `part` don't, and nor does someone
+else's replacement.
+
 The exit code is 1 if a commit was refused or an update clashed, 2 for a mistake in the script or on
 the command line, and 3 if a file can't be read or written, or the store is damaged.
 

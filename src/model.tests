@@ -157,9 +157,8 @@ pub fn combine(opened: Sheet, mine: Sheet, theirs: Sheet, swaps: Swaps) -> (Shee
     if now == was { continue }
 
     chain = chain_of(name, swaps)
-    chain_values = Set.of([opened, mine, theirs].map(side => {
-      chain.map(part => side.parts.get(part) else 0)
-    }))
+    chain_values =
+      Set.of([opened, mine, theirs].map(side => { chain.map(part => side.parts.get(part) else 0) }))
 
     clash = if kept != was and kept != now {
       ", clashes with my {kept}"

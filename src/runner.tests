@@ -472,3 +472,7 @@ test "a trial has updates that clash, and ones that merge two engineers' edits o
 test "a trial tries to replace a part that's beneath a pin" {
   expect run_trial(1).counts.has("frozen")
 }
+
+test "a trial has an update that clashes with a replacement" {
+  expect run_trial(4).counts.has("tied")
+}

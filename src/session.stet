@@ -10,12 +10,14 @@ import ./expansion
 import ./integrity { Flaw }
 import ./parts { Commit, Link, PartsList, Proposal, Quantity, Stamp }
 import ./replacement { Swap }
+import ./ties { Ties }
 import ./versions { Versions }
 
 pub type Session {
   pub readonly board: Text,
   pub readonly opened_at: Stamp,
   pub readonly drafts: Map<Text, PartsList>,
+  pub readonly ties: Map<Text, Ties> = Map(),  // for each list that a replacement has changed
   // The board, and each list that an editable one has followed at some point in the session.
   editable: Set<Text>,
 }
@@ -60,11 +62,14 @@ pub fn Session.view(self, catalog: Catalog) -> Snapshot {
   Snapshot { catalog, stamp: @opened_at, drafts: @drafts }
 }
 
-// Whether an entry of the list clashes, or it's new and its name has been taken.
-pub spec fn is_clash(opened: PartsList?, mine: PartsList, theirs: PartsList?) -> Bool {
+// Whether an entry of the list clashes, or its tied parts do, or it's new and its name has been
+// taken.
+pub spec fn is_clash(opened: PartsList?, mine: PartsList, theirs: PartsList?, tied: Ties?) -> Bool {
   if theirs is some(after) and opened is some(before) {
     has_three_values(before.parts, mine.parts, after.parts)
       or has_three_values(before.links, mine.links, after.links)
+      or (tied is some(groups)
+        and any part: Text { groups.clash_at(part, before.parts, mine.parts, after.parts) })
   } else {
     theirs != opened
   }
@@ -257,6 +262,8 @@ pub fn Session.replace(edit self, catalog: Catalog, old_part: Str, new_part: Str
     list.parts[new_part] = planned.sum
   }
 
+  @tie(swaps, old_part, new_part)
+
   spec move = Move { before: (old self).view(catalog), after: @view(catalog), old_part, new_part }
   spec members = expansion.members_of(move.before, @board)
   prove move.covers(members)
@@ -295,7 +302,12 @@ pub fn Session.moment_of(self, catalog: Catalog, revision: Stamp?) -> Stamp {
 // The same edits, on the board as it was at a later moment. It's none if any of them clashes.
 pub fn Session.updated(self, catalog: Catalog, moment: Stamp) -> Session? {
   claim (result is none) == any name, draft in @drafts {
-    is_clash(catalog.versions.at(name, @opened_at), draft, catalog.versions.at(name, moment))
+    is_clash(
+      catalog.versions.at(name, @opened_at),
+      draft,
+      catalog.versions.at(name, moment),
+      @ties.get(name),
+    )
   }
 
   claim if result is some(moved) {
@@ -317,14 +329,15 @@ pub fn Session.updated(self, catalog: Catalog, moment: Stamp) -> Session? {
   var drafts = Map<Text, PartsList>()
   for name, draft in @drafts {
     opened = catalog.versions.at(name, @opened_at)
-    drafts[name] = try carried_over(opened, draft, catalog.versions.at(name, moment))
+    drafts[name] =
+      try carried_over(opened, draft, catalog.versions.at(name, moment), @ties.get(name))
   }
 
   editable = graph.reachable(@editable.keys(), name => {
     (drafts.get(name) else committed(catalog, name, moment)).followed()
   })
 
-  Session { board: @board, opened_at: moment, drafts, editable }
+  Session { board: @board, opened_at: moment, drafts, ties: @ties, editable }
 }
 
 // Ends the session. A draft that has come back to what was opened isn't a change.
@@ -339,6 +352,12 @@ pub fn Session.into_proposal(take self, catalog: Catalog, engineer: Str) -> Prop
 
 fn Session.empty(board: Str, opened_at: Stamp) -> Session {
   Session { board, opened_at, drafts: Map(), editable: Set() }
+}
+
+fn Session.tie(edit self, swaps: [Swap], old_part: Str, new_part: Str) {
+  for made in swaps {
+    @ties.get_or_insert(made.list, Ties()).add(old_part, new_part)
+  }
 }
 
 fn Session.add_list(edit self, catalog: Catalog, name: Str) {
@@ -394,8 +413,13 @@ fn last_moment(catalog: Catalog, board: Str, revision: Stamp?) -> Stamp {
 }
 
 // A draft's edits, made to the list as others have left it. It's none if they clash.
-fn carried_over(opened: read PartsList?, draft: PartsList, theirs: read PartsList?) -> PartsList? {
-  claim (result is none) == is_clash(opened, draft, theirs)
+fn carried_over(
+  opened: read PartsList?,
+  draft: PartsList,
+  theirs: read PartsList?,
+  tied: read Ties?,
+) -> PartsList? {
+  claim (result is none) == is_clash(opened, draft, theirs, tied)
   claim if result is some(list) { is_carried_over(list, opened, draft, theirs) }
 
   if theirs == opened { return draft }
@@ -403,6 +427,11 @@ fn carried_over(opened: read PartsList?, draft: PartsList, theirs: read PartsLis
   // No list is ever deleted, so one of these is only missing if my new list's name has been taken.
   before = try opened
   after = try theirs
+  if tied is some(groups)
+      and not groups.clashing(before.parts, draft.parts, after.parts).is_empty() {
+    return none
+  }
+
   PartsList {
     parts: try entries.merged(before.parts, draft.parts, after.parts),
     links: try entries.merged(before.links, draft.links, after.links),

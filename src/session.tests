@@ -165,6 +165,53 @@ test "an update never doubles or loses the pieces that my replacements moved" (
   expect pieces(updated.drafts.get("vrm") else theirs) == pieces(opened) + added
 }
 
+// In vrm, I replace a with b and c with d, and make these replacements too. Then a colleague adds
+// a piece of d there, while I put c and d back as they were.
+fn clashes_after(more: [(Text, Text)]) -> Bool {
+  var catalog = Catalog()
+  catalog.add(commit_of([("vrm", list_of([1, 0, 1, 0]))]))
+  var session = Session.open(catalog, "vrm")
+  _ = session.replace(catalog, "a", "b")
+  _ = session.replace(catalog, "c", "d")
+  for (old_part, new_part) in more { _ = session.replace(catalog, old_part, new_part) }
+  session.apply(catalog, "vrm", :set_part("c", 1))
+  session.apply(catalog, "vrm", :remove_part("d"))
+  catalog.add(commit_of([("vrm", list_of([1, 0, 1, 1]))], "bob"))
+  session.updated(catalog, 2) is none
+}
+
+test "two replacements are separate entries, until a third joins them" {
+  expect not clashes_after([]) and not clashes_after([("b", "e")])
+  expect clashes_after([("b", "d")])
+}
+
+test "a replacement only ties its parts in the lists that it changed" {
+  var catalog = three_boards()
+  var session = Session.open(catalog, "atlas")
+  _ = session.replace(catalog, "cap", "mlcc")
+  session.apply(catalog, "audio", :set_part("mlcc", 1))
+  var audio = holding("codec", 1)
+  audio.parts["cap"] = 2
+  catalog.add(commit_of([("audio", audio)], "bob"))
+  expect session.updated(catalog, 3) is not none
+}
+
+test "parts stay tied after an update, and edits by hand tie nothing" {
+  var catalog = three_boards()
+  var session = Session.open(catalog, "vrm")
+  is_replaced = each(true, false)
+  if is_replaced {
+    _ = session.replace(catalog, "cap", "mlcc")
+  } else {
+    session.apply(catalog, "vrm", :remove_part("cap"))
+    session.apply(catalog, "vrm", :set_part("mlcc", 4))
+  }
+
+  session = session.updated(catalog, 2) else panic("nothing has changed")
+  catalog.add(commit_of([("vrm", holding("film", 4))], "bob"))
+  expect (session.updated(catalog, 3) is none) == is_replaced
+}
+
 test "a replacement leaves alone a list that's been unlinked, though it's editable" {
   catalog = three_boards()
   var session = Session.open(catalog, "atlas")
