@@ -162,16 +162,18 @@ edit or a replacement for the script's later lines, and printing a result.
 - An update's revision is a mistake just when the board never had it, or it's older than the open one.
 - After an update, the engineer sees each part and link that they changed as they left it, and each
   that others changed as the new moment has it. Their new lists stay, and no other entry changes.
-- It clashes just when both sides have changed a part or a link, to different values, or a new list's
-  name is taken. Then every open board stays as it was.
+- It clashes just when both sides have changed a part, a link or a group of tied parts, to different
+  values, or a new list's name is taken. Then every open board stays as it was.
+- A replacement ties OLD and NEW, and all that's tied to either, in just the lists that it changed. No
+  edit or update changes the ties. After an update, a group of tied parts is all as one side left it,
+  and the other side either left it as it was opened, or left it the same.
 - An update reports each list that a refusal at the new moment would name, with just the parts and
   links that differ, and their values. That every clash is shown and marked, and which lists are
   editable afterwards, are only tested. So is `diff`.
 
 **Replacing a part**
 - Straight after a replacement, the board has no OLD, pinned or not. NEW has both totals, and no other
-  part's total changes. That needn't last until the commit: a `pin` or an update can bring OLD back,
-  and if someone else replaces OLD with a different part, an update keeps both new parts.
+  part's total changes. That needn't last until the commit: a `pin` or an update can bring OLD back.
 - It changes just the lists that it reports, and only OLD and NEW in those. Each is reported with the
   quantity of OLD that it held. Their order, and that none is repeated, are only tested.
 - It looks in every list of the board. That it looks in no other, and so changes none, is only tested.

@@ -8,6 +8,7 @@ import ./conservation { Move }
 import ./expansion { Totals, are_totals_of, counted, expand }
 import ./parts { PartsList, Proposal, Stamp }
 import ./session { Session }
+import ./ties { Ties }
 import ./trails { View }
 import ./versions { Versions }
 
@@ -109,6 +110,34 @@ pub proof fn an_update_loses_no_edit(catalog: Catalog, work: Session, moment: St
   claim if work.updated(catalog, moment) is some(moved) {
     keeps_changes(moved.sees(catalog, name), opened, work.sees(catalog, name))
       and keeps_changes(moved.sees(catalog, name), opened, catalog.versions.at(name, moment))
+  }
+}
+
+// Whether the two versions of a list have the same quantity of each part that's tied to this one.
+spec fn agree_on(tied: Ties, part: Str, one: PartsList?, other: PartsList?) -> Bool {
+  every name: Text {
+    if tied.joins(part, name) { one?.parts.get(name) == other?.parts.get(name) }
+  }
+}
+
+// An update never mixes two engineers' quantities of the parts that a replacement moved pieces
+// between. They're all as one side left them, and the other side did nothing else to them.
+pub proof fn an_update_mixes_no_moved_pieces(
+  catalog: Catalog,
+  work: Session,
+  moment: Stamp,
+  name: Text,
+  part: Text,
+) {
+  spec opened = catalog.versions.at(name, work.opened_at)
+  spec mine = work.sees(catalog, name)
+  spec theirs = catalog.versions.at(name, moment)
+
+  claim if work.updated(catalog, moment) is some(moved) and work.ties.get(name) is some(tied) {
+    kept = moved.sees(catalog, name)
+    (agree_on(tied, part, kept, mine) and agree_on(tied, part, theirs, opened))
+      or (agree_on(tied, part, kept, theirs) and agree_on(tied, part, mine, opened))
+      or (agree_on(tied, part, kept, mine) and agree_on(tied, part, kept, theirs))
   }
 }
 

@@ -167,6 +167,8 @@ pub fn Session.create(catalog: Catalog, board: Str) -> Session {
 }
 
 pub fn Session.apply(edit self, catalog: Catalog, list: Str, change: Edit) {
+  claim identical(@ties, old @ties)
+
   // It drafts no list but the one that's named, and a new subassembly.
   claim every name: Text {
     name == list
@@ -227,6 +229,23 @@ spec fn Session.has_swapped(
   }
 }
 
+// Whether these are the `earlier` ties, with the two parts tied in just the swapped lists.
+spec fn are_tied(
+  ties: Map<Text, Ties>,
+  earlier: Map<Text, Ties>,
+  swaps: [Swap],
+  old_part: Str,
+  new_part: Str,
+) -> Bool {
+  every name: Text {
+    if any made in swaps { made.list == name } {
+      ties.get(name) is some(now) and now.links(earlier.get(name) else Ties(), old_part, new_part)
+    } else {
+      identical(ties.get(name), earlier.get(name))
+    }
+  }
+}
+
 // Swaps a part for another in every list of the board, or in none.
 pub fn Session.replace(edit self, catalog: Catalog, old_part: Str, new_part: Str) -> List<Swap> {
   claim fails == (replacement.plan((old self).view(catalog), @board, old_part, new_part) fails)
@@ -234,6 +253,7 @@ pub fn Session.replace(edit self, catalog: Catalog, old_part: Str, new_part: Str
 
   // It changes just the lists that it returns, and says how many of the old part each had.
   claim if succeeds { @has_swapped(old self, catalog, result, old_part, new_part) }
+  claim if succeeds { are_tied(@ties, old @ties, result, old_part, new_part) }
   claim if succeeds {
     every made in result {
       (old self).sees(catalog, made.list)?.parts.get(old_part) == made.moved
@@ -262,7 +282,7 @@ pub fn Session.replace(edit self, catalog: Catalog, old_part: Str, new_part: Str
     list.parts[new_part] = planned.sum
   }
 
-  @tie(swaps, old_part, new_part)
+  tie(edit @ties, swaps, old_part, new_part)
 
   spec move = Move { before: (old self).view(catalog), after: @view(catalog), old_part, new_part }
   spec members = expansion.members_of(move.before, @board)
@@ -310,6 +330,7 @@ pub fn Session.updated(self, catalog: Catalog, moment: Stamp) -> Session? {
     )
   }
 
+  claim if result is some(moved) { identical(moved.ties, @ties) }
   claim if result is some(moved) {
     moved.board == @board and moved.opened_at == moment and every name: Text {
       if @drafts.get(name) is some(draft) {
@@ -354,12 +375,6 @@ fn Session.empty(board: Str, opened_at: Stamp) -> Session {
   Session { board, opened_at, drafts: Map(), editable: Set() }
 }
 
-fn Session.tie(edit self, swaps: [Swap], old_part: Str, new_part: Str) {
-  for made in swaps {
-    @ties.get_or_insert(made.list, Ties()).add(old_part, new_part)
-  }
-}
-
 fn Session.add_list(edit self, catalog: Catalog, name: Str) {
   if @drafts.has(name) or catalog.versions.at(name, @opened_at) is not none {
     fail EditError.name_taken(name)
@@ -399,6 +414,16 @@ fn Session.set_link(edit self, catalog: Catalog, list: Str, child: Str, link: Li
   }
 
   @draft(catalog, list).links[child] = link
+}
+
+fn tie(edit ties: Map<Text, Ties>, swaps: [Swap], old_part: Str, new_part: Str) {
+  claim are_tied(ties, old ties, swaps, old_part, new_part)
+
+  for done, made in swaps {
+    invariant are_tied(ties, old ties, swaps[..done], old_part, new_part)
+
+    ties.get_or_insert(made.list, Ties()).add(old_part, new_part)
+  }
 }
 
 fn last_moment(catalog: Catalog, board: Str, revision: Stamp?) -> Stamp {

@@ -71,14 +71,16 @@ pub fn Ties.add(edit self, old_part: Str, new_part: Str) {
 pub fn Ties.clashing(self, opened: Quantities, mine: Quantities, theirs: Quantities) -> Set<Text> {
   claim every part: Text { result.has(part) == @clash_at(part, opened, mine, theirs) }
 
-  clashes = @differing(opened, mine)
+  @differing(opened, mine)
     .intersection(@differing(opened, theirs))
     .intersection(@differing(mine, theirs))
-  Set.of(@groups.keys().filter(part => clashes.has(@groups[part])))
 }
 
-fn Ties.differing(self, one: Quantities, other: Quantities) -> Set<Size> {
-  claim every part, group in @groups { result.has(group) == @differ(part, one, other) }
+fn Ties.differing(self, one: Quantities, other: Quantities) -> Set<Text> {
+  claim every part: Text { result.has(part) == @differ(part, one, other) }
 
-  Set.of(@groups.keys().filter(part => one.get(part) != other.get(part)).map(part => @groups[part]))
+  changed = @groups.keys().filter(part => one.get(part) != other.get(part))
+  groups = Set.of(changed.map(part => @groups[part]))
+  prove every part, group in @groups { groups.has(group) == @differ(part, one, other) }
+  Set.of(@groups.keys().filter(part => groups.has(@groups[part])))
 }
