@@ -672,6 +672,77 @@ test "the same replacement on both sides merges, and a longer chain clashes" wit
   })
 }
 
+test "a replaced part that an update or a pin brings back can't be committed" with scenarios {
+  with_old_part(() => {
+    expect play("""
+      ann: open atlas
+      ann: replace old new
+      bob: open vrm
+      bob: subassembly vrm filter 1
+      bob: part filter old 2
+      bob: commit
+      ann: update
+      ann: commit
+      """)
+      == CommandResult {
+        ..failed(2, "line 8: atlas still holds these replaced parts: old in filter"),
+        stdout: printed([
+          "ann: replaced old with new",
+          "  in vrm: 4",
+          "bob: committed atlas@2 filter@2 vrm@2",
+          "  this shifts atlas, which ann has open",
+          "ann: updated atlas@2",
+          "  atlas -> vrm: changed by bob in commit 2",
+          "    link filter: none -> 1 following",
+        ]).stdout,
+      }
+
+    expect play("""
+      ann: open atlas
+      ann: subassembly atlas power 1
+      ann: link power filter 2
+      ann: replace old new
+      ann: pin power filter
+      ann: commit
+      """)
+      == CommandResult {
+        ..failed(2, "line 6: atlas still holds these replaced parts: old in filter@2"),
+        stdout: "ann: replaced old with new\n  in filter: 2\n  in vrm: 4\n",
+      }
+
+    // Replacing it again settles that, and a part that I put back myself may stay.
+    outcome = play("""
+      ann: open atlas@1
+      ann: replace old new
+      ann: update
+      ann: replace old new
+      ann: commit
+      ann: open atlas
+      ann: replace new newer
+      ann: part filter new 1
+      ann: review
+      ann: commit
+      """)
+    expect outcome == printed([
+      "ann: replaced old with new",
+      "  in vrm: 4",
+      "ann: updated atlas@2",
+      "  atlas -> vrm: changed by bob in commit 2",
+      "    link filter: none -> 1 following",
+      "ann: replaced old with new",
+      "  in filter: 2",
+      "ann: committed atlas@3 filter@3 vrm@3",
+      "ann: replaced new with newer",
+      "  in filter: 2",
+      "  in vrm: 4",
+      "ann: reviewed atlas",
+      "  new 1",
+      "  newer 6",
+      "ann: committed atlas@4 filter@4 vrm@4",
+    ])
+  })
+}
+
 test "a mistake stops the script, and is named with its line" with scenarios {
   (lines, message) = each(
     ("ann: open vrm", "line 2: ann already has atlas open"),
