@@ -116,6 +116,21 @@ pub fn Model.pins_holding(self, world: World, top: Str, part: Str) -> List<Text>
   pins.sorted()
 }
 
+// The lists at or beneath `name` that have the part themselves. `pin` is the nearest pin above it.
+pub fn Model.holders(self, world: World, name: Str, pin: Int, part: Str) -> Set<Text> {
+  sheet = if pin == 0 { world[name] } else { @worlds[pin][name] }
+  var found = Set<Text>()
+  if sheet.parts.has(part) {
+    found.add(if pin == 0 { name } else { "{name}@{@revisions(name, pin).last() else 0}" })
+  }
+
+  for child, use in sheet.uses {
+    found.add_all(@holders(world, child, if use.pin == 0 { pin } else { use.pin }, part))
+  }
+
+  found
+}
+
 // Each entry's value, as an update prints it. `show` puts parts first, which is what the 0 is for.
 fn printed_values(sheet: Sheet) -> Map<(Int, Text), Text> {
   var values = Map<(Int, Text), Text>()

@@ -23,6 +23,7 @@ data Desk {
   world: World,
   editable: Set<Text>,
   swaps: Map<Text, Swaps> = Map(),  // by list
+  replaced: Set<Text> = Set(),
 }
 
 // Each runner stands for a process. An engineer picks one for each board, and may share it.
@@ -110,6 +111,7 @@ fn Trial.change(edit self, who: Int, edit desk: Desk) {
     else => {
       _ = @say(who, "part {list} {part} {quantity}")
       desk.world[list].parts[part] = quantity
+      desk.replaced.swap_remove(part)
     }
   }
 
@@ -163,6 +165,8 @@ fn Trial.replace(edit self, who: Int, edit desk: Desk) {
     }
 
     expect @say(who, action) == expected
+    desk.replaced.add(old_part)
+    desk.replaced.swap_remove(new_part)
   }
 
   @review(who, desk)
@@ -270,9 +274,6 @@ fn Trial.commit(edit self, who: Int, desk: Desk) {
     lines = @say(who, "commit").lines().map(line => copy line)
     expect lines[0].ends_with(": refused, because {desk.board} has shifted")
     check_paths(lines[1..], @model, desk)
-  } else if edited.is_empty() {
-    expect @say(who, "commit")
-      == "{engineers[who]}: nothing to commit, and {desk.board} hasn't shifted\n"
   } else if has_cycle(merged) {
     printed = @say(who, "commit") catch Flaw.cycle(names) {
       expect is_path(merged, (names + [names[0]]).map(name => name[..]))
@@ -284,6 +285,18 @@ fn Trial.commit(edit self, who: Int, desk: Desk) {
     @counts.increment("unfollowed")
     answer = @say(who, "commit") catch Flaw(flaw) { messages.of_flaw(flaw) }
     expect answer == "{desk.board} no longer follows these edited lists: {unfollowed.join(", ")}"
+  } else if desk.replaced.any(part => @model.total(merged, desk.board, part) > 0) {
+    @counts.increment("brought back")
+    held = desk.replaced.keys().sorted().filter_map(part => {
+      holders = @model.holders(merged, desk.board, 0, part).keys().sorted()
+      if holders.is_empty() { none } else { "{part} in {holders.join(", ")}" }
+    })
+
+    answer = @say(who, "commit") catch Flaw(flaw) { messages.of_flaw(flaw) }
+    expect answer == "{desk.board} still holds these replaced parts: {held.join("; ")}"
+  } else if edited.is_empty() {
+    expect @say(who, "commit")
+      == "{engineers[who]}: nothing to commit, and {desk.board} hasn't shifted\n"
   } else {
     @model.worlds.push(merged)
     @model.engineers.push(engineers[who])
