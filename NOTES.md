@@ -1,12 +1,7 @@
 # Notes
 
 ## Open questions
-- What should `replace` do if my board has OLD beneath a pin? The ticket says "everywhere", but a
-  pinned revision can't change (rule 3), and moving the pin could change other totals (rule 12). For
-  now it's a mistake, and nothing is replaced. The other choice is to replace the rest, and warn.
-- Should an update warn me if it brings back a part that I've replaced? For now it doesn't, since the
-  ticket has it treat a replacement as ordinary edits. It shows the entry if someone added the part to
-  a list that I follow, but only the link if they linked or repinned a list that has the part.
+None.
 
 ## Rules that must always hold
 1. My commit is refused if anything that my opened assembly reaches through unpinned links has
@@ -28,7 +23,7 @@
 11. An update that clashes changes nothing.
 12. A replacement never gains or loses a piece. My board's totals of OLD and NEW add up to what they
     did, and no other part's total changes. An update never doubles or loses the pieces that it moved.
-13. A part that I've replaced is never left in my board without my knowing.
+13. I never commit a board with a part that I've replaced since opening it, unless I put it back myself.
 
 ## Other rules
 - `open BOARD@REVISION` opens the board at the last moment when that revision was its latest. An
@@ -54,6 +49,10 @@
 - A replacement is whole or not at all. Its mistakes are reported in this order: OLD and NEW are the
   same, my board has no OLD, a sum is too large for a list that it follows, OLD is beneath a pin.
 - OLD counts as beneath a pin even if my board also follows the same list by another path.
+- A `part` in any editable list stops that part from counting as replaced, throughout the board, and
+  even if I then remove it again.
+- A commit whose board holds a replaced part names the parts, and each one's lists, in sorted order. A
+  list beneath a pin is named with its revision. A refusal and every other mistake come first.
 - `diff` compares the totals of any two revisions, of one list or of two. Its exit code is 0 whether or
   not they differ.
 - A board gets a new revision when a list that it follows changes.

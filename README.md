@@ -71,7 +71,12 @@ try again. In legacy, `replace mosfet fet` says:
 
     mosfet can't be replaced in vrm@1, beneath these pins: legacy -> power@1
 
-A later edit or update can bring OLD back, even by a link alone, so `review` before you commit.
+A later link, pin or update can bring OLD back. Committing a board that holds a part which you've
+replaced since opening it is a mistake, at any depth, pinned or not, and even with nothing to save:
+
+    atlas still holds these replaced parts: cap-10uF in vrm@1; mosfet in power, vrm@1
+
+A part stops counting as replaced once you put it back yourself, by `part` or as the NEW of a `replace`.
 
 An update saves nothing. It prints the lines that a refusal would have, each with the parts and links
 that differ. After the two examples above, `open atlas@1`, `part vrm mosfet 3` and `update` print:

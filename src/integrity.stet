@@ -3,6 +3,7 @@
 import ./catalog { Catalog }
 import ./cycles
 import ./parts { Commit, Proposal }
+import ./replacement { Holding }
 import ./trails { Trails, View }
 
 pub type Flaw =
@@ -10,6 +11,7 @@ pub type Flaw =
   | no_revision(name: Text, revision: Int)
   | cycle(List<Text>)  // Each list follows the next, and the last follows the first.
   | unfollowed(board: Text, lists: List<Text>)
+  | still_held(board: Text, List<Holding>)
 
 pub fn check(catalog: Catalog, commit: Commit) {
   claim if succeeds { catalog.admits(commit) }
@@ -39,9 +41,9 @@ pub fn unfollowed(catalog: Catalog, proposal: Proposal) -> List<Text> {
   board: List<Text> = [proposal.board]
   edited = proposal.commit.lists.keys()
 
-  // The search covers the whole assembly, so it's skipped if only the board was edited.
+  // The search covers the whole assembly, so it's skipped if no other list was edited.
   prove view.has_path(board, proposal.board)
-  if edited == board { return [] }
+  if edited.all(name => name == proposal.board) { return [] }
 
   beneath = Trails.search(view, board)
   prove every name: Text { beneath.has(name) == view.reaches(name) } by {

@@ -743,6 +743,63 @@ test "a replaced part that an update or a pin brings back can't be committed" wi
   })
 }
 
+test "a commit names every replaced part and where it is, even with nothing to save"
+    with scenarios {
+  with_boards(() => {
+    outcome = play("""
+      ann: open atlas
+      ann: replace mosfet fet
+      ann: replace cap-10uF mlcc
+      bob: open atlas
+      bob: replace mosfet fet
+      bob: replace cap-10uF mlcc
+      bob: commit
+      bob: open atlas
+      bob: part power mosfet 1
+      bob: link atlas legacy 1
+      bob: commit
+      ann: update
+      ann: commit
+      """)
+    expect outcome.exit_code == 2
+    expect outcome.stderr
+      == "assemblies: line 13: atlas still holds these replaced parts: "
+        + "cap-10uF in vrm@1; mosfet in power, vrm@1\n"
+  })
+}
+
+test "a refusal or another mistake comes ahead of a replaced part, and none saves" with scenarios {
+  (action, ending) = each(
+    ("review", "atlas still holds these replaced parts: mosfet in vrm@1"),
+    ("link vrm atlas 1", "vrm would contain itself: vrm -> atlas -> power -> vrm"),
+    ("unlink atlas power", "atlas no longer follows these edited lists: vrm"),
+  )
+  lines = "ann: open atlas\nann: replace mosfet fet\nann: link atlas legacy 1\nann: {action}\n"
+  with_boards(() => {
+    saved = read_file("db/journal")
+    outcome = play("{lines}ann: commit")
+    expect outcome.exit_code == 2 and outcome.stderr == "assemblies: line 5: {ending}\n"
+    expect read_file("db/journal") == saved
+
+    refusal = play("{lines}{change_power}\nann: commit")
+    expect refusal.exit_code == 1 and refusal.stdout.contains("ann: refused")
+  })
+}
+
+test "a part stops counting as replaced once I put it back, or close the board" with scenarios {
+  actions = each("part atlas mosfet 1", "replace socket-am5 mosfet", "abort\nann: open atlas")
+  with_boards(() => {
+    outcome = play("""
+      ann: open atlas
+      ann: replace mosfet fet
+      ann: {actions}
+      ann: link atlas legacy 1
+      ann: commit
+      """)
+    expect outcome.exit_code == 0 and outcome.stdout.contains("ann: committed atlas@4")
+  })
+}
+
 test "a mistake stops the script, and is named with its line" with scenarios {
   (lines, message) = each(
     ("ann: open vrm", "line 2: ann already has atlas open"),

@@ -1,7 +1,7 @@
 // The words for each way that a run can fail.
 import ./expansion { Member }
 import ./integrity { Flaw }
-import ./replacement { ReplaceError }
+import ./replacement { Holding, ReplaceError }
 import ./runner { OrderError }
 import ./script { SyntaxError, Verb }
 import ./session { EditError }
@@ -65,7 +65,17 @@ pub fn of_flaw(flaw: Flaw) -> Text {
     :no_revision(name, revision) => "there's no revision {name}@{revision}"
     :cycle(names) => "{names[0]} would contain itself: {names.join(" -> ")} -> {names[0]}"
     :unfollowed(board, lists) => "{board} no longer follows these edited lists: {lists.join(", ")}"
+    :still_held(board, held) => "{board} still holds these replaced parts: {holdings_text(held)}"
   }
+}
+
+fn holdings_text(held: [Holding]) -> Text {
+  by_part = held.group_by(holding => copy holding.part)
+  lines = by_part.keys().sorted().map(part => {
+    "{part} in {by_part[part].map(holding => member_text(holding.holder)).sorted().join(", ")}"
+  })
+
+  lines.join("; ")
 }
 
 pub fn of_damage(damage: Damage) -> Text {

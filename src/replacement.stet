@@ -1,14 +1,19 @@
-// Works out what it takes to swap one part for another throughout an assembly.
+// Works out what it takes to swap one part for another throughout an assembly, and whether
+// the old part has come back.
 import graph
 import ./amounts { Snapshot }
+import ./catalog { Catalog }
 import ./expansion { Member, contents }
-import ./parts { Quantity }
+import ./parts { Proposal, Quantity }
 
 // A list that held `moved` of the old part, and is to hold `sum` of the new one.
 pub data Swap { list: Text, moved: Quantity, sum: Quantity }
 
 // A pinned link of a list that the board follows, so it's one that the engineer can change.
 pub data Pin { list: Text, child: Member }
+
+// A part, and a list in the assembly that has it.
+pub data Holding { part: Text, holder: Member }
 
 pub type ReplaceError =
   | same_part(Text)
@@ -82,6 +87,25 @@ pub fn plan(view: Snapshot, board: Str, old_part: Str, new_part: Str) -> List<Sw
   }
 
   swaps
+}
+
+// The lists as they'd be, if this were the next commit.
+pub fn proposed(catalog: Catalog, proposal: Proposal) -> Snapshot {
+  Snapshot { catalog, stamp: catalog.versions.last_commit(), drafts: proposal.commit.lists }
+}
+
+// Wherever the board would have a part that its engineer has replaced, at any depth, pinned or not.
+pub fn still_held(catalog: Catalog, proposal: Proposal) -> List<Holding> {
+  // The search covers the whole assembly, which most commits don't need.
+  if proposal.replaced.is_empty() { return [] }
+
+  view = proposed(catalog, proposal)
+  expansion.members_of(view, proposal.board).flat_map(holder => {
+    contents(view, holder).parts
+      .keys()
+      .filter(part => proposal.replaced.has(part))
+      .map(part => Holding { part, holder })
+  })
 }
 
 fn swaps_in(view: Snapshot, lists: [Text], old_part: Str, new_part: Str) -> List<Swap> {

@@ -489,3 +489,7 @@ test "a trial tries to replace a part that's beneath a pin" {
 test "a trial has an update that clashes with a replacement" {
   expect run_trial(4).counts.has("tied")
 }
+
+test "a trial tries to commit a board that a replaced part has come back to" {
+  expect run_trial(3).counts.has("brought back")
+}

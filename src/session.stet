@@ -18,6 +18,7 @@ pub type Session {
   pub readonly opened_at: Stamp,
   pub readonly drafts: Map<Text, PartsList>,
   pub readonly ties: Map<Text, Ties> = Map(),  // for each list that a replacement has changed
+  pub readonly replaced: Set<Text> = Set(),    // the parts, apart from any that were put back
   // The board, and each list that an editable one has followed at some point in the session.
   editable: Set<Text>,
 }
@@ -184,7 +185,10 @@ pub fn Session.apply(edit self, catalog: Catalog, list: Str, change: Edit) {
   if not @editable.has(list) { fail EditError.not_beneath(list, @board) }
 
   match change {
-    :set_part(part, quantity) => @draft(catalog, list).parts[part] = quantity
+    :set_part(part, quantity) => {
+      @draft(catalog, list).parts[part] = quantity
+      @replaced.swap_remove(part)
+    }
     :remove_part(part) => {
       _ = @draft(catalog, list).parts.swap_remove(part) else fail EditError.no_part(list, part)
     }
@@ -283,6 +287,8 @@ pub fn Session.replace(edit self, catalog: Catalog, old_part: Str, new_part: Str
   }
 
   tie(edit @ties, swaps, old_part, new_part)
+  @replaced.add(old_part)
+  @replaced.swap_remove(new_part)
 
   spec move = Move { before: (old self).view(catalog), after: @view(catalog), old_part, new_part }
   spec members = expansion.members_of(move.before, @board)
@@ -358,17 +364,17 @@ pub fn Session.updated(self, catalog: Catalog, moment: Stamp) -> Session? {
     (drafts.get(name) else committed(catalog, name, moment)).followed()
   })
 
-  Session { board: @board, opened_at: moment, drafts, ties: @ties, editable }
+  Session { board: @board, opened_at: moment, drafts, ties: @ties, replaced: @replaced, editable }
 }
 
 // Ends the session. A draft that has come back to what was opened isn't a change.
 pub fn Session.into_proposal(take self, catalog: Catalog, engineer: Str) -> Proposal {
   claim @proposes(catalog.versions, result) and result.commit.engineer == engineer
 
-  Session { board, opened_at, drafts, .. } = take self
+  Session { board, opened_at, drafts, replaced, .. } = take self
   var lists = drafts
   lists.retain((name, draft) => catalog.versions.at(name, opened_at) != draft)
-  Proposal { board, opened_at, commit: Commit { engineer, lists } }
+  Proposal { board, opened_at, commit: Commit { engineer, lists }, replaced }
 }
 
 fn Session.empty(board: Str, opened_at: Stamp) -> Session {

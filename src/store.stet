@@ -13,6 +13,7 @@ import ./integrity
 import ./journal { Record }
 import ./mark
 import ./parts { Proposal, Stamp }
+import ./replacement
 
 pub type Store {
   pub readonly catalog: Catalog,
@@ -174,10 +175,12 @@ fn Store.decide(edit self, edit turn: io.Appender, take proposal: Proposal) -> O
     return :refused(conflicts.explain(@catalog, proposal, @catalog.versions.last_commit()))
   }
 
-  if proposal.commit.lists.is_empty() { return :unchanged }
   integrity.check(@catalog, proposal.commit) catch flaw { return :invalid(flaw) }
   unfollowed = integrity.unfollowed(@catalog, proposal)
   if not unfollowed.is_empty() { return :invalid(:unfollowed(proposal.board, unfollowed)) }
+  held = replacement.still_held(@catalog, proposal)
+  if not held.is_empty() { return :invalid(:still_held(proposal.board, held)) }
+  if proposal.commit.lists.is_empty() { return :unchanged }
 
   number = @next_number()
   record = Record { number, commit: proposal.commit, needs_mark: true }
