@@ -178,12 +178,18 @@ edit or a replacement for the script's later lines, and printing a result.
 
 **Replacing a part**
 - Straight after a replacement, the board has no OLD, pinned or not. NEW has both totals, and no other
-  part's total changes. That needn't last until the commit: a `pin` or an update can bring OLD back.
+  part's total changes.
 - It changes just the lists that it reports, and only OLD and NEW in those. Each is reported with the
   quantity of OLD that it held. Their order, and that none is repeated, are only tested.
 - It looks in every list of the board. That it looks in no other, and so changes none, is only tested.
 - It's a mistake just when OLD is NEW, it finds no OLD, it finds OLD beneath a pin, or a sum would pass
   the largest quantity. Then nothing changes. What the mistake names is only tested.
+- OLD then counts as replaced, through any update, until a `part` sets it or it's the NEW of a
+  replacement. When a commit is accepted, even with nothing to save, the board's latest revision has no
+  such part, at any depth, pinned or not.
+- A commit whose board holds one is a mistake, which comes after a refusal and every other mistake. It
+  names each such part with each list that's found to hold it, and at least one. That only the board's
+  own lists are searched is only tested.
 
 **Revisions**
 - A commit revises the lists that it edits and all that follow them, and none that reaches those only

@@ -38,6 +38,13 @@ pub spec fn Snapshot.amount(self, part: Str, name: Str, pin: Stamp?, levels: Int
   })
 }
 
+// Whether the assembly has none of these parts, at any depth, pinned or not.
+pub spec fn has_none_of(view: Snapshot, name: Str, wanted: Set<Text>) -> Bool {
+  every part in wanted {
+    every levels: Size { view.amount(part, name, none, levels) == 0 }
+  }
+}
+
 // Whether the list has the same assembly beneath either pin.
 pub spec fn Snapshot.is_alike(self, name: Str, pin: Stamp?, other: Stamp?) -> Bool {
   every levels: Size {
@@ -140,6 +147,44 @@ pub proof fn later_commits_are_unread(
           == earlier.amount(part, child, link.pin else pin, levels - 1)
     } by {
       later_commits_are_unread(earlier, later, part, child, link.pin else pin, levels - 1)
+    }
+  }
+}
+
+// Once drafts of the latest lists are committed, each assembly has the amounts that it had with
+// those drafts.
+pub proof fn drafts_are_saved(
+  drafted: Snapshot,
+  saved: Snapshot,
+  part: Str,
+  name: Str,
+  pin: Stamp?,
+  levels: Int,
+) {
+  spec last = drafted.catalog.versions.last_commit()
+
+  require drafted.stamp == last and (pin else 0) <= last
+  require saved.catalog.versions.keeps(drafted.catalog.versions)
+  require every other: Text {
+    identical(saved.list(other, none), drafted.list(other, none))
+  }
+
+  require drafted.catalog.versions.has_pins_in_past() and every _, list in drafted.drafts {
+    every _, link in list.links { (link.pin else 0) <= last }
+  }
+
+  decreases levels
+
+  claim saved.amount(part, name, pin, levels) == drafted.amount(part, name, pin, levels)
+
+  prove identical(saved.list(name, pin), drafted.list(name, pin))
+
+  if levels > 0 and drafted.list(name, pin) is some(list) {
+    prove every child, link in list.links {
+      saved.amount(part, child, link.pin else pin, levels - 1)
+        == drafted.amount(part, child, link.pin else pin, levels - 1)
+    } by {
+      drafts_are_saved(drafted, saved, part, child, link.pin else pin, levels - 1)
     }
   }
 }

@@ -111,3 +111,32 @@ proof fn Move.none_is_frozen(self, members: [Member], name: Str, pin: Stamp, lev
     }
   }
 }
+
+// An assembly has none of a part that none of its members has.
+pub proof fn none_is_held(
+  view: Snapshot,
+  members: [Member],
+  part: Str,
+  name: Str,
+  pin: Stamp?,
+  levels: Size,
+) {
+  require is_closed(view, members)
+  require every member in members {
+    view.list(member.name, member.pin) is some(list) and not list.parts.has(part)
+  }
+
+  require any member in members { member.stands_for(view, name, pin) }
+  decreases levels
+  claim view.amount(part, name, pin, levels) == 0
+
+  prove every member in members { view.amount(part, member.name, member.pin, levels) == 0 } by {
+    if levels > 0 and view.list(member.name, member.pin) is some(list) {
+      prove every child, link in list.links {
+        view.amount(part, child, link.pin else member.pin, levels - 1) == 0
+      } by {
+        none_is_held(view, members, part, child, link.pin else member.pin, levels - 1)
+      }
+    }
+  }
+}

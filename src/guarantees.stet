@@ -1,12 +1,13 @@
 // SPEC.md's three rules, which lists a commit may change, and what an update or a replacement
 // keeps. Those about conflicts are in terms of links and edits alone, and don't mention the stamps
 // or the index that the engine decides by.
-import ./amounts { Snapshot, later_commits_are_unread }
+import ./amounts { Snapshot, drafts_are_saved, has_none_of, later_commits_are_unread }
 import ./catalog { Catalog }
 import ./conflicts { is_stale }
 import ./conservation { Move }
 import ./expansion { Totals, are_totals_of, counted, expand }
 import ./parts { PartsList, Proposal, Stamp }
+import ./replacement { proposed }
 import ./session { Session }
 import ./ties { Ties }
 import ./trails { View }
@@ -159,6 +160,32 @@ pub proof fn a_replacement_moves_every_piece(
     == counted(first, move.old_part) + counted(first, move.new_part)
   claim every part: Text {
     part == move.old_part or part == move.new_part or counted(second, part) == counted(first, part)
+  }
+}
+
+// Whether the board's latest revision has none of the parts that the engineer has replaced.
+pub spec fn is_rid_of_replaced(catalog: Catalog, proposal: Proposal) -> Bool {
+  has_none_of(
+    Snapshot { catalog, stamp: catalog.versions.last_commit(), drafts: Map() },
+    proposal.board,
+    proposal.replaced,
+  )
+}
+
+// A part that the board was found not to have isn't in the revision that's then committed.
+pub proof fn no_replaced_part_is_committed(catalog: Catalog, proposal: Proposal, after: Catalog) {
+  require has_none_of(proposed(catalog, proposal), proposal.board, proposal.replaced)
+  require catalog.admits(proposal.commit)
+  require after.versions.adds(proposal.commit, catalog.versions)
+    or (identical(after, catalog) and proposal.commit.lists.is_empty())
+  claim is_rid_of_replaced(after, proposal)
+
+  spec saved = Snapshot { catalog: after, stamp: after.versions.last_commit(), drafts: Map() }
+  unfold catalog.admits(proposal.commit)
+  prove every part in proposal.replaced {
+    every levels: Size { saved.amount(part, proposal.board, none, levels) == 0 }
+  } by {
+    drafts_are_saved(proposed(catalog, proposal), saved, part, proposal.board, none, levels)
   }
 }
 

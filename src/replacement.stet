@@ -1,8 +1,9 @@
 // Works out what it takes to swap one part for another throughout an assembly, and whether
 // the old part has come back.
 import graph
-import ./amounts { Snapshot }
+import ./amounts { Snapshot, has_none_of }
 import ./catalog { Catalog }
+import ./conservation
 import ./expansion { Member, contents }
 import ./parts { Proposal, Quantity }
 
@@ -28,6 +29,10 @@ spec fn joined(view: Snapshot, name: Str, old_part: Str, new_part: Str) -> Int {
 
 spec fn holds(view: Snapshot, member: Member, part: Str) -> Bool {
   view.list(member.name, member.pin) is some(list) and list.parts.has(part)
+}
+
+spec fn Holding.is_among(self, view: Snapshot, members: [Member], wanted: Set<Text>) -> Bool {
+  wanted.has(@part) and members.has(@holder) and holds(view, @holder, @part)
 }
 
 spec fn Swap.is_exact(self, view: Snapshot, old_part: Str, new_part: Str) -> Bool {
@@ -96,16 +101,59 @@ pub fn proposed(catalog: Catalog, proposal: Proposal) -> Snapshot {
 
 // Wherever the board would have a part that its engineer has replaced, at any depth, pinned or not.
 pub fn still_held(catalog: Catalog, proposal: Proposal) -> List<Holding> {
+  spec lists = proposed(catalog, proposal)
+  claim if not proposal.replaced.is_empty() {
+    every found: Holding {
+      result.has(found)
+        == found.is_among(lists, expansion.members_of(lists, proposal.board), proposal.replaced)
+    }
+  }
+
+  claim if proposal.replaced.is_empty() { result.is_empty() }
+  claim if result.is_empty() { has_none_of(lists, proposal.board, proposal.replaced) }
+
   // The search covers the whole assembly, which most commits don't need.
   if proposal.replaced.is_empty() { return [] }
 
   view = proposed(catalog, proposal)
-  expansion.members_of(view, proposal.board).flat_map(holder => {
-    contents(view, holder).parts
-      .keys()
-      .filter(part => proposal.replaced.has(part))
-      .map(part => Holding { part, holder })
-  })
+  members = expansion.members_of(view, proposal.board)
+  held = holdings_in(view, members, proposal.replaced)
+  prove every part in proposal.replaced {
+    every holder in members {
+      held.has(Holding { part, holder }) == holds(view, holder, part)
+    }
+  }
+
+  prove every part in proposal.replaced {
+    every levels: Size {
+      if held.is_empty() { view.amount(part, proposal.board, none, levels) == 0 }
+    }
+  } by {
+    conservation.none_is_held(view, members, part, proposal.board, none, levels)
+  }
+
+  held
+}
+
+fn holdings_in(view: Snapshot, members: [Member], wanted: Set<Text>) -> List<Holding> {
+  claim every found: Holding { result.has(found) == found.is_among(view, members, wanted) }
+
+  var held = List<Holding>()
+  for done, holder in members {
+    invariant every found: Holding {
+      held.has(found) == found.is_among(view, members[..done], wanted)
+    }
+
+    names = contents(view, holder).parts.keys().filter(part => wanted.has(part))
+    more = names.map(part => Holding { part, holder })
+    prove every found: Holding {
+      more.has(found) == (found.holder == holder and names.has(found.part))
+    }
+
+    held.append(more)
+  }
+
+  held
 }
 
 fn swaps_in(view: Snapshot, lists: [Text], old_part: Str, new_part: Str) -> List<Swap> {

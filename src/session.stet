@@ -43,16 +43,19 @@ pub type EditError =
   | too_new(name: Text, revision: Stamp)
   | too_old(board: Text, revision: Stamp, open: Stamp)
 
-// Whether the proposal has this session's board and opening stamp, and just those of its drafts
-// that differ from what was opened.
+// Whether the proposal has this session's board, opening stamp and replaced parts, and just those
+// of its drafts that differ from what was opened.
 pub spec fn Session.proposes(self, versions: Versions, proposal: Proposal) -> Bool {
-  proposal.board == @board and proposal.opened_at == @opened_at and every name: Text {
-    if @drafts.get(name) is some(draft) and versions.at(name, @opened_at) != draft {
-      identical(proposal.commit.lists.get(name), some(draft))
-    } else {
-      not proposal.commit.lists.has(name)
+  proposal.board == @board
+    and proposal.opened_at == @opened_at
+    and identical(proposal.replaced, @replaced)
+    and every name: Text {
+      if @drafts.get(name) is some(draft) and versions.at(name, @opened_at) != draft {
+        identical(proposal.commit.lists.get(name), some(draft))
+      } else {
+        not proposal.commit.lists.has(name)
+      }
     }
-  }
 }
 
 pub spec fn Session.sees(self, catalog: Catalog, name: Str) -> PartsList? {
@@ -144,6 +147,8 @@ pub fn Session.open(catalog: Catalog, board: Str, revision: Stamp? = none) -> Se
     result.board == board
       and is_last_moment(catalog, board, revision, result.opened_at)
       and result.drafts.is_empty()
+      and result.ties.is_empty()
+      and result.replaced.is_empty()
   }
 
   if catalog.versions.latest(board) is none { fail Flaw.no_list(board) }
@@ -160,6 +165,8 @@ pub fn Session.create(catalog: Catalog, board: Str) -> Session {
     result.board == board
       and result.opened_at == catalog.versions.last_commit()
       and result.drafts.keys() == [board]
+      and result.ties.is_empty()
+      and result.replaced.is_empty()
   }
 
   var session = Session.empty(board, catalog.versions.last_commit())
@@ -168,7 +175,13 @@ pub fn Session.create(catalog: Catalog, board: Str) -> Session {
 }
 
 pub fn Session.apply(edit self, catalog: Catalog, list: Str, change: Edit) {
+  // Only setting a part stops it from counting as replaced, and no edit changes the ties.
   claim identical(@ties, old @ties)
+  claim every name: Text {
+    @replaced.has(name)
+      == ((old @replaced).has(name)
+        and not (succeeds and change is :set_part(part, _) and part == name))
+  }
 
   // It drafts no list but the one that's named, and a new subassembly.
   claim every name: Text {
@@ -259,6 +272,12 @@ pub fn Session.replace(edit self, catalog: Catalog, old_part: Str, new_part: Str
   claim if succeeds { @has_swapped(old self, catalog, result, old_part, new_part) }
   claim if succeeds { are_tied(@ties, old @ties, result, old_part, new_part) }
   claim if succeeds {
+    every part: Text {
+      @replaced.has(part) == (part == old_part or ((old @replaced).has(part) and part != new_part))
+    }
+  }
+
+  claim if succeeds {
     every made in result {
       (old self).sees(catalog, made.list)?.parts.get(old_part) == made.moved
     }
@@ -336,7 +355,10 @@ pub fn Session.updated(self, catalog: Catalog, moment: Stamp) -> Session? {
     )
   }
 
-  claim if result is some(moved) { identical(moved.ties, @ties) }
+  claim if result is some(moved) {
+    identical(moved.ties, @ties) and identical(moved.replaced, @replaced)
+  }
+
   claim if result is some(moved) {
     moved.board == @board and moved.opened_at == moment and every name: Text {
       if @drafts.get(name) is some(draft) {

@@ -118,15 +118,16 @@ fn Store.decide(edit self, edit turn: io.Appender, take proposal: Proposal) -> O
     identical(shown, conflicts.explain(old @catalog, proposal, old @catalog.versions.last_commit()))
   }
 
-  // Any other proposal is committed, unless it's empty, integrity.check finds a flaw in it, or it
-  // edits a list that its board doesn't follow.
+  // Any other proposal is committed, unless it's empty, integrity.check finds a flaw in it, it
+  // edits a list that its board doesn't follow, or its board holds a part that was replaced.
+  spec holdings = replacement.still_held(old @catalog, old proposal)
   spec unfollowed_lists = integrity.unfollowed(old @catalog, old proposal)
   claim if succeeds and not is_stale {
-    (result is :unchanged) == proposal.commit.lists.is_empty()
-      and (result is :unchanged
-        or (result is :invalid(_))
-          == (integrity.check(old @catalog, proposal.commit) fails
-            or not unfollowed_lists.is_empty()))
+    (result is :invalid(_))
+        == (integrity.check(old @catalog, proposal.commit) fails
+          or not unfollowed_lists.is_empty()
+          or not holdings.is_empty())
+      and (result is :unchanged) == (proposal.commit.lists.is_empty() and holdings.is_empty())
   }
 
   // That mistake names just those lists, and a cycle is reported ahead of it.
@@ -135,6 +136,19 @@ fn Store.decide(edit self, edit turn: io.Appender, take proposal: Proposal) -> O
       and lists == unfollowed_lists
       and not lists.is_empty()
       and (old @catalog).admits(proposal.commit)
+  }
+
+  // A replaced part is reported after every other mistake, and no board is accepted with one.
+  claim if succeeds and result is :invalid(:still_held(board, named)) {
+    board == proposal.board
+      and named == holdings
+      and not named.is_empty()
+      and unfollowed_lists.is_empty()
+      and (old @catalog).admits(proposal.commit)
+  }
+
+  claim if succeeds and result is :committed(_, _) | :unchanged {
+    guarantees.is_rid_of_replaced(@catalog, proposal)
   }
 
   claim if is_stale or (succeeds and result is not :committed(_, _)) {
@@ -180,7 +194,10 @@ fn Store.decide(edit self, edit turn: io.Appender, take proposal: Proposal) -> O
   if not unfollowed.is_empty() { return :invalid(:unfollowed(proposal.board, unfollowed)) }
   held = replacement.still_held(@catalog, proposal)
   if not held.is_empty() { return :invalid(:still_held(proposal.board, held)) }
-  if proposal.commit.lists.is_empty() { return :unchanged }
+  if proposal.commit.lists.is_empty() {
+    proof guarantees.no_replaced_part_is_committed(@catalog, proposal, @catalog)
+    return :unchanged
+  }
 
   number = @next_number()
   record = Record { number, commit: proposal.commit, needs_mark: true }
@@ -190,6 +207,7 @@ fn Store.decide(edit self, edit turn: io.Appender, take proposal: Proposal) -> O
   @save_mark(number)
   @end = turn.size
   revised = @catalog.add(record.commit)
+  proof guarantees.no_replaced_part_is_committed(old @catalog, old proposal, @catalog)
   prove every name, _ in (old proposal).commit.lists {
     @catalog.versions.reaches((old proposal).board, name, number)
   } by {
