@@ -928,6 +928,45 @@ test "a conflict or a cycle is reported ahead of a list that was let go of" with
   })
 }
 
+const no_break_space = "\u{a0}"
+
+test "a pasted invisible character is a mistake, and a part that has one can be replaced"
+    with scenarios {
+  scenarios.run(main, autostart: false, () => {
+    // An earlier build wrote this.
+    write_file(
+      "db/journal",
+      `7c05ea15 {"number":1,"commit":{"engineer":"ann","lists":{"atlas":{"parts":{"cap":1},`
+        + `"links":{"vrm":{"quantity":1}}},"vrm":{"parts":{"cap`
+        + no_break_space
+        + `":4},"links":{}}}},"needs_mark":true}`
+        + "\n",
+    )
+    write_file("db/last-commit", "1 90f599e3\n")
+    outcome = play("""
+      ann: open atlas
+      ann: replace cap{no_break_space} cap # pasted{no_break_space}in
+      ann: part vrm cap-10µF 2
+      ann: review
+      ann: commit
+      ann: open atlas
+      ann: part vrm cap{no_break_space} 4
+      ann: commit
+      """)
+    expect outcome == CommandResult {
+      ..failed(2, "line 7: the name cap{no_break_space} has an invisible character, U+00A0"),
+      stdout: printed([
+        "ann: replaced cap{no_break_space} with cap",
+        "  in vrm: 4",
+        "ann: reviewed atlas",
+        "  cap 5",
+        "  cap-10µF 2",
+        "ann: committed atlas@2 vrm@2",
+      ]).stdout,
+    }
+  })
+}
+
 test "a comment doesn't swallow the actions after a CR" with scenarios {
   scenarios.run(main, autostart: false, () => {
     expect play("# a new board\rann: create atlas\rann: commit\r")
