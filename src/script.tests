@@ -1,3 +1,5 @@
+import ./messages
+
 fn action_of(line: Str) -> Action? { parse_line(line)?.action }
 
 test "a line names an engineer and an action" {
@@ -34,6 +36,53 @@ test "other mistakes are told apart" {
     each("@1", "a@", "a@-1", "a@1@2", "a@9223372036854775807")
   ) fails :bad_reference(_)
   expect parse_line(concat(["ann: open a", [each(u8(0x1b), u8(0xff))]])) fails :not_text
+}
+
+// The ticket's characters, as a message gives them.
+const invisible_codes = "U+00A0 U+00AD U+2000 U+2001 U+2002 U+2003 U+2004 U+2005 U+2006 U+2007 "
+  + "U+2008 U+2009 U+200A U+200B U+202F U+205F U+2060 U+3000 U+FEFF"
+
+// The code of each character that gets the line rejected, if it's put where the _ is.
+fn rejected_codes(line: Str) -> Text {
+  var codes = List<Text>()
+  for code in 0x80..=0xffff {
+    character = Char.of(u32(code)) else continue
+    if character.is_unsafe_to_print() { continue }
+
+    _ = parse_line(line.replace("_", "{character}")) catch error {
+      codes.push(messages.of_syntax(error).words().last() else "")
+      none
+    }
+  }
+
+  codes.join(" ")
+}
+
+test "no action brings in a name with an invisible character, and any other character will do" {
+  name = each("_a", "a_b", "a_")
+  action =
+    each("part vrm {name} 1", "replace cap {name}", "create {name}", "subassembly vrm {name} 1")
+  expect rejected_codes("ann: {action}") == invisible_codes
+}
+
+test "a name that's already in a store can be used, whatever its characters" {
+  action = each(
+    "open a_",
+    "part a_ cap 1 # _",
+    "remove a_ cap_",
+    "replace cap_ cap",
+    "subassembly a_ b 1",
+    "link a_ b_ 1",
+    "unlink a_ b_",
+    "pin a_ b_",
+    "unpin a_ b_",
+  )
+  expect rejected_codes("ann_: {action}") == ""
+}
+
+test "the first of a name's invisible characters is the one that's reported" {
+  message = "{parse_line("ann: create µ\u{feff}\u{a0}") is none}" catch e { messages.of_syntax(e) }
+  expect message.ends_with("U+FEFF")
 }
 
 test "a CR inside a line is reported ahead of any other mistake in it" {
