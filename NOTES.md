@@ -86,6 +86,8 @@ None.
 - An engineer has one board open at a time in a script.
 - Names are single words, and case matters. A list's name has no `@`. Parts and lists have separate
   names. A list is never deleted or renamed.
+- An old part with an invisible character can't be set, or put back. So only `abort` undoes its removal
+  or its replacement. An engineer's name may have such characters, and so may a comment.
 - A quantity is a whole number from 1 to 2^63 - 1. Totals are exact at any size.
 - `run` creates a store that's missing, and the other commands don't.
 - A command that begins while a script is waiting for the journal waits behind it.

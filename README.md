@@ -61,6 +61,11 @@ use one store at once.
 | `update [REVISION]` | Moves the board to the store's latest commit, or to where `open` would put that revision, and keeps this engineer's edits |
 | `commit`, `abort` | Closes the board, with or without saving |
 
+It's a mistake if the part in `part`, the NEW of `replace` or a new list's name has one of these
+invisible characters: U+00A0, U+00AD, U+2000 to U+200B, U+202F, U+205F, U+2060, U+3000 or U+FEFF. The
+message gives the first one's code. A store that already has such names still works, and you can `remove`
+or `replace` such a part. Other look-alikes, such as a Latin and a Cyrillic a, stay different names.
+
 A commit may only change or create the board, and lists that the board follows once the edits are
 made. Committing an edit that a `pin` or an `unlink` has cut off is a mistake, and saves nothing.
 
@@ -238,5 +243,7 @@ The proofs rely on what Stet's libraries claim of graphs, big numbers, JSON and 
 - That readers don't hold off a script is tested in simulation, and with real readers that overlap.
 - `show`, `expand` and `history` have time limits on large stores of four shapes, and `update`,
   `replace` and `diff` on two of those.
+- Each printable character from U+0080 to U+FFFF is tried wherever an action takes a name, to see that
+  just the invisible ones are rejected, and only in a new name.
 - Scripts with random mixes of actions, comments and line ends are run through the command. The rest
   of parsing, the wording of errors and the exit codes have example tests.

@@ -17,6 +17,9 @@ pub fn of_syntax(error: SyntaxError) -> Text {
     }
     :usage(verb) => "expected ENGINEER: {verb.usage}"
     :bad_name(word) => "expected a name with no @, but found {word}"
+    :invisible(name, character) => {
+      "the name {name} has an invisible character, U+{Int(character).hex(4).upper_ascii()}"
+    }
     :bad_reference(word) => "expected NAME or NAME@REVISION, but found {word}"
     :bad_revision(word) => "expected a revision's number, but found {word}"
     :bad_quantity(word) => "expected a quantity from 1 to {Int.max_value()}, but found {word}"

@@ -24,6 +24,7 @@ pub type SyntaxError =
   | unknown_verb(Text)
   | usage(Verb)
   | bad_name(Text)
+  | invisible(name: Text, Char)
   | bad_reference(Text)
   | bad_revision(Text)
   | bad_quantity(Text)
@@ -83,15 +84,16 @@ pub fn parse_reference(word: Str) -> Reference {
 
 fn parse_action(verb: Verb, operands: [Str]) -> Action {
   match (verb, operands) {
-    (:create, [board]) => :create(parse_name(board))
+    (:create, [board]) => :create(visible(parse_name(board)))
     (:open, [board]) => {
       Reference { name, revision } = parse_reference(board)
       :open(name, revision)
     }
-    (:part, [list, part, quantity]) => :change(list, :set_part(part, parse_quantity(quantity)))
+    (:part, [list, part, quantity]) =>
+      :change(list, :set_part(visible(part), parse_quantity(quantity)))
     (:remove, [list, part]) => :change(list, :remove_part(part))
     (:subassembly, [list, child, quantity]) => {
-      :change(list, :add_subassembly(parse_name(child), parse_quantity(quantity)))
+      :change(list, :add_subassembly(visible(parse_name(child)), parse_quantity(quantity)))
     }
     (:link, [list, child, quantity]) => {
       Reference { name, revision } = parse_reference(child)
@@ -103,7 +105,7 @@ fn parse_action(verb: Verb, operands: [Str]) -> Action {
       :change(list, :pin(name, revision))
     }
     (:unpin, [list, child]) => :change(list, :unpin(parse_name(child)))
-    (:replace, [old_part, new_part]) => :replace(old_part, new_part)
+    (:replace, [old_part, new_part]) => :replace(old_part, visible(new_part))
     (:review, []) => :review
     (:update, []) => :update(none)
     (:update, [revision]) => :update(parse_revision(revision))
@@ -116,6 +118,20 @@ fn parse_action(verb: Verb, operands: [Str]) -> Action {
 fn parse_name(word: Str) -> Text {
   if word.has('@') { fail SyntaxError.bad_name(word) }
   word
+}
+
+// For a name that an action brings in. One that's already in a store has to stay usable.
+fn visible(name: Str) -> Text {
+  for character in name.chars {
+    if is_invisible(character) { fail SyntaxError.invisible(name, character) }
+  }
+
+  name
+}
+
+// Unicode's spaces, the soft hyphen, the word joiner and the byte-order mark.
+fn is_invisible(character: Char) -> Bool {
+  Int(character) is 0xa0 | 0xad | 0x2000..=0x200b | 0x202f | 0x205f | 0x2060 | 0x3000 | 0xfeff
 }
 
 fn parse_revision(word: Str) -> Stamp {
