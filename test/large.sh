@@ -72,6 +72,22 @@ printf 'e: open n0\ne: replace fuse cap\ne: commit\n' | quickly deep run > out
 [ "$(sed -n 's/^  in n\(.*\): 1$/\1/p' out)" = "$(seq $depth | LC_ALL=C sort)" ]
 [ "$(quickly deep expand n0 | paste -sd ,)" = "n0@4,  cap $((depth + 7))" ]
 
+# That ties two parts in every list, and someone else's replacement clashes at the bottom.
+code=0
+printf 'mine: open n0\nmine: replace cap mlcc\ne: open n%s\ne: replace cap film\ne: commit
+mine: update\nmine: abort\n' $depth | quickly deep run > out || code=$?
+
+[ $code = 1 ]
+[ "$(tail -n 2 out | head -n 1)" = "    part cap: 8 -> none, clashes with my replacement" ]
+
+# A pin brings a replaced part back in every list, and the mistake names them all.
+code=0
+printf 'e: create top\ne: part top cap 1\ne: replace cap mlcc\ne: link top n0@4 1\ne: commit\n' \
+  | quickly deep run > /dev/null 2> out || code=$?
+
+[ $code = 2 ]
+[ "$(tr , '\n' < out | grep -c ' n[0-9]*@4$')" = $depth ]
+
 # Each board is pinned at a commit of its own, and all follow one library, which never changes.
 awk -v size=$pinned 'BEGIN {
   print "e: create library"
