@@ -480,9 +480,12 @@ fn carried_over(
   // No list is ever deleted, so one of these is only missing if my new list's name has been taken.
   before = try opened
   after = try theirs
-  if tied is some(groups)
-      and not groups.clashing(before.parts, draft.parts, after.parts).is_empty() {
-    return none
+  if tied is some(groups) {
+    clashing = groups.clashing(before.parts, draft.parts, after.parts)
+    if not clashing.is_empty() {
+      prove groups.clash_at(clashing.key_at(0), before.parts, draft.parts, after.parts)
+      return none
+    }
   }
 
   PartsList {
