@@ -181,7 +181,6 @@ pub proof fn no_replaced_part_is_committed(catalog: Catalog, proposal: Proposal,
   claim is_rid_of_replaced(after, proposal)
 
   spec saved = Snapshot { catalog: after, stamp: after.versions.last_commit(), drafts: Map() }
-  unfold catalog.admits(proposal.commit)
   prove every part in proposal.replaced {
     every levels: Size { saved.amount(part, proposal.board, none, levels) == 0 }
   } by {
