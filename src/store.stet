@@ -48,6 +48,9 @@ data Remainder { start: Size, unmarked: List<u8>? }
 pub fn load(folder: Path) -> Catalog {
   // A replay takes most of a command's time, so nobody is kept waiting for it.
   claim before Store.replay(_, _) { io.File.unlock returned _ }
+  claim if succeeds {
+    last mark.load returned saved and (saved else 0) <= result.versions.last_commit()
+  }
 
   var store = Store.unread(folder)
   file = store.lock_to_read()
@@ -224,6 +227,13 @@ fn Store.take_turn(edit self) -> io.Appender {
   claim before io.Appender.cut_to(_, size) {
     last Store.replay_commits returned rest and size == rest.start and rest.unmarked is none
   }
+
+  // The journal is judged against the mark as it's saved now.
+  claim before Store.replay_commits(_, reading) {
+    last mark.load returned saved and saved == reading.marked
+  }
+
+  claim if succeeds { Store.replay_commits returned _ }
 
   // A mark that has fallen behind only moves once the commits past it have been saved afresh.
   claim before mark.save(_, _) {
