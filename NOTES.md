@@ -34,8 +34,8 @@ None.
   entry that I've left different from what was opened, and takes every other from the new moment.
 - An entry clashes if my value and the new moment's differ from what was opened, and from each other.
   If they agree, it's no longer my edit.
-- Parts are tied list by list, through any replacements that share a part there, whichever way they
-  went. They stay tied after an update, and after I've undone the replacement.
+- Parts that I've replaced are tied into one entry list by list, through any replacements that share a
+  part there, whichever way they went. They stay tied after an update, or if I undo the replacement.
 - A list that I created clashes if its name is taken at the new moment, even by the same contents, and
   even if I've unlinked it. Only `abort` gets past that.
 - If someone else's board has taken my new board's name, an update to one of its revisions is that
@@ -86,8 +86,8 @@ None.
 - An engineer has one board open at a time in a script.
 - Names are single words, and case matters. A list's name has no `@`. Parts and lists have separate
   names. A list is never deleted or renamed.
-- An old part with an invisible character can't be set, or put back. So only `abort` undoes its removal
-  or its replacement. An engineer's name may have such characters, and so may a comment.
+- A stored part with an invisible character can't be set, or put back. So only `abort` undoes its
+  removal or its replacement. An engineer's name may have such characters, and so may a comment.
 - A quantity is a whole number from 1 to 2^63 - 1. Totals are exact at any size.
 - `run` creates a store that's missing, and the other commands don't.
 - A command that begins while a script is waiting for the journal waits behind it.

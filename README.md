@@ -103,7 +103,7 @@ does a chain, such as a with b, and then b with c. If each side has left those p
 was opened, and from each other, the update clashes. Each of them that the other side changed then ends
 in `, clashes with my replacement`, unless it has a clash of its own. The same replacement on both sides
 merges. Only your own `replace` ties parts together: a `remove` and a `part` don't, and nor does someone
-else's replacement.
+else's replacement. To settle such a clash, put those parts back as they were opened, and update.
 
 The exit code is 1 if a commit was refused or an update clashed, 2 for a mistake in the script or on
 the command line, and 3 if a file can't be read or written, or the store is damaged.
