@@ -1,8 +1,8 @@
 // These tests run the real main on a simulated machine.
 import tasks
 import server/scenarios {
-  CommandResult, becomes_true, check_all_or_nothing, check_concurrent, power_loss, read_file,
-  run_command, start_command, write_file,
+  CommandResult, becomes_true, check_all_or_nothing, check_concurrent, main_host, power_loss,
+  read_file, run_command, start_command, write_file,
 }
 
 const boards: [u8] = embed "../examples/boards.txt"
@@ -1285,5 +1285,86 @@ test "a commit that spans many disk blocks is saved whole or not at all" with sc
   edits = List.filled_by(600, i => "ann: part vrm resistor-{i} 1\n").join("")
   with_boards(() => {
     check_all_or_nothing("db run", input: "ann: open vrm\n{edits}ann: commit", reads: ["db list"])
+  })
+}
+
+// Legacy pins the power section and follows the regulator beneath it, which bob changes in
+// commit 3.
+fn with_regulator_pinned_and_followed(scene: fn()) {
+  scenarios.run(main, autostart: false, () => {
+    write_file(
+      "boards.txt",
+      """
+        # Legacy pins the power section, and follows the regulator.
+        ann: create atlas
+        ann: subassembly atlas power 2
+        ann: part power LT3045#PBF 1 # a part number may hold a #
+        ann: subassembly power vrm 3
+        ann: part vrm cap 4
+        ann: commit
+        cy: create legacy
+        cy: link legacy power 1
+        cy: pin legacy power
+        cy: link legacy vrm 1
+        cy: commit
+        bob: open vrm
+        bob: part vrm cap 5
+        bob: commit
+        """,
+    )
+    expect run_command("db run boards.txt") == printed([
+      "ann: committed atlas@1 power@1 vrm@1",
+      "cy: committed legacy@2",
+      "bob: committed atlas@3 legacy@3 power@3 vrm@3",
+    ])
+    scene()
+  })
+}
+
+test "a board that pins and follows one list has both of its revisions" with scenarios {
+  with_regulator_pinned_and_followed(() => {
+    expect run_command("db show legacy")
+      == printed(["legacy@3", "  link power@1 1 pinned", "  link vrm@3 1 following"])
+    expect run_command("db expand legacy") == printed(["legacy@3", "  LT3045#PBF 1", "  cap 17"])
+    expect run_command("db history legacy")
+      == printed(["legacy@2 by cy: created", "legacy@3 by bob: followed vrm"])
+  })
+}
+
+test "committing a cycle is a mistake, and so is ending with a board open" with scenarios {
+  with_regulator_pinned_and_followed(() => {
+    expect play("ann: open atlas\nann: link vrm atlas 1\nann: commit\n")
+      == failed(2, "line 3: vrm would contain itself: vrm -> atlas -> power -> vrm")
+    expect play("ann: open atlas@1\nann: review\n") == CommandResult {
+      ..failed(2, "the script ended while ann has atlas open"),
+      stdout: "ann: reviewed atlas\n  LT3045#PBF 2\n  cap 24\n",
+    }
+  })
+}
+
+fn has_store() -> Bool { main_host().edit_disk(disk => disk.folders.has("db")) }
+
+test "a query doesn't create a store that's missing, and a run does" with scenarios {
+  scenarios.run(main, autostart: false, () => {
+    expect run_command("db expand atlas") == failed(3, "\"db/journal\": no such file or folder")
+    expect not has_store()
+    expect play("").exit_code == 0 and has_store()
+  })
+}
+
+test "two whole commits past last-commit are damage, and both files are left alone" with scenarios {
+  journal = [
+    `f4504b0c {"number":1,"commit":{"engineer":"ann","lists":{"vrm":{"parts":{"cap":4},`,
+    `1e4ddda8 {"number":2,"commit":{"engineer":"bob","lists":{"vrm":{"parts":{"cap":5},`,
+    `77ea84da {"number":3,"commit":{"engineer":"bob","lists":{"vrm":{"parts":{"cap":6},`,
+  ]
+    .map(start => start + `"links":{}}}},"needs_mark":true}` + "\n")
+    .join("")
+  scenarios.run(main, autostart: false, () => {
+    write_file("db/journal", journal)
+    write_file("db/last-commit", "1 90f599e3\n")
+    expect play("cy: open vrm\ncy: part vrm cap 7\ncy: commit\n")
+      == failed(3, "the store's journal is damaged at commit 2")
+    expect read_file("db/journal") == journal and read_file("db/last-commit") == "1 90f599e3\n"
   })
 }
