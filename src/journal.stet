@@ -15,6 +15,8 @@ pub data Record { number: Stamp, commit: Commit, needs_mark: Bool = false }
 
 Record is Json { is_saved = true }
 
+pub fn path_in(folder: Path) -> Path { "{folder}/journal" }
+
 // The record's line, without its seal.
 pub fn encode(record: Record) -> Text {
   body = json.encode(record)

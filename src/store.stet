@@ -1,16 +1,13 @@
 // The storage engine: a catalog in memory, kept in step with a journal that several processes may
 // share. A process holds the journal's lock only while it catches up or commits, never while an
 // engineer edits.
-//
-// Waiters for a lock aren't served in order, so readers that overlap could keep a writer out for
-// good. The folder's lock is a gate in front of the journal's. Readers share it and pass straight
-// through, and a writer shuts it while it waits for those that are already past.
 import io
 import ./catalog { Catalog }
 import ./conflicts { Conflict }
 import ./guarantees
 import ./integrity
 import ./journal { Record }
+import ./locks
 import ./mark
 import ./parts { Proposal, Stamp }
 import ./replacement
@@ -53,7 +50,7 @@ pub fn load(folder: Path) -> Catalog {
   }
 
   var store = Store.unread(folder)
-  file = store.lock_to_read()
+  file = locks.open_to_read(folder)
   reading = store.read_files(file)
   file.unlock()
   store.replay_commits(reading)
@@ -67,9 +64,7 @@ pub fn Store.open(folder: Path) -> Store {
 
   io.make_folders(folder)
   var store = Store.unread(folder)
-  gate = store.shut_gate()
-  turn = io.open_appender(store.journal_path())
-  _ = take gate
+  turn = locks.wait_for_turn(folder)
   size = turn.size
   reading = store.read_files(turn.file)
   store.bookmark = turn.into_bookmark()
@@ -101,18 +96,6 @@ pub fn Store.commit(edit self, take proposal: Proposal) -> Outcome {
 }
 
 fn Store.unread(folder: Path) -> Store { Store { catalog: Catalog(), folder } }
-
-fn Store.journal_path(self) -> Path { "{@folder}/journal" }
-
-fn Store.shut_gate(self) -> io.Lock { io.lock("{@folder}/") }
-
-fn Store.lock_to_read(self) -> io.File {
-  // A store that's missing is reported by its journal, whether or not its folder is there.
-  _gate = io.lock("{@folder}/", shared: true) catch e { fail io.error(@journal_path(), e.reason) }
-  file = io.open(@journal_path())
-  file.lock(shared: true)
-  file
-}
 
 fn Store.decide(edit self, edit turn: io.Appender, take proposal: Proposal) -> Outcome {
   spec is_stale = conflicts.is_stale(old @catalog, old proposal)
@@ -240,8 +223,8 @@ fn Store.take_turn(edit self) -> io.Appender {
     last mark.load returned saved and (saved is none or io.save_with returned _)
   }
 
-  _gate = @shut_gate()
-  var turn = io.open_appender(@journal_path(), @bookmark.take())
+  _gate = locks.shut_gate(@folder)
+  var turn = io.open_appender(journal.path_in(@folder), @bookmark.take())
   if turn.change is :other and @end > 0 { fail Damage.rewritten }
 
   rest = @replay_commits(@read_files(turn.file))
@@ -251,7 +234,7 @@ fn Store.take_turn(edit self) -> io.Appender {
     @rewrite_journal(turn.file, rest)
 
     // The gate is still shut, so nobody else has had the new file.
-    turn = io.open_appender(@journal_path())
+    turn = io.open_appender(journal.path_in(@folder))
   } else if turn.size > rest.start {
     // A crash may have left part of a commit. If that stayed under our bookmark, another process
     // would seem to rewrite the journal by replacing it.
@@ -266,7 +249,7 @@ fn Store.take_turn(edit self) -> io.Appender {
 // disk: a line whose sync failed still reads back, and neither another sync nor writing over it
 // will save it. Cutting it off to add it again could lose a commit that was reported.
 fn Store.rewrite_journal(self, file: io.File, rest: Remainder) {
-  io.save_with(@journal_path(), add => {
+  io.save_with(journal.path_in(@folder), add => {
     file.read_with(max_bytes: rest.start, chunk => add(chunk))
     if rest.unmarked is some(line) { add(concat([line, [journal.seal]])) }
   })
