@@ -33,12 +33,4 @@ pub proof fn a_record_reads_back(record: Record) {
   claim decode(encode(record)) is some(found) and found == record
 }
 
-// Whether a crash of the first release can have left this after the last seal. A seal that didn't
-// reach the disk is taken to be missing or zero, so a whole record followed by any other byte is a
-// commit with a damaged seal.
-pub fn is_unfinished(tail: [u8]) -> Bool {
-  last = tail.last() else return true
-  last == 0 or decode(tail[..tail.size - 1]) is none
-}
-
 pub fn checksum(body: [u8]) -> Text { Int(crc.crc32c(0, body)).hex(8) }

@@ -4,14 +4,15 @@ import io
 import system
 import ./catalog { Catalog }
 import ./integrity { Flaw }
+import ./mark
 import ./messages
 import ./queries
+import ./recovery { Damage }
 import ./replacement { ReplaceError }
 import ./runner { OrderError, Runner }
 import ./script { SyntaxError }
 import ./session { EditError }
-import ./store { Damage, Store }
-import ./mark
+import ./store { Store }
 
 // Keeps versioned parts lists in the folder STORE, and validates edits by whole assembly.
 data Options { folder: cli.File, command: Command }

@@ -1,11 +1,11 @@
 // The words for each way that a run can fail.
 import ./expansion { Member }
 import ./integrity { Flaw }
+import ./recovery { Damage }
 import ./replacement { Holding, ReplaceError }
 import ./runner { OrderError }
 import ./script { SyntaxError, Verb }
 import ./session { EditError }
-import ./store { Damage }
 
 pub fn of_syntax(error: SyntaxError) -> Text {
   match error {

@@ -10,6 +10,7 @@ import ./journal { Record }
 import ./locks
 import ./mark
 import ./parts { Proposal, Stamp }
+import ./recovery { Damage, Ending, Remainder, Standing }
 import ./replacement
 
 pub type Store {
@@ -28,18 +29,9 @@ pub type Outcome =
   | refused(List<Conflict>)
   | invalid(integrity.Flaw)
 
-pub type Damage =
-  | unreadable(commit: Int)
-  | unreadable_mark
-  | rewritten  // Something else changed what this process had already read.
-
 // The store's files as they were between two commits: the mark, and the journal's bytes that
 // haven't been replayed.
 data Reading { marked: Stamp?, chunks: List<List<u8>> }
-
-// What follows the replayed commits in the journal. `unmarked` is the line of a whole commit that's
-// one past the mark. A crash may have left it, or it was reported before the mark was set back.
-data Remainder { start: Size, unmarked: List<u8>? }
 
 // Reads what has been committed, and changes nothing.
 pub fn load(folder: Path) -> Catalog {
@@ -65,12 +57,13 @@ pub fn Store.open(folder: Path) -> Store {
   io.make_folders(folder)
   var store = Store.unread(folder)
   turn = locks.wait_for_turn(folder)
-  size = turn.size
   reading = store.read_files(turn.file)
   store.bookmark = turn.into_bookmark()
+  ending = store.replay_commits(reading)
 
-  // What's past the mark can't stay under our bookmark, so then it's all read again during a turn.
-  if store.replay_commits(reading).start < size { store = Store.unread(folder) }
+  // The bookmark covers the remainder too, so another process's repair would look like a rewritten
+  // journal. In that rare case we drop it and start over, which reads and repairs in one turn.
+  if ending.remainder is not :nothing { store = Store.unread(folder) }
   store.refresh()
   store
 }
@@ -208,7 +201,7 @@ fn Store.take_turn(edit self) -> io.Appender {
   // Only what follows the replayed commits is cut off, and only if no damage and no whole commit
   // was found there.
   claim before io.Appender.cut_to(_, size) {
-    last Store.replay_commits returned rest and size == rest.start and rest.unmarked is none
+    last Store.replay_commits returned ending and size == ending.start and ending.remainder is :torn
   }
 
   // The journal is judged against the mark as it's saved now.
@@ -227,18 +220,18 @@ fn Store.take_turn(edit self) -> io.Appender {
   var turn = io.open_appender(journal.path_in(@folder), @bookmark.take())
   if turn.change is :other and @end > 0 { fail Damage.rewritten }
 
-  rest = @replay_commits(@read_files(turn.file))
-  if rest.unmarked is some(line) { @replay(line) }
+  ending = @replay_commits(@read_files(turn.file))
+  if ending.remainder is :whole_commit(line) { @replay(line) }
   last = @catalog.versions.last_commit()
   if @marked is some(number) and number < last {
-    @rewrite_journal(turn.file, rest)
+    @rewrite_journal(turn.file, ending)
 
     // The gate is still shut, so nobody else has had the new file.
     turn = io.open_appender(journal.path_in(@folder))
-  } else if turn.size > rest.start {
+  } else if ending.remainder is :torn {
     // A crash may have left part of a commit. If that stayed under our bookmark, another process
     // would seem to rewrite the journal by replacing it.
-    turn.cut_to(rest.start)
+    turn.cut_to(ending.start)
   }
 
   if @marked != last { @save_mark(last) }
@@ -248,10 +241,10 @@ fn Store.take_turn(edit self) -> io.Appender {
 // Replaces the journal with a copy of its whole commits. One that's past the mark may not be on the
 // disk: a line whose sync failed still reads back, and neither another sync nor writing over it
 // will save it. Cutting it off to add it again could lose a commit that was reported.
-fn Store.rewrite_journal(self, file: io.File, rest: Remainder) {
+fn Store.rewrite_journal(self, file: io.File, ending: Ending) {
   io.save_with(journal.path_in(@folder), add => {
-    file.read_with(max_bytes: rest.start, chunk => add(chunk))
-    if rest.unmarked is some(line) { add(concat([line, [journal.seal]])) }
+    file.read_with(max_bytes: ending.start, chunk => add(chunk))
+    if ending.remainder is :whole_commit(line) { add(concat([line, [journal.seal]])) }
   })
 }
 
@@ -275,7 +268,8 @@ fn Store.read_files(self, file: io.File) -> Reading {
   Reading { marked, chunks }
 }
 
-fn Store.replay_commits(edit self, take reading: Reading) -> ignorable Remainder {
+// Replays each line that's a commit, and returns what follows the last of them.
+fn Store.replay_commits(edit self, take reading: Reading) -> ignorable Ending {
   // A journal is only accepted if it has every commit that the mark counts.
   claim if succeeds {
     result.start == @end
@@ -283,29 +277,26 @@ fn Store.replay_commits(edit self, take reading: Reading) -> ignorable Remainder
       and (reading.marked else 0) <= @catalog.versions.last_commit()
   }
 
-  claim if succeeds and result.unmarked is not none { @marked == @catalog.versions.last_commit() }
+  claim if succeeds and result.remainder is :whole_commit(_) {
+    @marked == @catalog.versions.last_commit()
+  }
 
   @marked = reading.marked
-  var line = List<u8>(), has_leftovers = false, unmarked: List<u8>? = none
+  var line = List<u8>(), remainder = Remainder.nothing
   for chunk in take reading.chunks {
     invariant @catalog.extends(old @catalog)
-    invariant unmarked is none or (has_leftovers and @marked == @catalog.versions.last_commit())
+    invariant remainder is :nothing or @standing() is :at_mark
 
     var rest = chunk[..]
-    while rest.cut(journal.seal) is (ending, some(after)) {
+    while rest.cut(journal.seal) is (piece, some(after)) {
       invariant @catalog.extends(old @catalog)
-      invariant unmarked is none or (has_leftovers and @marked == @catalog.versions.last_commit())
+      invariant remainder is :nothing or @standing() is :at_mark
 
-      line.extend(ending)
-      if @is_leftover(line) {
-        has_leftovers = true
-      } else if unmarked is none and @is_unmarked(line) {
-        has_leftovers = true
-        unmarked = line
-      } else if has_leftovers {
-        fail Damage.unreadable(@next_number())
-      } else {
+      line.extend(piece)
+      if recovery.is_commit(line, @standing(), remainder) {
         @replay(line)
+      } else {
+        remainder.add_line(line, @next_number())
       }
 
       line.clear()
@@ -315,32 +306,8 @@ fn Store.replay_commits(edit self, take reading: Reading) -> ignorable Remainder
     line.extend(rest)
   }
 
-  if not @can_end_with(line) { fail Damage.unreadable(@next_number()) }
-  Remainder { start: @end, unmarked }
-}
-
-// Whether the line is what's left of a commit that never finished. After a power cut, that can hold
-// any bytes, including seals.
-fn Store.is_leftover(self, line: [u8]) -> Bool {
-  @marked == @catalog.versions.last_commit() and journal.decode(line) is none
-}
-
-// Whether the line is a whole commit that's one past the mark.
-fn Store.is_unmarked(self, line: [u8]) -> Bool {
-  @marked == @catalog.versions.last_commit()
-    and journal.decode(line) is some(record)
-    and record.needs_mark
-    and record.number == @next_number()
-}
-
-// Whether no commit is lost by dropping `tail`, which follows the last seal.
-fn Store.can_end_with(self, tail: [u8]) -> Bool {
-  last = @catalog.versions.last_commit()
-  if @marked == last { return true }
-
-  // With no mark and no commit, nothing shows that this file is a store's journal at all.
-  if @marked is none and last == 0 { return tail.is_empty() }
-  last >= (@marked else 0) and journal.is_unfinished(tail)
+  remainder.add_tail(line, @standing(), @next_number())
+  Ending { start: @end, remainder }
 }
 
 fn Store.replay(edit self, line: [u8]) {
@@ -362,3 +329,5 @@ fn Store.replay(edit self, line: [u8]) {
 }
 
 fn Store.next_number(self) -> Stamp { @catalog.versions.last_commit() + 1 }
+
+fn Store.standing(self) -> Standing { recovery.standing(@catalog.versions.last_commit(), @marked) }
