@@ -8,6 +8,7 @@ import ./mark
 import ./messages
 import ./queries
 import ./recovery { Damage }
+import ./repair
 import ./replacement { ReplaceError }
 import ./runner { OrderError, Runner }
 import ./script { SyntaxError }
@@ -33,7 +34,7 @@ claim never uses Catalog.add except [Store.decide, Store.replay]
 
 // No other code cuts or replaces the journal, or moves the mark.
 claim never uses io.Appender.cut_to except [Store.take_turn]
-claim never uses io.save_with except [Store.rewrite_journal]
+claim never uses io.save_with except [repair.rewrite_journal]
 claim never uses mark.save except [Store.decide, Store.take_turn]
 
 const refused_code: u8 = 1

@@ -11,6 +11,7 @@ import ./locks
 import ./mark
 import ./parts { Proposal, Stamp }
 import ./recovery { Damage, Ending, Remainder, Standing }
+import ./repair
 import ./replacement
 
 pub type Store {
@@ -183,7 +184,8 @@ fn Store.decide(edit self, edit turn: io.Appender, take proposal: Proposal) -> O
   turn.add(journal.encode(record))
   turn.add([journal.seal])
   turn.sync()
-  @save_mark(number)
+  mark.save(@folder, number)
+  @marked = number
   @end = turn.size
   revised = @catalog.add(record.commit)
   proof guarantees.no_replaced_part_is_committed(old @catalog, old proposal, @catalog)
@@ -196,7 +198,7 @@ fn Store.decide(edit self, edit turn: io.Appender, take proposal: Proposal) -> O
   :committed(number, revised)
 }
 
-// Locks the journal, and catches up with it.
+// Locks the journal, catches up with it, and repairs whatever a crash left.
 fn Store.take_turn(edit self) -> io.Appender {
   // Only what follows the replayed commits is cut off, and only if no damage and no whole commit
   // was found there.
@@ -217,40 +219,16 @@ fn Store.take_turn(edit self) -> io.Appender {
   }
 
   _gate = locks.shut_gate(@folder)
-  var turn = io.open_appender(journal.path_in(@folder), @bookmark.take())
+  turn = io.open_appender(journal.path_in(@folder), @bookmark.take())
   if turn.change is :other and @end > 0 { fail Damage.rewritten }
 
   ending = @replay_commits(@read_files(turn.file))
   if ending.remainder is :whole_commit(line) { @replay(line) }
+
   last = @catalog.versions.last_commit()
-  if @marked is some(number) and number < last {
-    @rewrite_journal(turn.file, ending)
-
-    // The gate is still shut, so nobody else has had the new file.
-    turn = io.open_appender(journal.path_in(@folder))
-  } else if ending.remainder is :torn {
-    // A crash may have left part of a commit. If that stayed under our bookmark, another process
-    // would seem to rewrite the journal by replacing it.
-    turn.cut_to(ending.start)
-  }
-
-  if @marked != last { @save_mark(last) }
-  turn
-}
-
-// Replaces the journal with a copy of its whole commits. One that's past the mark may not be on the
-// disk: a line whose sync failed still reads back, and neither another sync nor writing over it
-// will save it. Cutting it off to add it again could lose a commit that was reported.
-fn Store.rewrite_journal(self, file: io.File, ending: Ending) {
-  io.save_with(journal.path_in(@folder), add => {
-    file.read_with(max_bytes: ending.start, chunk => add(chunk))
-    if ending.remainder is :whole_commit(line) { add(concat([line, [journal.seal]])) }
-  })
-}
-
-fn Store.save_mark(edit self, number: Stamp) {
-  mark.save(@folder, number)
-  @marked = number
+  mended = repair.mend(@folder, turn, ending, @marked, last)
+  @marked = last
+  mended
 }
 
 // The caller holds the journal's lock.
