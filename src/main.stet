@@ -29,13 +29,13 @@ type Command =
 Options is cli.Cli { folder as "STORE", command as "COMMAND" }
 
 // A commit only gets into the journal by being judged, and into a catalog that way or by a replay.
-claim never uses io.Appender.add except [Store.decide]
-claim never uses Catalog.add except [Store.decide, Store.replay]
+claim never uses io.Appender.add except [Store.save]
+claim never uses Catalog.add except [Store.save, Store.replay]
 
 // No other code cuts or replaces the journal, or moves the mark.
 claim never uses io.Appender.cut_to except [Store.take_turn]
 claim never uses io.save_with except [repair.rewrite_journal]
-claim never uses mark.save except [Store.decide, Store.take_turn]
+claim never uses mark.save except [Store.save, Store.take_turn]
 
 const refused_code: u8 = 1
 const mistake_code: u8 = 2

@@ -179,7 +179,7 @@ fn Runner.commit(edit self, engineer: Str) -> Text {
 
   claim if succeeds { Store.commit.calls.size == 1 }
   claim if succeeds {
-    @has_refusals == (old @has_refusals or Store.commit returned :refused(_))
+    @has_refusals == (old @has_refusals or Store.commit returned :unsaved(:refused(_)))
   }
 
   proposal = @close(engineer).into_proposal(@store.catalog, engineer)
@@ -192,11 +192,11 @@ fn Runner.commit(edit self, engineer: Str) -> Text {
 
       reports.committed(engineer, number, revised) + shifted.sorted().join("")
     }
-    :unchanged => reports.unchanged(engineer, board)
-    :refused(conflicts) => {
+    :unsaved(:unchanged) => reports.unchanged(engineer, board)
+    :unsaved(:refused(conflicts)) => {
       @has_refusals = true
       reports.refused(engineer, board, conflicts, @store.catalog.versions)
     }
-    :invalid(flaw) => fail flaw
+    :unsaved(:invalid(flaw)) => fail flaw
   }
 }

@@ -1,18 +1,20 @@
 // The storage engine: a catalog in memory, kept in step with a journal that several processes may
 // share. A process holds the journal's lock only while it catches up or commits, never while an
 // engineer edits.
+//
+// This module puts four others in order. locks.stet takes turns, recovery.stet tells commits from
+// what a crash left, repair.stet puts the files right, and judge.stet decides on a proposal.
 import io
 import ./catalog { Catalog }
-import ./conflicts { Conflict }
 import ./guarantees
 import ./integrity
 import ./journal { Record }
+import ./judge
 import ./locks
 import ./mark
 import ./parts { Proposal, Stamp }
 import ./recovery { Damage, Ending, Remainder, Standing }
 import ./repair
-import ./replacement
 
 pub type Store {
   pub readonly catalog: Catalog,
@@ -24,11 +26,7 @@ pub type Store {
   // Neither committing nor catching up with other processes changes the past.
   claim every method { @catalog.extends(old @catalog) }
 
-pub type Outcome =
-  | committed(number: Stamp, revised: Set<Text>)
-  | unchanged  // The review still stands, and there was nothing to save.
-  | refused(List<Conflict>)
-  | invalid(integrity.Flaw)
+pub type Outcome = committed(number: Stamp, revised: Set<Text>) | unsaved(judge.Reason)
 
 // The store's files as they were between two commits: the mark, and the journal's bytes that
 // haven't been replayed.
@@ -74,65 +72,50 @@ pub fn Store.refresh(edit self) { @bookmark = @take_turn().into_bookmark() }
 
 // After a failure, the store has to be opened again.
 pub fn Store.commit(edit self, take proposal: Proposal) -> Outcome {
-  // This proposal is judged once, after catching up with the journal, and that verdict is returned.
-  claim before Store.decide(_, _, judged) {
-    identical(judged, proposal) and Store.take_turn returned _ and not Store.decide called
+  // This proposal is judged once, against the catalog as it is after catching up with the journal.
+  claim before judge.reason_not_to_save(catalog, judged) {
+    identical(judged, proposal)
+      and not judge.reason_not_to_save called
+      and any Store.take_turn(store) returned _ { identical(store.catalog, catalog) }
   }
 
-  claim if succeeds {
-    last Store.decide returned verdict and identical(verdict, result)
+  // It's saved just if there's no reason not to. Otherwise that reason is returned, and neither the
+  // journal nor the catalog gains anything.
+  claim before Store.save(_, _, saved) {
+    identical(saved, proposal)
+      and last judge.reason_not_to_save returned none
+      and not Store.save called
+  }
+
+  claim if succeeds and result is :committed(_, _) {
+    any Store.save(store, _, _) returned outcome {
+      identical(outcome, result) and identical(store.catalog, @catalog)
+    }
+  }
+
+  claim if succeeds and result is :unsaved(reason) {
+    io.Appender.add never called and any judge.reason_not_to_save(catalog, _) returned found {
+      identical(found, some(reason)) and identical(catalog, @catalog)
+    }
   }
 
   var turn = @take_turn()
-  outcome = @decide(edit turn, proposal)
+  outcome: Outcome = match judge.reason_not_to_save(@catalog, proposal) {
+    some(reason) => :unsaved(reason)
+    none => @save(edit turn, proposal)
+  }
+
   @bookmark = turn.into_bookmark()
   outcome
 }
 
 fn Store.unread(folder: Path) -> Store { Store { catalog: Catalog(), folder } }
 
-fn Store.decide(edit self, edit turn: io.Appender, take proposal: Proposal) -> Outcome {
-  spec is_stale = conflicts.is_stale(old @catalog, old proposal)
-  claim if succeeds { (result is :refused(_)) == is_stale }
-  claim if succeeds and result is :refused(shown) {
-    identical(shown, conflicts.explain(old @catalog, proposal, old @catalog.versions.last_commit()))
-  }
+fn Store.save(edit self, edit turn: io.Appender, take proposal: Proposal) -> Outcome {
+  proved require judge.is_acceptable(@catalog, proposal)
 
-  // Any other proposal is committed, unless it's empty, integrity.check finds a flaw in it, it
-  // edits a list that its board doesn't follow, or its board holds a part that was replaced.
-  spec holdings = replacement.still_held(old @catalog, old proposal)
-  spec unfollowed_lists = integrity.unfollowed(old @catalog, old proposal)
-  claim if succeeds and not is_stale {
-    (result is :invalid(_))
-        == (integrity.check(old @catalog, proposal.commit) fails
-          or not unfollowed_lists.is_empty()
-          or not holdings.is_empty())
-      and (result is :unchanged) == (proposal.commit.lists.is_empty() and holdings.is_empty())
-  }
-
-  // That mistake names just those lists, and a cycle is reported ahead of it.
-  claim if succeeds and result is :invalid(:unfollowed(board, lists)) {
-    board == proposal.board
-      and lists == unfollowed_lists
-      and not lists.is_empty()
-      and (old @catalog).admits(proposal.commit)
-  }
-
-  // A replaced part is reported after every other mistake, and no board is accepted with one.
-  claim if succeeds and result is :invalid(:still_held(board, named)) {
-    board == proposal.board
-      and named == holdings
-      and not named.is_empty()
-      and unfollowed_lists.is_empty()
-      and (old @catalog).admits(proposal.commit)
-  }
-
-  claim if succeeds and result is :committed(_, _) | :unchanged {
-    guarantees.is_rid_of_replaced(@catalog, proposal)
-  }
-
-  claim if is_stale or (succeeds and result is not :committed(_, _)) {
-    io.Appender.add never called and identical(@catalog, old @catalog)
+  claim if succeeds {
+    result is :committed(_, _) and guarantees.is_rid_of_replaced(@catalog, proposal)
   }
 
   // The catalog and the journal both gain the proposal's commit, and nothing else.
@@ -159,25 +142,11 @@ fn Store.decide(edit self, edit turn: io.Appender, take proposal: Proposal) -> O
     turn.synced_size == turn.size and turn.size > old turn.size and @end == turn.size
   }
 
-  // The mark makes it a commit for other processes, so that's saved after the sync, and before the
-  // report.
+  // Readers show a commit once the mark counts it, so the mark is saved after the sync, and before
+  // the report. If we stop in between, the next writer finds the whole line and keeps it.
   claim before io.Appender.add(_, _) { not io.Appender.sync called }
   claim before mark.save(_, _) { io.Appender.sync returned _ }
   claim if succeeds and result is :committed(number, _) { mark.save(_, number) returned _ }
-
-  if conflicts.is_stale(@catalog, proposal) {
-    return :refused(conflicts.explain(@catalog, proposal, @catalog.versions.last_commit()))
-  }
-
-  integrity.check(@catalog, proposal.commit) catch flaw { return :invalid(flaw) }
-  unfollowed = integrity.unfollowed(@catalog, proposal)
-  if not unfollowed.is_empty() { return :invalid(:unfollowed(proposal.board, unfollowed)) }
-  held = replacement.still_held(@catalog, proposal)
-  if not held.is_empty() { return :invalid(:still_held(proposal.board, held)) }
-  if proposal.commit.lists.is_empty() {
-    proof guarantees.no_replaced_part_is_committed(@catalog, proposal, @catalog)
-    return :unchanged
-  }
 
   number = @next_number()
   record = Record { number, commit: proposal.commit, needs_mark: true }

@@ -69,8 +69,8 @@ test "a commit is judged against what other processes saved, and a refused one s
   var behind = Store.open("db")
   _ = two_commits()
   saved = io.read("db/journal")
-  expect behind.put("vrm", holding("fet", 1), 0) is :refused(_)
-  expect behind.put("vrm", following(["vrm"]), 2) is :invalid(:cycle(_))
+  expect behind.put("vrm", holding("fet", 1), 0) is :unsaved(:refused(_))
+  expect behind.put("vrm", following(["vrm"]), 2) is :unsaved(:invalid(:cycle(_)))
   expect io.read("db/journal") == saved
 }
 
