@@ -1,17 +1,13 @@
-// What a commit has to satisfy for every revision to have an expansion, and for its engineer's
-// review to cover all of its edits.
+// What every commit has to satisfy, whether it's new or replayed, so that each revision has an
+// expansion.
 import ./catalog { Catalog }
 import ./cycles
-import ./parts { Commit, Proposal }
-import ./replacement { Holding }
-import ./trails { Trails, View }
+import ./parts { Commit }
 
 pub type Flaw =
   | no_list(Text)
   | no_revision(name: Text, revision: Int)
   | cycle(List<Text>)  // Each list follows the next, and the last follows the first.
-  | unfollowed(board: Text, lists: List<Text>)
-  | still_held(board: Text, List<Holding>)
 
 pub fn check(catalog: Catalog, commit: Commit) {
   claim if succeeds { catalog.admits(commit) }
@@ -26,31 +22,6 @@ pub fn check(catalog: Catalog, commit: Commit) {
   if starts_following(catalog, commit) and find_cycle(catalog, commit) is some(names) {
     fail Flaw.cycle(names)
   }
-}
-
-// The edited lists that the board, with those edits, doesn't reach through unpinned links. This is
-// no part of `check`, since a journal may hold such commits from earlier builds.
-pub fn unfollowed(catalog: Catalog, proposal: Proposal) -> List<Text> {
-  spec drafted = View { versions: catalog.versions, proposal, side: :drafted }
-  claim result.is_sorted()
-  claim every name: Text {
-    result.has(name) == (proposal.commit.lists.has(name) and not drafted.reaches(name))
-  }
-
-  view = View { versions: catalog.versions, proposal, side: :drafted }
-  board: List<Text> = [proposal.board]
-  edited = proposal.commit.lists.keys()
-
-  // The search covers the whole assembly, so it's skipped if no other list was edited.
-  prove view.has_path(board, proposal.board)
-  if edited.all(name => name == proposal.board) { return [] }
-
-  beneath = Trails.search(view, board)
-  prove every name: Text { beneath.has(name) == view.reaches(name) } by {
-    beneath.has_what_is_reached(name)
-  }
-
-  edited.filter(name => not beneath.has(name)).sorted()
 }
 
 spec fn has_new_link(catalog: Catalog, commit: Commit) -> Bool {

@@ -5,14 +5,19 @@ import ./conflicts { Conflict }
 import ./guarantees
 import ./integrity { Flaw }
 import ./parts { Proposal }
-import ./replacement
-import ./trails { View }
+import ./replacement { Holding }
+import ./trails { Trails, View }
 
 // Why a proposal isn't saved.
 pub type Reason =
   | refused(List<Conflict>)
-  | invalid(Flaw)
+  | invalid(CommitError)
   | unchanged  // The review still stands, and there's nothing to save.
+
+pub type CommitError =
+  | flawed(Flaw)
+  | unfollowed(board: Text, lists: List<Text>)
+  | still_held(board: Text, List<Holding>)
 
 // Whether a commit of this would keep every rule.
 pub spec fn is_acceptable(catalog: Catalog, proposal: Proposal) -> Bool {
@@ -20,10 +25,6 @@ pub spec fn is_acceptable(catalog: Catalog, proposal: Proposal) -> Bool {
     and catalog.admits(proposal.commit)
     and (every name, _ in proposal.commit.lists { drafted(catalog, proposal).reaches(name) })
     and has_none_of(replacement.proposed(catalog, proposal), proposal.board, proposal.replaced)
-}
-
-spec fn drafted(catalog: Catalog, proposal: Proposal) -> View {
-  View { versions: catalog.versions, proposal, side: :drafted }
 }
 
 // It's none if the proposal is to be saved.
@@ -37,7 +38,7 @@ pub fn reason_not_to_save(catalog: Catalog, proposal: Proposal) -> Reason? {
   // Any other proposal is saved, unless it's empty, integrity.check finds a flaw in it, it edits a
   // list that its board doesn't follow, or its board holds a part that was replaced.
   spec holdings = replacement.still_held(catalog, proposal)
-  spec unfollowed_lists = integrity.unfollowed(catalog, proposal)
+  spec unfollowed_lists = unfollowed_edits(catalog, proposal)
   claim if not is_stale {
     (result is some(:invalid(_)))
         == (integrity.check(catalog, proposal.commit) fails
@@ -71,8 +72,8 @@ pub fn reason_not_to_save(catalog: Catalog, proposal: Proposal) -> Reason? {
     return :refused(conflicts.explain(catalog, proposal, catalog.versions.last_commit()))
   }
 
-  integrity.check(catalog, proposal.commit) catch flaw { return :invalid(flaw) }
-  unfollowed = integrity.unfollowed(catalog, proposal)
+  integrity.check(catalog, proposal.commit) catch flaw { return :invalid(:flawed(flaw)) }
+  unfollowed = unfollowed_edits(catalog, proposal)
   if not unfollowed.is_empty() { return :invalid(:unfollowed(proposal.board, unfollowed)) }
   held = replacement.still_held(catalog, proposal)
   if not held.is_empty() { return :invalid(:still_held(proposal.board, held)) }
@@ -82,4 +83,33 @@ pub fn reason_not_to_save(catalog: Catalog, proposal: Proposal) -> Reason? {
   }
 
   none
+}
+
+// The edited lists that the board, with those edits, doesn't reach through unpinned links. This is
+// no part of integrity.check, since a journal may hold such commits from earlier builds.
+fn unfollowed_edits(catalog: Catalog, proposal: Proposal) -> List<Text> {
+  claim result.is_sorted()
+  claim every name: Text {
+    result.has(name)
+      == (proposal.commit.lists.has(name) and not drafted(catalog, proposal).reaches(name))
+  }
+
+  view = drafted(catalog, proposal)
+  board: List<Text> = [proposal.board]
+  edited = proposal.commit.lists.keys()
+
+  // The search covers the whole assembly, so it's skipped if no other list was edited.
+  prove view.has_path(board, proposal.board)
+  if edited.all(name => name == proposal.board) { return [] }
+
+  beneath = Trails.search(view, board)
+  prove every name: Text { beneath.has(name) == view.reaches(name) } by {
+    beneath.has_what_is_reached(name)
+  }
+
+  edited.filter(name => not beneath.has(name)).sorted()
+}
+
+fn drafted(catalog: Catalog, proposal: Proposal) -> View {
+  View { versions: catalog.versions, proposal, side: :drafted }
 }

@@ -4,6 +4,7 @@ import io
 import system
 import ./catalog { Catalog }
 import ./integrity { Flaw }
+import ./judge { CommitError }
 import ./mark
 import ./messages
 import ./queries
@@ -108,6 +109,7 @@ fn play_line(edit player: Runner, line: [u8]) -> Text {
       OrderError(e) => messages.of_order(e)
       EditError(e) => messages.of_edit(e)
       ReplaceError(e) => messages.of_replace(e)
+      CommitError(e) => messages.of_commit(e)
       Flaw(e) => messages.of_flaw(e)
       Damage(e) => fail e
       io.Error(e) => fail e

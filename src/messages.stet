@@ -1,6 +1,7 @@
 // The words for each way that a run can fail.
 import ./expansion { Member }
 import ./integrity { Flaw }
+import ./judge { CommitError }
 import ./recovery { Damage }
 import ./replacement { Holding, ReplaceError }
 import ./runner { OrderError }
@@ -67,6 +68,12 @@ pub fn of_flaw(flaw: Flaw) -> Text {
     :no_list(name) => "there's no list named {name}"
     :no_revision(name, revision) => "there's no revision {name}@{revision}"
     :cycle(names) => "{names[0]} would contain itself: {names.join(" -> ")} -> {names[0]}"
+  }
+}
+
+pub fn of_commit(error: CommitError) -> Text {
+  match error {
+    :flawed(flaw) => of_flaw(flaw)
     :unfollowed(board, lists) => "{board} no longer follows these edited lists: {lists.join(", ")}"
     :still_held(board, held) => "{board} still holds these replaced parts: {holdings_text(held)}"
   }

@@ -197,6 +197,6 @@ fn Runner.commit(edit self, engineer: Str) -> Text {
       @has_refusals = true
       reports.refused(engineer, board, conflicts, @store.catalog.versions)
     }
-    :unsaved(:invalid(flaw)) => fail flaw
+    :unsaved(:invalid(error)) => fail error
   }
 }

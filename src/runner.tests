@@ -2,6 +2,7 @@
 import random
 import system { FakeDisk }
 import ./integrity { Flaw }
+import ./judge { CommitError }
 import ./messages
 import ./model {
   Model, Sheet, Swaps, Use, World, combine, distance, follows, has_cycle, is_path, reach,
@@ -275,7 +276,7 @@ fn Trial.commit(edit self, who: Int, desk: Desk) {
     expect lines[0].ends_with(": refused, because {desk.board} has shifted")
     check_paths(lines[1..], @model, desk)
   } else if has_cycle(merged) {
-    printed = @say(who, "commit") catch Flaw.cycle(names) {
+    printed = @say(who, "commit") catch CommitError.flawed(:cycle(names)) {
       expect is_path(merged, (names + [names[0]]).map(name => name[..]))
       return
     }
@@ -283,7 +284,7 @@ fn Trial.commit(edit self, who: Int, desk: Desk) {
     panic("a cycle was accepted: {printed}")
   } else if not unfollowed.is_empty() {
     @counts.increment("unfollowed")
-    answer = @say(who, "commit") catch Flaw(flaw) { messages.of_flaw(flaw) }
+    answer = @say(who, "commit") catch CommitError(error) { messages.of_commit(error) }
     expect answer == "{desk.board} no longer follows these edited lists: {unfollowed.join(", ")}"
   } else if desk.replaced.any(part => @model.total(merged, desk.board, part) > 0) {
     @counts.increment("brought back")
@@ -292,7 +293,7 @@ fn Trial.commit(edit self, who: Int, desk: Desk) {
       if holders.is_empty() { none } else { "{part} in {holders.join(", ")}" }
     })
 
-    answer = @say(who, "commit") catch Flaw(flaw) { messages.of_flaw(flaw) }
+    answer = @say(who, "commit") catch CommitError(error) { messages.of_commit(error) }
     expect answer == "{desk.board} still holds these replaced parts: {held.join("; ")}"
   } else if edited.is_empty() {
     expect @say(who, "commit")

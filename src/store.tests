@@ -70,7 +70,7 @@ test "a commit is judged against what other processes saved, and a refused one s
   _ = two_commits()
   saved = io.read("db/journal")
   expect behind.put("vrm", holding("fet", 1), 0) is :unsaved(:refused(_))
-  expect behind.put("vrm", following(["vrm"]), 2) is :unsaved(:invalid(:cycle(_)))
+  expect behind.put("vrm", following(["vrm"]), 2) is :unsaved(:invalid(:flawed(:cycle(_))))
   expect io.read("db/journal") == saved
 }
 
