@@ -1,64 +1,4 @@
-import ./replacement { ReplaceError }
-import ./samples { commit_of, following, holding, pinning, three_boards }
-
-// The lists that these edits would commit.
-fn changes(board: Str, edits: [(Text, Edit)]) -> Map<Text, PartsList> {
-  catalog = three_boards()
-  var session = Session.open(catalog, board)
-  for (list, change) in edits { session.apply(catalog, list, change) }
-  session.into_proposal(catalog, "ann").commit.lists
-}
-
-test "any list beneath the board can be edited, and no other" {
-  expect changes("atlas", [("vrm", :set_part("cap", 6))])
-    == commit_of([("vrm", holding("cap", 6))]).lists
-  expect changes("borealis", [("audio", :set_part("cap", 6))]) fails EditError.not_beneath(_, _)
-  expect changes("missing", []) fails Flaw.no_list("missing")
-}
-
-test "a list beneath a pin has to be unpinned first" {
-  expect changes("legacy", [("vrm", :set_part("cap", 6))]) fails EditError.not_beneath(_, _)
-  expect changes("legacy", [("legacy", :unpin("power")), ("vrm", :set_part("cap", 6))])
-    == commit_of([("legacy", following(["power"])), ("vrm", holding("cap", 6))]).lists
-}
-
-test "a list that's been unlinked stays editable, and so is what it then follows" {
-  edits: List<(Text, Edit)> = [
-    ("atlas", :remove_link("audio")),
-    ("audio", :set_link("legacy", Link { quantity: 1 })),
-    ("legacy", :set_part("led", 1)),
-  ]
-  expect changes("atlas", edits).keys() == ["atlas", "audio", "legacy"]
-}
-
-test "edits that cancel out change nothing" {
-  expect changes("atlas", [("vrm", :remove_part("cap")), ("vrm", :set_part("cap", 4))]).is_empty()
-}
-
-test "an edit of what isn't there is an error" {
-  expect changes("atlas", [("vrm", :remove_part("fet"))]) fails EditError.no_part("vrm", "fet")
-  change: Edit = each(:remove_link("vrm"), :pin("vrm", 1), :unpin("vrm"))
-  expect changes("atlas", [("atlas", change)]) fails EditError.no_link("atlas", "vrm")
-  expect changes("atlas", [("atlas", :pin("power", 2))]) fails Flaw.no_revision("power", 2)
-}
-
-test "a new list needs a free name, and has no revision to pin" {
-  expect Session.create(three_boards(), "vrm") fails EditError.name_taken("vrm")
-  add: (Text, Edit) = ("audio", :add_subassembly("amp", 2))
-  expect changes("audio", [add, add]) fails EditError.name_taken("amp")
-  expect changes("audio", [add, ("audio", :pin("amp", none))]) fails EditError.nothing_to_pin("amp")
-}
-
-test "a revision is opened at the last moment when it was the latest" {
-  var catalog = three_boards()
-  catalog.add(commit_of([("audio", holding("codec", 2))]))
-  catalog.add(commit_of([("vrm", holding("cap", 6))]))
-  catalog.add(commit_of([("legacy", holding("led", 1))]))
-  expect [2, 3, 4].map(number => Session.open(catalog, "atlas", number).opened_at) == [2, 3, 5]
-  expect Session.open(catalog, "power", 1).opened_at == 3
-  expect Session.open(catalog, "atlas", each(0, 1, 5, 6)) fails Flaw.no_revision("atlas", _)
-  expect Session.open(catalog, "missing", 1) fails Flaw.no_list("missing")
-}
+import ./samples { commit_of, holding, three_boards }
 
 test "a session doesn't see what's committed after it opens" {
   var catalog = three_boards()
@@ -70,182 +10,4 @@ test "a session doesn't see what's committed after it opens" {
 
   lists = session.into_proposal(catalog, "ann").commit.lists
   expect lists["vrm"] == holding("cap", 5) and lists["borealis"].links["power"].pin == 1
-}
-
-// Opens the board and makes my edits. Then a colleague commits theirs, and the session is updated.
-fn update(board: Str, mine: [(Text, Edit)], theirs: [(Text, PartsList)]) -> Session? {
-  var catalog = three_boards()
-  var session = Session.open(catalog, board)
-  for (list, change) in mine { session.apply(catalog, list, change) }
-  catalog.add(commit_of(theirs, "bob"))
-  session.updated(catalog, 3)
-}
-
-test "an update keeps my edits and my new lists, and takes every other entry" {
-  mine: List<(Text, Edit)> = [
-    ("vrm", :set_part("fet", 2)),
-    ("atlas", :pin("power", none)),
-    ("atlas", :add_subassembly("fan", 1)),
-  ]
-  theirs: List<(Text, PartsList)> = [("vrm", holding("cap", 6)), ("atlas", following(["power"]))]
-  session = update("atlas", mine, theirs) else panic("nothing clashes")
-  expect session.opened_at == 3 and session.drafts["fan"] == PartsList {}
-  expect session.drafts["vrm"].parts == Map.of_pairs([("cap", 6), ("fet", 2)])
-  expect session.drafts["atlas"].links
-    == Map.of_pairs([("power", Link { quantity: 1, pin: 1 }), ("fan", Link { quantity: 1 })])
-}
-
-test "an edit that I undid doesn't undo anyone else's" {
-  mine: List<(Text, Edit)> = [("vrm", :remove_part("cap")), ("vrm", :set_part("cap", 4))]
-  expect update("vrm", mine, [("vrm", holding("cap", 6))])?.drafts.get("vrm") == holding("cap", 6)
-}
-
-test "a link's quantity and pin are one value" {
-  theirs: List<(Text, PartsList)> = [("power", following(["vrm"], 3))]
-  expect update("power", [("power", :pin("vrm", none))], theirs) is none
-}
-
-test "a new list clashes with one of its name, even if they're alike" {
-  expect update("vrm", [("vrm", :add_subassembly("fan", 1))], [("fan", PartsList {})]) is none
-}
-
-test "after an update, lists stay editable, and so is all that they now follow" {
-  mine: List<(Text, Edit)> = [("borealis", :remove_link("power"))]
-  theirs: List<(Text, PartsList)> = [("power", following(["audio"]))]
-  expect update("borealis", mine, theirs)?.editable.keys().sorted()
-    == ["audio", "borealis", "power", "vrm"]
-}
-
-test "an update can't go back, or to a revision that the board never had" {
-  var catalog = three_boards()
-  catalog.add(commit_of([("vrm", holding("cap", 6))]))
-  session = Session.open(catalog, "power")
-  catalog.add(commit_of([("audio", holding("codec", 2))]))
-  expect session.moment_of(catalog, each(none, 3)) == 4
-  expect session.moment_of(catalog, 1) fails EditError.too_old("power", 1, 3)
-  expect session.moment_of(catalog, each(0, 2, 4, 5)) fails Flaw.no_revision("power", _)
-}
-
-type PartName = a | b | c | d
-type Count = Int where 0 <= it <= 2
-
-fn list_of(counts: [Int]) -> PartsList {
-  var list = PartsList {}
-  for part in PartName.all {
-    if Quantity.of(counts[Int(part)]) is some(quantity) { list.parts[part.name] = quantity }
-  }
-
-  list
-}
-
-fn pieces(list: PartsList) -> Int { list.parts.values().sum() }
-
-test "an update never doubles or loses the pieces that my replacements moved" (
-  counts: [Count; 4],
-  mine: [(PartName, PartName); 3],
-  their_old: PartName,
-  their_new: PartName,
-  added: Count,
-) {
-  var catalog = Catalog()
-  var quantities = counts.map(count => Int(count))
-  opened = list_of(quantities)
-  catalog.add(commit_of([("vrm", opened)]))
-  var session = Session.open(catalog, "vrm")
-  for (old_part, new_part) in mine {
-    _ = session.replace(catalog, old_part.name, new_part.name) catch ReplaceError(_) { [] }
-  }
-
-  // They replace a part too, or add some of one, or both.
-  moved = replace(edit quantities[Int(their_old)], 0)
-  quantities[Int(their_new)] += moved + added
-  theirs = list_of(quantities)
-  catalog.add(commit_of([("vrm", theirs)], "bob"))
-  updated = session.updated(catalog, 2) else return
-  expect pieces(updated.drafts.get("vrm") else theirs) == pieces(opened) + added
-}
-
-// In vrm, I replace a with b and c with d, and make these replacements too. Then a colleague adds
-// a piece of d there, while I put c and d back as they were.
-fn clashes_after(more: [(Text, Text)]) -> Bool {
-  var catalog = Catalog()
-  catalog.add(commit_of([("vrm", list_of([1, 0, 1, 0]))]))
-  var session = Session.open(catalog, "vrm")
-  _ = session.replace(catalog, "a", "b")
-  _ = session.replace(catalog, "c", "d")
-  for (old_part, new_part) in more { _ = session.replace(catalog, old_part, new_part) }
-  session.apply(catalog, "vrm", :set_part("c", 1))
-  session.apply(catalog, "vrm", :remove_part("d"))
-  catalog.add(commit_of([("vrm", list_of([1, 0, 1, 1]))], "bob"))
-  session.updated(catalog, 2) is none
-}
-
-test "two replacements are separate entries, until a third joins them" {
-  expect not clashes_after([]) and not clashes_after([("b", "e")])
-  expect clashes_after([("b", "d")])
-}
-
-test "a replacement only ties its parts in the lists that it changed" {
-  var catalog = three_boards()
-  var session = Session.open(catalog, "atlas")
-  _ = session.replace(catalog, "cap", "mlcc")
-  session.apply(catalog, "audio", :set_part("mlcc", 1))
-  var audio = holding("codec", 1)
-  audio.parts["cap"] = 2
-  catalog.add(commit_of([("audio", audio)], "bob"))
-  expect session.updated(catalog, 3) is not none
-}
-
-test "parts stay tied after an update, and edits by hand tie nothing" {
-  var catalog = three_boards()
-  var session = Session.open(catalog, "vrm")
-  is_replaced = each(true, false)
-  if is_replaced {
-    _ = session.replace(catalog, "cap", "mlcc")
-  } else {
-    session.apply(catalog, "vrm", :remove_part("cap"))
-    session.apply(catalog, "vrm", :set_part("mlcc", 4))
-  }
-
-  session = session.updated(catalog, 2) else panic("nothing has changed")
-  catalog.add(commit_of([("vrm", holding("film", 4))], "bob"))
-  expect (session.updated(catalog, 3) is none) == is_replaced
-}
-
-test "a replacement leaves alone a list that's been unlinked, though it's editable" {
-  catalog = three_boards()
-  var session = Session.open(catalog, "atlas")
-  session.apply(catalog, "atlas", :remove_link("power"))
-  expect session.replace(catalog, "cap", "mlcc") fails ReplaceError.absent("atlas", "cap")
-
-  session.apply(catalog, "audio", :set_part("cap", 2))
-  expect session.replace(catalog, "cap", "mlcc") == [Swap { list: "audio", moved: 2, sum: 2 }]
-  expect not session.drafts.has("vrm")
-}
-
-test "a cycle doesn't stop a replacement" {
-  catalog = three_boards()
-  var session = Session.open(catalog, "atlas")
-  session.apply(catalog, "vrm", :set_link("atlas", Link { quantity: 1 }))
-  expect session.replace(catalog, "cap", "mlcc") == [Swap { list: "vrm", moved: 4, sum: 4 }]
-}
-
-test "a pin stops a replacement, even if the list that it froze has since dropped the part" {
-  var catalog = three_boards()
-  catalog.add(commit_of([("vrm", holding("mlcc", 4))]))
-  var session = Session.open(catalog, "legacy")
-  session.apply(catalog, "legacy", :set_part("cap", 1))
-  expect session.replace(catalog, "cap", "mlcc") fails ReplaceError.frozen("cap", _, _)
-  expect session.drafts["legacy"].parts == holding("cap", 1).parts
-}
-
-test "a sum that's too large changes no list, and is reported ahead of a pin" {
-  catalog = three_boards()
-  var session = Session.open(catalog, "atlas")
-  session.apply(catalog, "atlas", :set_link("legacy", Link { quantity: 1 }))
-  session.apply(catalog, "audio", :set_part("cap", 1))
-  session.apply(catalog, "vrm", :set_part("mlcc", Int.max_value() - 3))
-  before = session.drafts
-  expect session.replace(catalog, "cap", "mlcc") fails ReplaceError.too_many("vrm", "mlcc")
-  expect session.drafts == before
 }

@@ -1,0 +1,107 @@
+// Swaps one part for another throughout the board, as replacement.plan has worked out.
+part of session
+
+// Whether this is `earlier` with the part swapped in just these lists.
+spec fn Session.has_swapped(
+  self,
+  earlier: Session,
+  catalog: Catalog,
+  swaps: [Swap],
+  old_part: Str,
+  new_part: Str,
+) -> Bool {
+  every name: Text {
+    if any made in swaps { made.list == name } {
+      earlier.sees(catalog, name) is some(before)
+        and @drafts.get(name) is some(after)
+        and is_swapped(before, after, old_part, new_part)
+    } else {
+      identical(@drafts.get(name), earlier.drafts.get(name))
+    }
+  }
+}
+
+// Whether these are the `earlier` ties, with the two parts tied in just the swapped lists.
+spec fn are_tied(
+  ties: Map<Text, Ties>,
+  earlier: Map<Text, Ties>,
+  swaps: [Swap],
+  old_part: Str,
+  new_part: Str,
+) -> Bool {
+  every name: Text {
+    if any made in swaps { made.list == name } {
+      ties.get(name) is some(now) and now.links(earlier.get(name) else Ties(), old_part, new_part)
+    } else {
+      identical(ties.get(name), earlier.get(name))
+    }
+  }
+}
+
+// Swaps a part for another in every list of the board, or in none.
+pub fn Session.replace(edit self, catalog: Catalog, old_part: Str, new_part: Str) -> List<Swap> {
+  claim fails == (replacement.plan((old self).view(catalog), @board, old_part, new_part) fails)
+  claim if fails { identical(self, old self) }
+
+  // It changes just the lists that it returns, and says how many of the old part each had.
+  claim if succeeds { @has_swapped(old self, catalog, result, old_part, new_part) }
+  claim if succeeds { are_tied(@ties, old @ties, result, old_part, new_part) }
+  claim if succeeds {
+    every part: Text {
+      @replaced.has(part) == (part == old_part or ((old @replaced).has(part) and part != new_part))
+    }
+  }
+
+  claim if succeeds {
+    every made in result {
+      (old self).sees(catalog, made.list)?.parts.get(old_part) == made.moved
+    }
+  }
+
+  claim if succeeds {
+    every levels: Size {
+      every other: Text {
+        Move {
+          before: (old self).view(catalog),
+          after: @view(catalog),
+          old_part,
+          new_part,
+        }.conserves(other, @board, none, levels)
+      }
+    }
+  }
+
+  swaps = replacement.plan(@view(catalog), @board, old_part, new_part)
+  for done, planned in swaps {
+    invariant @has_swapped(old self, catalog, swaps[..done], old_part, new_part)
+
+    edit list = @draft(catalog, planned.list)
+    _ = list.parts.swap_remove(old_part)
+    list.parts[new_part] = planned.sum
+  }
+
+  tie(edit @ties, swaps, old_part, new_part)
+  @replaced.add(old_part)
+  @replaced.swap_remove(new_part)
+
+  spec move = Move { before: (old self).view(catalog), after: @view(catalog), old_part, new_part }
+  spec members = expansion.members_of(move.before, @board)
+  prove move.covers(members)
+  prove every levels: Size {
+    every other: Text { move.conserves(other, @board, none, levels) }
+  } by {
+    move.adds_up(members, other, @board, levels)
+  }
+
+  swaps
+}
+
+fn tie(edit ties: Map<Text, Ties>, swaps: [Swap], old_part: Str, new_part: Str) {
+  claim are_tied(ties, old ties, swaps, old_part, new_part)
+
+  for done, made in swaps {
+    invariant are_tied(ties, old ties, swaps[..done], old_part, new_part)
+
+    ties.get_or_insert(made.list, Ties()).add(old_part, new_part)
+  }
+}
