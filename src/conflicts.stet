@@ -1,7 +1,8 @@
 // Decides whether the assembly that an engineer reviewed has shifted, and if so, shows where.
 import ./catalog { Catalog }
 import ./guarantees
-import ./parts { Proposal, Stamp }
+import ./parts { Stamp }
+import ./proposal { Proposal }
 import ./trails { Side, Trails, View }
 import ./versions { Versions }
 

@@ -6,7 +6,8 @@ import ./catalog { Catalog }
 import ./conflicts { is_stale }
 import ./conservation { Move }
 import ./expansion { Totals, are_totals_of, counted, expand }
-import ./parts { PartsList, Proposal, Stamp }
+import ./parts { PartsList, Stamp }
+import ./proposal { Proposal }
 import ./replacement { proposed }
 import ./session { Session }
 import ./ties { Ties }
@@ -134,7 +135,8 @@ pub proof fn an_update_mixes_no_moved_pieces(
   spec mine = work.sees(catalog, name)
   spec theirs = catalog.versions.at(name, moment)
 
-  claim if work.updated(catalog, moment) is some(moved) and work.ties.get(name) is some(tied) {
+  claim if work.updated(catalog, moment) is some(moved)
+      and work.replaced.ties.get(name) is some(tied) {
     kept = moved.sees(catalog, name)
     (agree_on(tied, part, kept, mine) and agree_on(tied, part, theirs, opened))
       or (agree_on(tied, part, kept, theirs) and agree_on(tied, part, mine, opened))
@@ -168,20 +170,20 @@ pub spec fn is_rid_of_replaced(catalog: Catalog, proposal: Proposal) -> Bool {
   has_none_of(
     Snapshot { catalog, stamp: catalog.versions.last_commit(), drafts: Map() },
     proposal.board,
-    proposal.replaced,
+    proposal.replaced.parts,
   )
 }
 
 // A part that the board was found not to have isn't in the revision that's then committed.
 pub proof fn no_replaced_part_is_committed(catalog: Catalog, proposal: Proposal, after: Catalog) {
-  require has_none_of(proposed(catalog, proposal), proposal.board, proposal.replaced)
+  require has_none_of(proposed(catalog, proposal), proposal.board, proposal.replaced.parts)
   require catalog.admits(proposal.commit)
   require after.versions.adds(proposal.commit, catalog.versions)
     or (identical(after, catalog) and proposal.commit.lists.is_empty())
   claim is_rid_of_replaced(after, proposal)
 
   spec saved = Snapshot { catalog: after, stamp: after.versions.last_commit(), drafts: Map() }
-  prove every part in proposal.replaced {
+  prove every part in proposal.replaced.parts {
     every levels: Size { saved.amount(part, proposal.board, none, levels) == 0 }
   } by {
     drafts_are_saved(proposed(catalog, proposal), saved, part, proposal.board, none, levels)

@@ -4,7 +4,7 @@ import ./catalog { Catalog }
 import ./conflicts { Conflict }
 import ./guarantees
 import ./integrity { Flaw }
-import ./parts { Proposal }
+import ./proposal { Proposal }
 import ./replacement { Holding }
 import ./trails { Trails, View }
 
@@ -24,7 +24,11 @@ pub spec fn is_acceptable(catalog: Catalog, proposal: Proposal) -> Bool {
   not conflicts.is_stale(catalog, proposal)
     and catalog.admits(proposal.commit)
     and (every name, _ in proposal.commit.lists { drafted(catalog, proposal).reaches(name) })
-    and has_none_of(replacement.proposed(catalog, proposal), proposal.board, proposal.replaced)
+    and has_none_of(
+      replacement.proposed(catalog, proposal),
+      proposal.board,
+      proposal.replaced.parts,
+    )
 }
 
 // It's none if the proposal is to be saved.

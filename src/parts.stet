@@ -14,10 +14,6 @@ pub data PartsList { parts: Map<Text, Quantity> = Map(), links: Map<Text, Link> 
 // The new contents of each list that an engineer changed or created.
 pub data Commit { engineer: Text, lists: Map<Text, PartsList> }
 
-// A commit that's asked for, by an engineer who opened `board` just after commit `opened_at`.
-// The board mustn't hold any of the parts that they've `replaced`.
-pub data Proposal { board: Text, opened_at: Stamp, commit: Commit, replaced: Set<Text> = Set() }
-
 pub fn PartsList.follows(self, child: Str) -> Bool {
   @links.get(child) is some(link) and link.pin is none
 }

@@ -5,7 +5,8 @@ import ./amounts { Snapshot, has_none_of }
 import ./catalog { Catalog }
 import ./conservation
 import ./expansion { Member, contents }
-import ./parts { Proposal, Quantity }
+import ./parts { Quantity }
+import ./proposal { Proposal }
 
 // A list that held `moved` of the old part, and is to hold `sum` of the new one.
 pub data Swap { list: Text, moved: Quantity, sum: Quantity }
@@ -102,29 +103,32 @@ pub fn proposed(catalog: Catalog, proposal: Proposal) -> Snapshot {
 // Wherever the board would have a part that its engineer has replaced, at any depth, pinned or not.
 pub fn still_held(catalog: Catalog, proposal: Proposal) -> List<Holding> {
   spec lists = proposed(catalog, proposal)
-  claim if not proposal.replaced.is_empty() {
+  claim if not proposal.replaced.parts.is_empty() {
     every found: Holding {
-      result.has(found)
-        == found.is_among(lists, expansion.members_of(lists, proposal.board), proposal.replaced)
+      result.has(found) == found.is_among(
+        lists,
+        expansion.members_of(lists, proposal.board),
+        proposal.replaced.parts,
+      )
     }
   }
 
-  claim if proposal.replaced.is_empty() { result.is_empty() }
-  claim if result.is_empty() { has_none_of(lists, proposal.board, proposal.replaced) }
+  claim if proposal.replaced.parts.is_empty() { result.is_empty() }
+  claim if result.is_empty() { has_none_of(lists, proposal.board, proposal.replaced.parts) }
 
   // The search covers the whole assembly, which most commits don't need.
-  if proposal.replaced.is_empty() { return [] }
+  if proposal.replaced.parts.is_empty() { return [] }
 
   view = proposed(catalog, proposal)
   members = expansion.members_of(view, proposal.board)
-  held = holdings_in(view, members, proposal.replaced)
-  prove every part in proposal.replaced {
+  held = holdings_in(view, members, proposal.replaced.parts)
+  prove every part in proposal.replaced.parts {
     every holder in members {
       held.has(Holding { part, holder }) == holds(view, holder, part)
     }
   }
 
-  prove every part in proposal.replaced {
+  prove every part in proposal.replaced.parts {
     every levels: Size {
       if held.is_empty() { view.amount(part, proposal.board, none, levels) == 0 }
     }

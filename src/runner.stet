@@ -129,10 +129,9 @@ fn Runner.update(edit self, engineer: Str, revision: Stamp?) -> Text {
   claim if fails { identical(@sessions, old @sessions) }
   claim if succeeds {
     (old @sessions).get(engineer) is some(work)
-      and any shifts.find(catalog, proposal, ties, moment) returned shown {
+      and any shifts.find(catalog, proposal, moment) returned shown {
         identical(catalog, @store.catalog)
           and work.proposes(catalog.versions, proposal)
-          and identical(ties, work.ties)
           and is_last_moment(catalog, work.board, revision, moment)
           and if work.updated(catalog, moment) is some(moved) {
             identical(@sessions.get(engineer), some(moved))
@@ -157,7 +156,7 @@ fn Runner.update(edit self, engineer: Str, revision: Stamp?) -> Text {
 
   catalog = @store.catalog
   moment = work.moment_of(catalog, revision)
-  shown = shifts.find(catalog, (copy work).into_proposal(catalog, engineer), work.ties, moment)
+  shown = shifts.find(catalog, (copy work).into_proposal(catalog, engineer), moment)
   moved = work.updated(catalog, moment) else {
     @has_refusals = true
     return reports.clashed(engineer, work.board, shown, catalog.versions)

@@ -8,7 +8,9 @@ import ./conservation { Move, is_swapped }
 import ./entries { has_three_values, is_merge }
 import ./expansion
 import ./integrity { Flaw }
-import ./parts { Commit, Link, PartsList, Proposal, Quantity, Stamp }
+import ./parts { Commit, Link, PartsList, Quantity, Stamp }
+import ./proposal { Proposal }
+import ./replaced { Replaced }
 import ./replacement { Swap }
 import ./ties { Ties }
 import ./versions { Versions }
@@ -19,8 +21,7 @@ pub type Session {
   pub readonly board: Text,
   pub readonly opened_at: Stamp,
   pub readonly drafts: Map<Text, PartsList>,
-  pub readonly ties: Map<Text, Ties> = Map(),  // for each list that a replacement has changed
-  pub readonly replaced: Set<Text> = Set(),    // the parts, apart from any that were put back
+  pub readonly replaced: Replaced = Replaced(),
   // The board, and each list that an editable one has followed at some point in the session.
   editable: Set<Text>,
 }
@@ -36,7 +37,7 @@ pub type EditError =
   | too_new(name: Text, revision: Stamp)
   | too_old(board: Text, revision: Stamp, open: Stamp)
 
-// Whether the proposal has this session's board, opening stamp and replaced parts, and just those
+// Whether the proposal has this session's board, opening stamp and replacements, and just those
 // of its drafts that differ from what was opened.
 pub spec fn Session.proposes(self, versions: Versions, proposal: Proposal) -> Bool {
   proposal.board == @board
@@ -64,7 +65,6 @@ pub fn Session.open(catalog: Catalog, board: Str, revision: Stamp? = none) -> Se
     result.board == board
       and is_last_moment(catalog, board, revision, result.opened_at)
       and result.drafts.is_empty()
-      and result.ties.is_empty()
       and result.replaced.is_empty()
   }
 
@@ -82,7 +82,6 @@ pub fn Session.create(catalog: Catalog, board: Str) -> Session {
     result.board == board
       and result.opened_at == catalog.versions.last_commit()
       and result.drafts.keys() == [board]
-      and result.ties.is_empty()
       and result.replaced.is_empty()
   }
 

@@ -2,8 +2,8 @@
 import ./catalog { Catalog }
 import ./conflicts { Conflict }
 import ./entries { Difference, are_differences }
-import ./parts { Link, Proposal, Quantity, Stamp }
-import ./ties { Ties }
+import ./parts { Link, Quantity, Stamp }
+import ./proposal { Proposal }
 import ./versions { Versions }
 
 pub data Shift { conflict: Conflict, detail: Detail }
@@ -18,7 +18,6 @@ spec fn Detail.describes(
   self,
   versions: Versions,
   proposal: Proposal,
-  ties: Map<Text, Ties>,
   moment: Stamp,
   name: Str,
 ) -> Bool {
@@ -30,38 +29,27 @@ spec fn Detail.describes(
     and are_differences(links, opened.links, mine.links, theirs.links)
     and every part: Text {
       tied.has(part)
-        == (ties.get(name) is some(groups)
+        == (proposal.replaced.ties.get(name) is some(groups)
           and groups.clash_at(part, opened.parts, mine.parts, theirs.parts))
     }
 }
 
 // What has shifted under these edits, between the moment that was opened and a later one.
-pub fn find(
-  catalog: Catalog,
-  proposal: Proposal,
-  ties: Map<Text, Ties>,
-  moment: Stamp,
-) -> List<Shift> {
+pub fn find(catalog: Catalog, proposal: Proposal, moment: Stamp) -> List<Shift> {
   claim result.map(shift => shift.conflict) == conflicts.explain(catalog, proposal, moment)
   claim every shift in result {
     shift.conflict.path.last() is some(name)
-      and shift.detail.describes(catalog.versions, proposal, ties, moment, name)
+      and shift.detail.describes(catalog.versions, proposal, moment, name)
   }
 
   conflicts.explain(catalog, proposal, moment).map(conflict => {
     name = conflict.path[conflict.path.size - 1]
-    Shift { conflict, detail: detail(catalog.versions, proposal, ties, moment, name) }
+    Shift { conflict, detail: detail(catalog.versions, proposal, moment, name) }
   })
 }
 
-fn detail(
-  versions: Versions,
-  proposal: Proposal,
-  ties: Map<Text, Ties>,
-  moment: Stamp,
-  name: Str,
-) -> Detail {
-  claim result.describes(versions, proposal, ties, moment, name)
+fn detail(versions: Versions, proposal: Proposal, moment: Stamp, name: Str) -> Detail {
+  claim result.describes(versions, proposal, moment, name)
 
   // Only a list that the engineer created can be in their assembly without having been committed.
   opened = versions.at(name, proposal.opened_at) else return :name_taken
@@ -70,6 +58,6 @@ fn detail(
   :changed(
     entries.differences(opened.parts, mine.parts, theirs.parts),
     entries.differences(opened.links, mine.links, theirs.links),
-    ties.get(name)?.clashing(opened.parts, mine.parts, theirs.parts) else Set(),
+    proposal.replaced.ties.get(name)?.clashing(opened.parts, mine.parts, theirs.parts) else Set(),
   )
 }

@@ -12,7 +12,8 @@ import ./journal { Record }
 import ./judge
 import ./locks
 import ./mark
-import ./parts { Proposal, Stamp }
+import ./parts { Stamp }
+import ./proposal { Proposal }
 import ./recovery { Damage, Ending, Remainder, Standing }
 import ./repair
 

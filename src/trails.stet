@@ -1,5 +1,5 @@
 // Shortest paths down through unpinned links, as one engineer saw them.
-import ./parts { Proposal }
+import ./proposal { Proposal }
 import ./versions { Versions }
 
 // The lists as they were when the board was opened, or with the engineer's edits. A path keeps to

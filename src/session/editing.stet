@@ -49,10 +49,10 @@ spec fn Edit.child(self) -> Text? {
 
 pub fn Session.apply(edit self, catalog: Catalog, list: Str, change: Edit) {
   // Only setting a part stops it from counting as replaced, and no edit changes the ties.
-  claim identical(@ties, old @ties)
+  claim identical(@replaced.ties, old @replaced.ties)
   claim every name: Text {
-    @replaced.has(name)
-      == ((old @replaced).has(name)
+    @replaced.parts.has(name)
+      == ((old @replaced).parts.has(name)
         and not (succeeds and change is :set_part(part, _) and part == name))
   }
 
@@ -73,7 +73,7 @@ pub fn Session.apply(edit self, catalog: Catalog, list: Str, change: Edit) {
   match change {
     :set_part(part, quantity) => {
       @draft(catalog, list).parts[part] = quantity
-      @replaced.swap_remove(part)
+      @replaced.put_back(part)
     }
     :remove_part(part) => {
       _ = @draft(catalog, list).parts.swap_remove(part) else fail EditError.no_part(list, part)

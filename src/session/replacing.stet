@@ -21,23 +21,6 @@ spec fn Session.has_swapped(
   }
 }
 
-// Whether these are the `earlier` ties, with the two parts tied in just the swapped lists.
-spec fn are_tied(
-  ties: Map<Text, Ties>,
-  earlier: Map<Text, Ties>,
-  swaps: [Swap],
-  old_part: Str,
-  new_part: Str,
-) -> Bool {
-  every name: Text {
-    if any made in swaps { made.list == name } {
-      ties.get(name) is some(now) and now.links(earlier.get(name) else Ties(), old_part, new_part)
-    } else {
-      identical(ties.get(name), earlier.get(name))
-    }
-  }
-}
-
 // Swaps a part for another in every list of the board, or in none.
 pub fn Session.replace(edit self, catalog: Catalog, old_part: Str, new_part: Str) -> List<Swap> {
   claim fails == (replacement.plan((old self).view(catalog), @board, old_part, new_part) fails)
@@ -45,13 +28,7 @@ pub fn Session.replace(edit self, catalog: Catalog, old_part: Str, new_part: Str
 
   // It changes just the lists that it returns, and says how many of the old part each had.
   claim if succeeds { @has_swapped(old self, catalog, result, old_part, new_part) }
-  claim if succeeds { are_tied(@ties, old @ties, result, old_part, new_part) }
-  claim if succeeds {
-    every part: Text {
-      @replaced.has(part) == (part == old_part or ((old @replaced).has(part) and part != new_part))
-    }
-  }
-
+  claim if succeeds { @replaced.adds(old @replaced, result, old_part, new_part) }
   claim if succeeds {
     every made in result {
       (old self).sees(catalog, made.list)?.parts.get(old_part) == made.moved
@@ -80,9 +57,7 @@ pub fn Session.replace(edit self, catalog: Catalog, old_part: Str, new_part: Str
     list.parts[new_part] = planned.sum
   }
 
-  tie(edit @ties, swaps, old_part, new_part)
-  @replaced.add(old_part)
-  @replaced.swap_remove(new_part)
+  @replaced.add(swaps, old_part, new_part)
 
   spec move = Move { before: (old self).view(catalog), after: @view(catalog), old_part, new_part }
   spec members = expansion.members_of(move.before, @board)
@@ -94,14 +69,4 @@ pub fn Session.replace(edit self, catalog: Catalog, old_part: Str, new_part: Str
   }
 
   swaps
-}
-
-fn tie(edit ties: Map<Text, Ties>, swaps: [Swap], old_part: Str, new_part: Str) {
-  claim are_tied(ties, old ties, swaps, old_part, new_part)
-
-  for done, made in swaps {
-    invariant are_tied(ties, old ties, swaps[..done], old_part, new_part)
-
-    ties.get_or_insert(made.list, Ties()).add(old_part, new_part)
-  }
 }

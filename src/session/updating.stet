@@ -34,13 +34,11 @@ pub fn Session.updated(self, catalog: Catalog, moment: Stamp) -> Session? {
       catalog.versions.at(name, @opened_at),
       draft,
       catalog.versions.at(name, moment),
-      @ties.get(name),
+      @replaced.ties.get(name),
     )
   }
 
-  claim if result is some(moved) {
-    identical(moved.ties, @ties) and identical(moved.replaced, @replaced)
-  }
+  claim if result is some(moved) { identical(moved.replaced, @replaced) }
 
   claim if result is some(moved) {
     moved.board == @board and moved.opened_at == moment and every name: Text {
@@ -62,14 +60,14 @@ pub fn Session.updated(self, catalog: Catalog, moment: Stamp) -> Session? {
   for name, draft in @drafts {
     opened = catalog.versions.at(name, @opened_at)
     drafts[name] =
-      try carried_over(opened, draft, catalog.versions.at(name, moment), @ties.get(name))
+      try carried_over(opened, draft, catalog.versions.at(name, moment), @replaced.ties.get(name))
   }
 
   editable = graph.reachable(@editable.keys(), name => {
     (drafts.get(name) else committed(catalog, name, moment)).followed()
   })
 
-  Session { board: @board, opened_at: moment, drafts, ties: @ties, replaced: @replaced, editable }
+  Session { board: @board, opened_at: moment, drafts, replaced: @replaced, editable }
 }
 
 // A draft's edits, made to the list as others have left it. It's none if they clash.
