@@ -2,7 +2,12 @@
 // entry that a map lacks has the value none.
 
 // One entry's value when the board was opened, with my edits, and as others have since left it.
-pub data Difference<V> { name: Text, opened: V?, mine: V?, theirs: V? }
+pub data Difference<V: Equal> { name: Text, opened: V?, mine: V?, theirs: V?, clash: Clash? }
+
+// Why an update can't take in an entry that others have changed.
+pub type Clash =
+  | with_my_value        // I've changed it too, to something else.
+  | with_my_replacement  // It's one of a group of tied parts that clashes as a whole.
 
 // Whether some entry has a different value in each of the maps.
 pub spec fn has_three_values<V: Equal>(
@@ -47,6 +52,17 @@ pub spec fn are_differences<V: Equal>(
     }
 }
 
+// Whether the entry has the clash that it should. One of its own comes ahead of its group's.
+pub spec fn Difference.is_marked(self, is_in_clashing_group: Bool) -> Bool {
+  if @mine != @opened and @mine != @theirs {
+    @clash is some(:with_my_value)
+  } else if is_in_clashing_group {
+    @clash is some(:with_my_replacement)
+  } else {
+    @clash is none
+  }
+}
+
 // The names whose values aren't the same in both, sorted.
 pub fn differing<V: Equal>(one: Map<Text, V>, other: Map<Text, V>) -> List<Text> {
   claim result.is_sorted()
@@ -56,36 +72,45 @@ pub fn differing<V: Equal>(one: Map<Text, V>, other: Map<Text, V>) -> List<Text>
   names.filter(name => one.get(name) != other.get(name)).sorted()
 }
 
-pub fn clashes<V: Equal>(opened: V?, mine: V?, theirs: V?) -> Bool {
-  mine != opened and theirs != opened and mine != theirs
-}
-
-// The entries that others have changed, sorted by name.
+// The entries that others have changed, sorted by name. Only parts can be in groups, which
+// Ties.clashing finds.
 pub fn differences<V: Equal + Copy + Owned>(
   opened: Map<Text, V>,
   mine: Map<Text, V>,
   theirs: Map<Text, V>,
+  in_clashing_groups: Set<Text> = Set(),
 ) -> List<Difference<V>> {
   claim are_differences(result, opened, mine, theirs)
+  claim every entry in result { entry.is_marked(in_clashing_groups.has(entry.name)) }
+  claim any_clashes(result)
+    == (has_three_values(opened, mine, theirs)
+      or any name in in_clashing_groups { opened.get(name) != theirs.get(name) })
 
   differing(opened, theirs).map(name => {
-    Difference { name, opened: opened.get(name), mine: mine.get(name), theirs: theirs.get(name) }
+    my_value = mine.get(name)
+    clash: Clash? = if my_value != opened.get(name) and my_value != theirs.get(name) {
+      :with_my_value
+    } else if in_clashing_groups.has(name) {
+      :with_my_replacement
+    } else {
+      none
+    }
+
+    Difference { name, opened: opened.get(name), mine: my_value, theirs: theirs.get(name), clash }
   })
 }
 
-// Their entries, with each that I changed or removed as I left it. It's none if any clashes.
+pub fn any_clashes<V: Equal>(shown: [Difference<V>]) -> Bool {
+  shown.any(entry => entry.clash is not none)
+}
+
+// Their entries, with each that I changed or removed as I left it.
 pub fn merged<V: Equal + Copy + Owned>(
   opened: Map<Text, V>,
   mine: Map<Text, V>,
   theirs: Map<Text, V>,
-) -> Map<Text, V>? {
-  claim (result is none) == has_three_values(opened, mine, theirs)
-  claim if result is some(entries) { is_merge(entries, opened, mine, theirs) }
-
-  if differing(opened, mine)
-      .any(name => clashes(opened.get(name), mine.get(name), theirs.get(name))) {
-    return none
-  }
+) -> Map<Text, V> {
+  claim is_merge(result, opened, mine, theirs)
 
   var entries = theirs.filter((name, _) => mine.has(name) or not opened.has(name))
   for name, value in mine {

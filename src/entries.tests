@@ -12,12 +12,14 @@ test "an entry takes the value of whoever changed it" {
   expect merged(opened, changed, opened) == changed
   expect merged(opened, opened, changed) == changed
   expect merged(opened, changed, changed) == changed
+  expect differences(opened, each(opened, changed), changed).all(entry => entry.clash is none)
 }
 
 test "two different changes to one entry clash" {
   (opened, mine, theirs): (Int?, Int?, Int?) =
     each((none, 1, 2), (1, 2, 3), (1, none, 2), (1, 2, none))
-  expect merged(with_cap(opened), with_cap(mine), with_cap(theirs)) is none
+  expect differences(with_cap(opened), with_cap(mine), with_cap(theirs))
+    == [Difference { name: "cap", opened, mine, theirs, clash: :with_my_value }]
 }
 
 test "names that differ are sorted, whichever map has them" {

@@ -9,7 +9,8 @@ import ./expansion { Totals, are_totals_of, counted, expand }
 import ./parts { PartsList, Stamp }
 import ./proposal { Proposal }
 import ./replacement { proposed }
-import ./session { Session }
+import ./session { Session, is_carried_over }
+import ./shifts { is_clash }
 import ./ties { Ties }
 import ./trails { View }
 import ./versions { Versions }
@@ -109,9 +110,20 @@ pub proof fn an_update_loses_no_edit(catalog: Catalog, work: Session, moment: St
 
   require work.opened_at <= moment
 
-  claim if work.updated(catalog, moment) is some(moved) {
-    keeps_changes(moved.sees(catalog, name), opened, work.sees(catalog, name))
-      and keeps_changes(moved.sees(catalog, name), opened, catalog.versions.at(name, moment))
+  claim if work.update(catalog, moment) returns found {
+    if found.moved is some(moved) {
+      keeps_changes(moved.sees(catalog, name), opened, work.sees(catalog, name))
+        and keeps_changes(moved.sees(catalog, name), opened, catalog.versions.at(name, moment))
+    }
+  }
+
+  prove opened is none or catalog.versions.at(name, moment) is not none
+  if work.update(catalog, moment) returns found {
+    if found.moved is some(moved) and work.drafts.get(name) is some(draft) {
+      spec theirs = catalog.versions.at(name, moment)
+      prove not is_clash(opened, draft, theirs, work.replaced.ties.get(name))
+      prove moved.drafts.get(name) is some(list) and is_carried_over(list, opened, draft, theirs)
+    }
   }
 }
 
@@ -135,12 +147,15 @@ pub proof fn an_update_mixes_no_moved_pieces(
   spec mine = work.sees(catalog, name)
   spec theirs = catalog.versions.at(name, moment)
 
-  claim if work.updated(catalog, moment) is some(moved)
-      and work.replaced.ties.get(name) is some(tied) {
-    kept = moved.sees(catalog, name)
-    (agree_on(tied, part, kept, mine) and agree_on(tied, part, theirs, opened))
-      or (agree_on(tied, part, kept, theirs) and agree_on(tied, part, mine, opened))
-      or (agree_on(tied, part, kept, mine) and agree_on(tied, part, kept, theirs))
+  require work.opened_at <= moment
+
+  claim if work.update(catalog, moment) returns found {
+    if found.moved is some(moved) and work.replaced.ties.get(name) is some(tied) {
+      kept = moved.sees(catalog, name)
+      (agree_on(tied, part, kept, mine) and agree_on(tied, part, theirs, opened))
+        or (agree_on(tied, part, kept, theirs) and agree_on(tied, part, mine, opened))
+        or (agree_on(tied, part, kept, mine) and agree_on(tied, part, kept, theirs))
+    }
   }
 }
 

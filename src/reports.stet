@@ -59,32 +59,26 @@ fn shift_lines(shift: Shift, versions: Versions) -> List<Text> {
   var lines: List<Text> = [conflict_line(shift.conflict, versions)]
   match shift.detail {
     :name_taken => lines.push("  the name is taken")
-    :changed(parts, links, tied) => {
+    :changed(parts, links) => {
       for part in parts {
-        lines.push("  part {entry_text(part, tied.has(part.name), quantity => "{quantity}")}")
+        lines.push("  part {entry_text(part, quantity => "{quantity}")}")
       }
 
-      for link in links { lines.push("  link {entry_text(link, false, link_text)}") }
+      for link in links { lines.push("  link {entry_text(link, link_text)}") }
     }
   }
 
   lines
 }
 
-fn entry_text<V: Equal + Copy + Owned>(
-  entry: Difference<V>,
-  clashes_with_replacement: Bool,
-  text: fn(V) -> Text,
-) -> Text {
+fn entry_text<V: Equal + Copy + Owned>(entry: Difference<V>, text: fn(V) -> Text) -> Text {
   opened = entry.opened.map(text) else "none"
   theirs = entry.theirs.map(text) else "none"
   change = "{entry.name}: {opened} -> {theirs}"
-  if entries.clashes(entry.opened, entry.mine, entry.theirs) {
-    "{change}, clashes with my {entry.mine.map(text) else "none"}"
-  } else if clashes_with_replacement {
-    "{change}, clashes with my replacement"
-  } else {
-    change
+  match entry.clash {
+    none => change
+    some(:with_my_value) => "{change}, clashes with my {entry.mine.map(text) else "none"}"
+    some(:with_my_replacement) => "{change}, clashes with my replacement"
   }
 }
 

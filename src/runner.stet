@@ -3,8 +3,7 @@ import ./expansion
 import ./parts { Stamp }
 import ./reports
 import ./script { Step }
-import ./session { Session, is_last_moment }
-import ./shifts
+import ./session { Session, Update, is_last_moment }
 import ./store { Store }
 
 pub type Runner {
@@ -120,7 +119,7 @@ fn Runner.update(edit self, engineer: Str, revision: Stamp?) -> Text {
   claim before Session.moment_of(_, _, _) { Store.refresh returned _ }
 
   // It never goes back, so guarantees.an_update_loses_no_edit applies.
-  claim before Session.updated(work, catalog, moment) {
+  claim before Session.update(work, catalog, moment) {
     if work.opened_at <= catalog.versions.last_commit() { work.opened_at <= moment }
   }
 
@@ -129,24 +128,24 @@ fn Runner.update(edit self, engineer: Str, revision: Stamp?) -> Text {
   claim if fails { identical(@sessions, old @sessions) }
   claim if succeeds {
     (old @sessions).get(engineer) is some(work)
-      and any shifts.find(catalog, proposal, moment) returned shown {
-        identical(catalog, @store.catalog)
-          and work.proposes(catalog.versions, proposal)
+      and any Session.update(session, catalog, moment) returned found {
+        identical(session, work)
+          and identical(catalog, @store.catalog)
           and is_last_moment(catalog, work.board, revision, moment)
-          and if work.updated(catalog, moment) is some(moved) {
+          and if found.moved is some(moved) {
             identical(@sessions.get(engineer), some(moved))
               and @has_refusals == old @has_refusals
               and result == reports.updated(
                 engineer,
                 work.board,
                 catalog.revisions.as_of(work.board, moment),
-                shown,
+                found.shown,
                 catalog.versions,
               )
           } else {
             identical(@sessions, old @sessions)
               and @has_refusals
-              and result == reports.clashed(engineer, work.board, shown, catalog.versions)
+              and result == reports.clashed(engineer, work.board, found.shown, catalog.versions)
           }
       }
   }
@@ -156,8 +155,8 @@ fn Runner.update(edit self, engineer: Str, revision: Stamp?) -> Text {
 
   catalog = @store.catalog
   moment = work.moment_of(catalog, revision)
-  shown = shifts.find(catalog, (copy work).into_proposal(catalog, engineer), moment)
-  moved = work.updated(catalog, moment) else {
+  Update { shown, moved: next } = work.update(catalog, moment)
+  moved = next else {
     @has_refusals = true
     return reports.clashed(engineer, work.board, shown, catalog.versions)
   }

@@ -5,14 +5,14 @@ import graph
 import ./amounts { Snapshot }
 import ./catalog { Catalog }
 import ./conservation { Move, is_swapped }
-import ./entries { has_three_values, is_merge }
+import ./entries { is_merge }
 import ./expansion
 import ./integrity { Flaw }
 import ./parts { Commit, Link, PartsList, Quantity, Stamp }
 import ./proposal { Proposal }
 import ./replaced { Replaced }
 import ./replacement { Swap }
-import ./ties { Ties }
+import ./shifts { Shift, clashes_in, is_clash }
 import ./versions { Versions }
 
 part session/editing, session/moments, session/replacing, session/updating
@@ -90,14 +90,28 @@ pub fn Session.create(catalog: Catalog, board: Str) -> Session {
   session
 }
 
-// Ends the session. A draft that has come back to what was opened isn't a change.
+// Ends the session, so the drafts move into the proposal without being copied.
 pub fn Session.into_proposal(take self, catalog: Catalog, engineer: Str) -> Proposal {
   claim @proposes(catalog.versions, result) and result.commit.engineer == engineer
 
   Session { board, opened_at, drafts, replaced, .. } = take self
   var lists = drafts
-  lists.retain((name, draft) => catalog.versions.at(name, opened_at) != draft)
+  lists.retain((name, draft) => is_change(catalog, opened_at, name, draft))
   Proposal { board, opened_at, commit: Commit { engineer, lists }, replaced }
+}
+
+// The proposal so far, for a session that goes on. It's never saved, so it names no engineer.
+pub fn Session.draft_proposal(self, catalog: Catalog) -> Proposal {
+  claim @proposes(catalog.versions, result)
+
+  lists = @drafts.filter((name, draft) => is_change(catalog, @opened_at, name, draft))
+  commit = Commit { engineer: "", lists }
+  Proposal { board: @board, opened_at: @opened_at, commit, replaced: @replaced }
+}
+
+// A draft that has come back to what was opened isn't a change.
+fn is_change(catalog: Catalog, opened_at: Stamp, name: Str, draft: PartsList) -> Bool {
+  catalog.versions.at(name, opened_at) != draft
 }
 
 fn Session.empty(board: Str, opened_at: Stamp) -> Session {

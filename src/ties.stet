@@ -71,6 +71,13 @@ pub fn Ties.add(edit self, old_part: Str, new_part: Str) {
 pub fn Ties.clashing(self, opened: Quantities, mine: Quantities, theirs: Quantities) -> Set<Text> {
   claim every part: Text { result.has(part) == @clash_at(part, opened, mine, theirs) }
 
+  // So that a clash always has a line to be shown on, they've changed one of those parts.
+  claim every part: Text {
+    if @clash_at(part, opened, mine, theirs) {
+      any changed in result { opened.get(changed) != theirs.get(changed) }
+    }
+  }
+
   @differing(opened, mine)
     .intersection(@differing(opened, theirs))
     .intersection(@differing(mine, theirs))

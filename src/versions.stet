@@ -175,6 +175,11 @@ pub proof fn Versions.unedited_is_latest(self, since: Stamp) {
   }
 }
 
+pub proof fn Versions.unedited_stays(self, name: Str, since: Stamp, until: Stamp) {
+  require since <= until
+  claim if @edited_as_of(name, until) <= since { identical(@at(name, since), @at(name, until)) }
+}
+
 pub proof fn Versions.last_edit_is_as_of_now(self) {
   claim every name: Text { @edited_as_of(name, @last_commit()) == @edited_at(name) }
 }

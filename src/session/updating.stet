@@ -1,18 +1,8 @@
 // Carries an engineer's edits over to a later moment.
 part of session
 
-// Whether an entry of the list clashes, or its tied parts do, or it's new and its name has been
-// taken.
-pub spec fn is_clash(opened: PartsList?, mine: PartsList, theirs: PartsList?, tied: Ties?) -> Bool {
-  if theirs is some(after) and opened is some(before) {
-    has_three_values(before.parts, mine.parts, after.parts)
-      or has_three_values(before.links, mine.links, after.links)
-      or (tied is some(groups)
-        and any part: Text { groups.clash_at(part, before.parts, mine.parts, after.parts) })
-  } else {
-    theirs != opened
-  }
-}
+// `moved` replaces the session. It's none if anything that's shown clashes.
+pub data Update { shown: List<Shift>, moved: Session? }
 
 // Whether the list has each entry that I changed as I left it, and every other as they did.
 pub spec fn is_carried_over(
@@ -27,9 +17,32 @@ pub spec fn is_carried_over(
     and is_merge(list.links, before.links, mine.links, after.links)
 }
 
-// The same edits, on the board as it was at a later moment. It's none if any of them clashes.
-pub fn Session.updated(self, catalog: Catalog, moment: Stamp) -> Session? {
-  claim (result is none) == any name, draft in @drafts {
+// Whether this is `earlier` at that moment, with each of its drafts carried over.
+pub spec fn Session.is_moved_from(self, earlier: Session, catalog: Catalog, moment: Stamp) -> Bool {
+  @board == earlier.board
+    and @opened_at == moment
+    and identical(@replaced, earlier.replaced)
+    and every name: Text {
+      if earlier.drafts.get(name) is some(draft) {
+        @drafts.get(name) is some(list)
+          and is_carried_over(
+            list,
+            catalog.versions.at(name, earlier.opened_at),
+            draft,
+            catalog.versions.at(name, moment),
+          )
+      } else {
+        not @drafts.has(name)
+      }
+    }
+}
+
+// Shows what has shifted by a later moment, and moves the same edits there unless any clashes.
+pub fn Session.update(self, catalog: Catalog, moment: Stamp) -> Update {
+  require @opened_at <= moment
+
+  claim identical(result.shown, shifts.find(catalog, @draft_proposal(catalog), moment))
+  claim (result.moved is none) == any name, draft in @drafts {
     is_clash(
       catalog.versions.at(name, @opened_at),
       draft,
@@ -38,29 +51,30 @@ pub fn Session.updated(self, catalog: Catalog, moment: Stamp) -> Session? {
     )
   }
 
-  claim if result is some(moved) { identical(moved.replaced, @replaced) }
+  claim if result.moved is some(moved) { moved.is_moved_from(self, catalog, moment) }
 
-  claim if result is some(moved) {
-    moved.board == @board and moved.opened_at == moment and every name: Text {
-      if @drafts.get(name) is some(draft) {
-        moved.drafts.get(name) is some(list)
-          and is_carried_over(
-            list,
-            catalog.versions.at(name, @opened_at),
-            draft,
-            catalog.versions.at(name, moment),
-          )
-      } else {
-        not moved.drafts.has(name)
-      }
-    }
+  proposal = @draft_proposal(catalog)
+  shown = shifts.find(catalog, proposal, moment)
+  prove every name, draft in @drafts {
+    clashes_in(catalog.versions, proposal, moment, name) == is_clash(
+      catalog.versions.at(name, @opened_at),
+      draft,
+      catalog.versions.at(name, moment),
+      @replaced.ties.get(name),
+    )
   }
+
+  has_clash = shown.any(shift => shift.detail.has_clash())
+  Update { shown, moved: if has_clash { none } else { @moved_to(catalog, moment) } }
+}
+
+fn Session.moved_to(self, catalog: Catalog, moment: Stamp) -> Session {
+  claim result.is_moved_from(self, catalog, moment)
 
   var drafts = Map<Text, PartsList>()
   for name, draft in @drafts {
     opened = catalog.versions.at(name, @opened_at)
-    drafts[name] =
-      try carried_over(opened, draft, catalog.versions.at(name, moment), @replaced.ties.get(name))
+    drafts[name] = carried_over(opened, draft, catalog.versions.at(name, moment))
   }
 
   editable = graph.reachable(@editable.keys(), name => {
@@ -70,31 +84,16 @@ pub fn Session.updated(self, catalog: Catalog, moment: Stamp) -> Session? {
   Session { board: @board, opened_at: moment, drafts, replaced: @replaced, editable }
 }
 
-// A draft's edits, made to the list as others have left it. It's none if they clash.
-fn carried_over(
-  opened: read PartsList?,
-  draft: PartsList,
-  theirs: read PartsList?,
-  tied: read Ties?,
-) -> PartsList? {
-  claim (result is none) == is_clash(opened, draft, theirs, tied)
-  claim if result is some(list) { is_carried_over(list, opened, draft, theirs) }
+// A draft's edits, made to the list as others have left it.
+fn carried_over(opened: read PartsList?, draft: PartsList, theirs: read PartsList?) -> PartsList {
+  claim is_carried_over(result, opened, draft, theirs)
 
   if theirs == opened { return draft }
 
-  // No list is ever deleted, so one of these is only missing if my new list's name has been taken.
-  before = try opened
-  after = try theirs
-  if tied is some(groups) {
-    clashing = groups.clashing(before.parts, draft.parts, after.parts)
-    if not clashing.is_empty() {
-      prove groups.clash_at(clashing.key_at(0), before.parts, draft.parts, after.parts)
-      return none
-    }
-  }
-
+  before = opened else panic("a new list whose name is taken clashes")
+  after = theirs else panic("a list is never deleted")
   PartsList {
-    parts: try entries.merged(before.parts, draft.parts, after.parts),
-    links: try entries.merged(before.links, draft.links, after.links),
+    parts: entries.merged(before.parts, draft.parts, after.parts),
+    links: entries.merged(before.links, draft.links, after.links),
   }
 }

@@ -7,7 +7,7 @@ fn update(board: Str, mine: [(Text, Edit)], theirs: [(Text, PartsList)]) -> Sess
   var session = Session.open(catalog, board)
   for (list, change) in mine { session.apply(catalog, list, change) }
   catalog.add(commit_of(theirs, "bob"))
-  session.updated(catalog, 3)
+  session.update(catalog, 3).moved
 }
 
 test "an update keeps my edits and my new lists, and takes every other entry" {
@@ -82,7 +82,7 @@ test "an update never doubles or loses the pieces that my replacements moved" (
   quantities[Int(their_new)] += moved + added
   theirs = list_of(quantities)
   catalog.add(commit_of([("vrm", theirs)], "bob"))
-  updated = session.updated(catalog, 2) else return
+  updated = session.update(catalog, 2).moved else return
   expect pieces(updated.drafts.get("vrm") else theirs) == pieces(opened) + added
 }
 
@@ -98,7 +98,7 @@ fn clashes_after(more: [(Text, Text)]) -> Bool {
   session.apply(catalog, "vrm", :set_part("c", 1))
   session.apply(catalog, "vrm", :remove_part("d"))
   catalog.add(commit_of([("vrm", list_of([1, 0, 1, 1]))], "bob"))
-  session.updated(catalog, 2) is none
+  session.update(catalog, 2).moved is none
 }
 
 test "two replacements are separate entries, until a third joins them" {
@@ -114,7 +114,7 @@ test "a replacement only ties its parts in the lists that it changed" {
   var audio = holding("codec", 1)
   audio.parts["cap"] = 2
   catalog.add(commit_of([("audio", audio)], "bob"))
-  expect session.updated(catalog, 3) is not none
+  expect session.update(catalog, 3).moved is not none
 }
 
 test "parts stay tied after an update, and edits by hand tie nothing" {
@@ -128,7 +128,7 @@ test "parts stay tied after an update, and edits by hand tie nothing" {
     session.apply(catalog, "vrm", :set_part("mlcc", 4))
   }
 
-  session = session.updated(catalog, 2) else panic("nothing has changed")
+  session = session.update(catalog, 2).moved else panic("nothing has changed")
   catalog.add(commit_of([("vrm", holding("film", 4))], "bob"))
-  expect (session.updated(catalog, 3) is none) == is_replaced
+  expect (session.update(catalog, 3).moved is none) == is_replaced
 }
