@@ -39,9 +39,9 @@ pub spec fn Snapshot.amount(self, part: Str, name: Str, pin: Stamp?, levels: Int
 }
 
 // Whether the assembly has none of these parts, at any depth, pinned or not.
-pub spec fn has_none_of(view: Snapshot, name: Str, wanted: Set<Text>) -> Bool {
+pub spec fn has_none_of(snapshot: Snapshot, name: Str, wanted: Set<Text>) -> Bool {
   every part in wanted {
-    every levels: Size { view.amount(part, name, none, levels) == 0 }
+    every levels: Size { snapshot.amount(part, name, none, levels) == 0 }
   }
 }
 

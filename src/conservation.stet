@@ -68,12 +68,12 @@ pub proof fn Move.adds_up(self, members: [Member], other: Str, name: Text, level
   }
 }
 
-proof fn one_level(view: Snapshot, name: Str, levels: Size) {
-  claim if levels > 0 and view.list(name, none) is some(list) {
+proof fn one_level(snapshot: Snapshot, name: Str, levels: Size) {
+  claim if levels > 0 and snapshot.list(name, none) is some(list) {
     every part: Text {
-      view.amount(part, name, none, levels)
+      snapshot.amount(part, name, none, levels)
         == (list.parts.get(part) else 0)
-          + beneath(view, list.links.entry_list(), none, part, levels - 1)
+          + beneath(snapshot, list.links.entry_list(), none, part, levels - 1)
     }
   }
 }
@@ -114,28 +114,28 @@ proof fn Move.none_is_frozen(self, members: [Member], name: Str, pin: Stamp, lev
 
 // An assembly has none of a part that none of its members has.
 pub proof fn none_is_held(
-  view: Snapshot,
+  snapshot: Snapshot,
   members: [Member],
   part: Str,
   name: Str,
   pin: Stamp?,
   levels: Size,
 ) {
-  require is_closed(view, members)
+  require is_closed(snapshot, members)
   require every member in members {
-    view.list(member.name, member.pin) is some(list) and not list.parts.has(part)
+    snapshot.list(member.name, member.pin) is some(list) and not list.parts.has(part)
   }
 
-  require any member in members { member.stands_for(view, name, pin) }
+  require any member in members { member.stands_for(snapshot, name, pin) }
   decreases levels
-  claim view.amount(part, name, pin, levels) == 0
+  claim snapshot.amount(part, name, pin, levels) == 0
 
-  prove every member in members { view.amount(part, member.name, member.pin, levels) == 0 } by {
-    if levels > 0 and view.list(member.name, member.pin) is some(list) {
+  prove every member in members { snapshot.amount(part, member.name, member.pin, levels) == 0 } by {
+    if levels > 0 and snapshot.list(member.name, member.pin) is some(list) {
       prove every child, link in list.links {
-        view.amount(part, child, link.pin else member.pin, levels - 1) == 0
+        snapshot.amount(part, child, link.pin else member.pin, levels - 1) == 0
       } by {
-        none_is_held(view, members, part, child, link.pin else member.pin, levels - 1)
+        none_is_held(snapshot, members, part, child, link.pin else member.pin, levels - 1)
       }
     }
   }

@@ -16,30 +16,30 @@ pub data Member { name: Text, pin: Stamp? }
 // How many copies of each member have been reached, and have yet to be counted.
 type Copies = Map<Member, Nat>
 
-fn Member.child(self, view: Snapshot, name: Str, link: Link) -> Member {
-  claim result.name == name and view.is_alike(name, result.pin, link.pin else @pin)
+fn Member.child(self, snapshot: Snapshot, name: Str, link: Link) -> Member {
+  claim result.name == name and snapshot.is_alike(name, result.pin, link.pin else @pin)
 
   pin = link.pin else @pin else return Member { name, pin: none }
-  Member { name, pin: frozen_revision(view, name, pin) }
+  Member { name, pin: frozen_revision(snapshot, name, pin) }
 }
 
-fn frozen_revision(view: Snapshot, name: Str, pin: Stamp) -> Stamp {
-  require pin <= view.catalog.versions.last_commit()
-  claim view.catalog.revisions.lists(name, result) and view.is_alike(name, result, pin)
+fn frozen_revision(snapshot: Snapshot, name: Str, pin: Stamp) -> Stamp {
+  require pin <= snapshot.catalog.versions.last_commit()
+  claim snapshot.catalog.revisions.lists(name, result) and snapshot.is_alike(name, result, pin)
 
-  revision = view.catalog.revisions.as_of(name, pin) else panic("every link leads to a list")
-  proof view.lasts_until_revised(name, revision, pin)
+  revision = snapshot.catalog.revisions.as_of(name, pin) else panic("every link leads to a list")
+  proof snapshot.lasts_until_revised(name, revision, pin)
   revision
 }
 
 // Whether these are just the assembly's parts, each with its exact amount.
-pub spec fn are_totals_of(totals: Totals, view: Snapshot, root: Str) -> Bool {
+pub spec fn are_totals_of(totals: Totals, snapshot: Snapshot, root: Str) -> Bool {
   (every _, total in totals { total.value() > 0 })
-    and (any levels: Size { view.ends_within(root, none, levels) })
+    and (any levels: Size { snapshot.ends_within(root, none, levels) })
     and every levels: Size {
       every part: Text {
-        if view.ends_within(root, none, levels) {
-          counted(totals, part) == view.amount(part, root, none, levels)
+        if snapshot.ends_within(root, none, levels) {
+          counted(totals, part) == snapshot.amount(part, root, none, levels)
         }
       }
     }
@@ -61,33 +61,33 @@ pub fn expand(
     are_totals_of(result, Snapshot { catalog, stamp, drafts }, root)
   }
 
-  view = Snapshot { catalog, stamp, drafts }
-  count_in_order(view, root, top_down(view, root))
+  snapshot = Snapshot { catalog, stamp, drafts }
+  count_in_order(snapshot, root, top_down(snapshot, root))
 }
 
 // The totals are right whatever the order is, so long as it leaves no copy uncounted.
-fn count_in_order(view: Snapshot, root: Str, order: [Member]) -> Totals {
-  claim are_totals_of(result, view, root)
+fn count_in_order(snapshot: Snapshot, root: Str, order: [Member]) -> Totals {
+  claim are_totals_of(result, snapshot, root)
 
   var copies: Copies = Map(), totals: Totals = Map()
   copies[Member { name: root, pin: none }] = Nat.from_u64(1)
   for done, member in order {
     invariant every _, total in totals { total.value() > 0 }
-    invariant if all_end_within(view, copies, order.size - done) {
-      view.ends_within(root, none, order.size)
+    invariant if all_end_within(snapshot, copies, order.size - done) {
+      snapshot.ends_within(root, none, order.size)
     }
 
     invariant every levels: Size {
       every part: Text {
-        if view.ends_within(root, none, levels) {
-          all_end_within(view, copies, levels)
-            and counted(totals, part) + uncounted(view, copies, part, levels)
-              == view.amount(part, root, none, levels)
+        if snapshot.ends_within(root, none, levels) {
+          all_end_within(snapshot, copies, levels)
+            and counted(totals, part) + uncounted(snapshot, copies, part, levels)
+              == snapshot.amount(part, root, none, levels)
         }
       }
     }
 
-    count_member(view, member, edit copies, edit totals)
+    count_member(snapshot, member, edit copies, edit totals)
   }
 
   if not copies.is_empty() { panic("a member's children come after it") }
@@ -95,7 +95,7 @@ fn count_in_order(view: Snapshot, root: Str, order: [Member]) -> Totals {
 }
 
 // Moves a member's own parts into the totals, and puts its children in its place.
-fn count_member(view: Snapshot, member: Member, edit copies: Copies, edit totals: Totals) {
+fn count_member(snapshot: Snapshot, member: Member, edit copies: Copies, edit totals: Totals) {
   proved require every _, total in totals { total.value() > 0 }
   proved require every _, count in copies { count.value() > 0 }
   claim every _, total in totals { total.value() > 0 }
@@ -103,18 +103,18 @@ fn count_member(view: Snapshot, member: Member, edit copies: Copies, edit totals
 
   // What's left to count is at most one level shallower than it was.
   claim every levels: Size {
-    if levels > 0 and all_end_within(view, copies, levels - 1) {
-      all_end_within(view, old copies, levels)
+    if levels > 0 and all_end_within(snapshot, copies, levels - 1) {
+      all_end_within(snapshot, old copies, levels)
     }
   }
 
   // No part is gained or lost.
   claim every levels: Size {
     every part: Text {
-      if all_end_within(view, old copies, levels) {
-        all_end_within(view, copies, levels)
-          and counted(totals, part) + uncounted(view, copies, part, levels)
-            == counted(old totals, part) + uncounted(view, old copies, part, levels)
+      if all_end_within(snapshot, old copies, levels) {
+        all_end_within(snapshot, copies, levels)
+          and counted(totals, part) + uncounted(snapshot, copies, part, levels)
+            == counted(old totals, part) + uncounted(snapshot, old copies, part, levels)
       }
     }
   }
@@ -122,44 +122,44 @@ fn count_member(view: Snapshot, member: Member, edit copies: Copies, edit totals
   count = copies.swap_remove(member) else panic("a member's parents come before it")
   prove every levels: Size {
     every part: Text {
-      uncounted(view, old copies, part, levels)
-        == uncounted(view, copies, part, levels)
-          + count.value() * view.amount(part, member.name, member.pin, levels)
+      uncounted(snapshot, old copies, part, levels)
+        == uncounted(snapshot, copies, part, levels)
+          + count.value() * snapshot.amount(part, member.name, member.pin, levels)
     }
   }
 
-  list = contents(view, member)
+  list = contents(snapshot, member)
   add_parts(edit totals, list, count)
-  add_children(view, edit copies, member, list, count)
+  add_children(snapshot, edit copies, member, list, count)
   prove every levels: Size {
-    if levels > 0 and all_end_within(view, copies, levels - 1) {
-      all_end_within(view, old copies, levels)
+    if levels > 0 and all_end_within(snapshot, copies, levels - 1) {
+      all_end_within(snapshot, old copies, levels)
     }
   } by {
-    prove every other, _ in copies { view.ends_within(other.name, other.pin, levels) } by {
-      view.more_levels("", other.name, other.pin, levels - 1)
+    prove every other, _ in copies { snapshot.ends_within(other.name, other.pin, levels) } by {
+      snapshot.more_levels("", other.name, other.pin, levels - 1)
     }
 
-    prove view.ends_within(member.name, member.pin, levels)
+    prove snapshot.ends_within(member.name, member.pin, levels)
   }
 
   prove every levels: Size {
     every part: Text {
-      if all_end_within(view, old copies, levels) {
-        all_end_within(view, copies, levels)
-          and counted(totals, part) + uncounted(view, copies, part, levels)
-            == counted(old totals, part) + uncounted(view, old copies, part, levels)
+      if all_end_within(snapshot, old copies, levels) {
+        all_end_within(snapshot, copies, levels)
+          and counted(totals, part) + uncounted(snapshot, copies, part, levels)
+            == counted(old totals, part) + uncounted(snapshot, old copies, part, levels)
       }
     }
   } by {
-    view.more_levels(part, member.name, member.pin, levels)
+    snapshot.more_levels(part, member.name, member.pin, levels)
     prove every child, link in list.links {
-      view.ends_within(child, link.pin else member.pin, levels)
+      snapshot.ends_within(child, link.pin else member.pin, levels)
     }
 
-    prove view.amount(part, member.name, member.pin, levels)
+    prove snapshot.amount(part, member.name, member.pin, levels)
       == (list.parts.get(part) else 0)
-        + beneath(view, list.links.entry_list(), member.pin, part, levels)
+        + beneath(snapshot, list.links.entry_list(), member.pin, part, levels)
   }
 }
 
@@ -174,45 +174,57 @@ fn add_parts(edit totals: Totals, list: PartsList, count: Nat) {
   for part, quantity in list.parts { add(edit totals, part, count, quantity) }
 }
 
-fn add_children(view: Snapshot, edit copies: Copies, member: Member, list: PartsList, count: Nat) {
+fn add_children(
+  snapshot: Snapshot,
+  edit copies: Copies,
+  member: Member,
+  list: PartsList,
+  count: Nat,
+) {
   proved require count.value() > 0 and every _, total in copies { total.value() > 0 }
   claim every _, total in copies { total.value() > 0 }
   claim every other, _ in old copies { copies.has(other) }
   claim every name, link in list.links {
     any other, _ in copies {
-      other.name == name and view.is_alike(name, other.pin, link.pin else member.pin)
+      other.name == name and snapshot.is_alike(name, other.pin, link.pin else member.pin)
     }
   }
 
   claim every other, _ in copies {
     (old copies).has(other)
       or (list.links.get(other.name) is some(link)
-        and view.is_alike(other.name, other.pin, link.pin else member.pin))
+        and snapshot.is_alike(other.name, other.pin, link.pin else member.pin))
   }
 
   claim every levels: Size {
     every part: Text {
-      uncounted(view, copies, part, levels)
-        == uncounted(view, old copies, part, levels)
-          + count.value() * beneath(view, list.links.entry_list(), member.pin, part, levels)
+      uncounted(snapshot, copies, part, levels)
+        == uncounted(snapshot, old copies, part, levels)
+          + count.value() * beneath(snapshot, list.links.entry_list(), member.pin, part, levels)
     }
   }
 
   for name, link in list.links {
     invariant every levels: Size {
       every part: Text {
-        uncounted(view, copies, part, levels)
-            + count.value() * beneath(view, _rest.entry_list(), member.pin, part, levels)
-          == uncounted(view, old copies, part, levels)
-            + count.value() * beneath(view, list.links.entry_list(), member.pin, part, levels)
+        uncounted(snapshot, copies, part, levels)
+            + count.value() * beneath(snapshot, _rest.entry_list(), member.pin, part, levels)
+          == uncounted(snapshot, old copies, part, levels)
+            + count.value() * beneath(snapshot, list.links.entry_list(), member.pin, part, levels)
       }
     }
 
-    add_copies(view, edit copies, member.child(view, name, link), count, link.quantity)
+    add_copies(snapshot, edit copies, member.child(snapshot, name, link), count, link.quantity)
   }
 }
 
-fn add_copies(view: Snapshot, edit copies: Copies, member: Member, count: Nat, quantity: Quantity) {
+fn add_copies(
+  snapshot: Snapshot,
+  edit copies: Copies,
+  member: Member,
+  count: Nat,
+  quantity: Quantity,
+) {
   claim copies.get(member) is some(total) and total.value() >= count.value()
   claim every other: Member {
     other == member or copies.get(other) == (old copies).get(other)
@@ -220,79 +232,80 @@ fn add_copies(view: Snapshot, edit copies: Copies, member: Member, count: Nat, q
 
   claim every levels: Size {
     every part: Text {
-      uncounted(view, copies, part, levels)
-        == uncounted(view, old copies, part, levels)
-          + count.value() * (quantity * view.amount(part, member.name, member.pin, levels))
+      uncounted(snapshot, copies, part, levels)
+        == uncounted(snapshot, old copies, part, levels)
+          + count.value() * (quantity * snapshot.amount(part, member.name, member.pin, levels))
     }
   }
 
   add(edit copies, member, count, quantity)
 }
 
-spec fn all_end_within(view: Snapshot, copies: Copies, levels: Int) -> Bool {
-  every member, _ in copies { view.ends_within(member.name, member.pin, levels) }
+spec fn all_end_within(snapshot: Snapshot, copies: Copies, levels: Int) -> Bool {
+  every member, _ in copies { snapshot.ends_within(member.name, member.pin, levels) }
 }
 
 // How many of the part are in the copies that have yet to be counted.
-spec fn uncounted(view: Snapshot, copies: Copies, part: Str, levels: Int) -> Int {
-  copies.entry_list()
-    .sum(entry => entry.value.value() * view.amount(part, entry.key.name, entry.key.pin, levels))
+spec fn uncounted(snapshot: Snapshot, copies: Copies, part: Str, levels: Int) -> Int {
+  copies.entry_list().sum(
+    entry => entry.value.value() * snapshot.amount(part, entry.key.name, entry.key.pin, levels)
+  )
 }
 
 // How many of the part these links bring in.
 pub spec fn beneath(
-  view: Snapshot,
+  snapshot: Snapshot,
   links: [MapEntry<Text, Link>],
   pin: Stamp?,
   part: Str,
   levels: Int,
 ) -> Int {
   links.sum(
-    link => link.value.quantity * view.amount(part, link.key, link.value.pin else pin, levels)
+    link => link.value.quantity * snapshot.amount(part, link.key, link.value.pin else pin, levels)
   )
 }
 
-pub fn contents(view: Snapshot, member: Member) -> read PartsList {
-  if member.pin is none and view.drafts.get(member.name) is some(draft) { return draft }
-  view.catalog.versions.at(member.name, member.pin else view.stamp)
+pub fn contents(snapshot: Snapshot, member: Member) -> read PartsList {
+  if member.pin is none and snapshot.drafts.get(member.name) is some(draft) { return draft }
+  snapshot.catalog.versions.at(member.name, member.pin else snapshot.stamp)
     else panic("every link leads to a list")
 }
 
-pub fn children(view: Snapshot, member: Member) -> List<Member> {
+pub fn children(snapshot: Snapshot, member: Member) -> List<Member> {
   // A member's pin is one of its own revisions, so no two members stand for the same one.
   claim every child in result {
-    if child.pin is some(revision) { view.catalog.revisions.lists(child.name, revision) }
+    if child.pin is some(revision) { snapshot.catalog.revisions.lists(child.name, revision) }
   }
 
-  claim member.leads_into(view, result)
+  claim member.leads_into(snapshot, result)
 
-  contents(view, member).links.map((name, link) => member.child(view, name, link))
+  contents(snapshot, member).links.map((name, link) => member.child(snapshot, name, link))
 }
 
-pub spec fn is_closed(view: Snapshot, members: [Member]) -> Bool {
-  every member in members { member.leads_into(view, members) }
+pub spec fn is_closed(snapshot: Snapshot, members: [Member]) -> Bool {
+  every member in members { member.leads_into(snapshot, members) }
 }
 
 // Whether each of the member's links leads to one of these.
-spec fn Member.leads_into(self, view: Snapshot, members: [Member]) -> Bool {
-  view.list(@name, @pin) is some(list) and every name, link in list.links {
-    any child in members { child.stands_for(view, name, link.pin else @pin) }
+spec fn Member.leads_into(self, snapshot: Snapshot, members: [Member]) -> Bool {
+  snapshot.list(@name, @pin) is some(list) and every name, link in list.links {
+    any child in members { child.stands_for(snapshot, name, link.pin else @pin) }
   }
 }
 
-proof fn Member.leads_into_more(self, view: Snapshot, fewer: [Member], more: [Member]) {
-  require @leads_into(view, fewer) and every member in fewer { more.has(member) }
-  claim @leads_into(view, more)
+proof fn Member.leads_into_more(self, snapshot: Snapshot, fewer: [Member], more: [Member]) {
+  require @leads_into(snapshot, fewer) and every member in fewer { more.has(member) }
+  claim @leads_into(snapshot, more)
 }
 
 // Whether this is the list that a link leads to, given the nearest pin at or above that link.
-pub spec fn Member.stands_for(self, view: Snapshot, name: Str, pin: Stamp?) -> Bool {
-  @name == name and (@pin is none) == (pin is none) and view.is_alike(name, @pin, pin)
+pub spec fn Member.stands_for(self, snapshot: Snapshot, name: Str, pin: Stamp?) -> Bool {
+  @name == name and (@pin is none) == (pin is none) and snapshot.is_alike(name, @pin, pin)
 }
 
 // Each member of the assembly only once, however many paths lead to it.
-pub fn members_of(view: Snapshot, root: Str) -> List<Member> {
-  claim result.has(Member { name: root, pin: none }) and is_closed(view, result)
+pub fn members_of(snapshot: Snapshot, root: Str) -> List<Member> {
+  claim result.has(Member { name: root, pin: none }) and is_closed(snapshot, result)
 
   // graph.reachable finds the same members, but doesn't claim that each call of `children`
   // returned.
@@ -300,15 +313,15 @@ pub fn members_of(view: Snapshot, root: Str) -> List<Member> {
   while done < found.size {
     invariant found.has(Member { name: root, pin: none })
     invariant done <= found.size
-    invariant every i in 0..done { found.key_at(i).leads_into(view, found.keys()) }
+    invariant every i in 0..done { found.key_at(i).leads_into(snapshot, found.keys()) }
 
-    below = children(view, found.key_at(done))
+    below = children(snapshot, found.key_at(done))
     spec before = found
     found.extend(below)
     prove every i in 0..before.size { found.key_at(i) == before.key_at(i) }
-    prove every i in 0..=done { before.key_at(i).leads_into(view, found.keys()) } by {
+    prove every i in 0..=done { before.key_at(i).leads_into(snapshot, found.keys()) } by {
       before.key_at(i)
-        .leads_into_more(view, if i < done { before.keys() } else { below }, found.keys())
+        .leads_into_more(snapshot, if i < done { before.keys() } else { below }, found.keys())
     }
 
     done += 1
@@ -318,9 +331,9 @@ pub fn members_of(view: Snapshot, root: Str) -> List<Member> {
 }
 
 // Each member after all of its parents.
-fn top_down(view: Snapshot, root: Str) -> List<Member> {
-  members = members_of(view, root)
-  links = members.flat_map(member => children(view, member).map(child => (member, child)))
+fn top_down(snapshot: Snapshot, root: Str) -> List<Member> {
+  members = members_of(snapshot, root)
+  links = members.flat_map(member => children(snapshot, member).map(child => (member, child)))
   match graph.dependency_order(members, links) {
     :sorted(bottom_up) => bottom_up.reversed()
     :cycle(cycle) => fail Flaw.cycle(cycle.map(member => member.name))

@@ -23,54 +23,55 @@ pub type ReplaceError =
   | too_many(list: Text, part: Text)
   | frozen(part: Text, holders: List<Member>, pins: List<Pin>)
 
-spec fn joined(view: Snapshot, name: Str, old_part: Str, new_part: Str) -> Int {
-  list = view.list(name, none) else return 0
+spec fn joined(snapshot: Snapshot, name: Str, old_part: Str, new_part: Str) -> Int {
+  list = snapshot.list(name, none) else return 0
   (list.parts.get(old_part) else 0) + (list.parts.get(new_part) else 0)
 }
 
-spec fn holds(view: Snapshot, member: Member, part: Str) -> Bool {
-  view.list(member.name, member.pin) is some(list) and list.parts.has(part)
+spec fn holds(snapshot: Snapshot, member: Member, part: Str) -> Bool {
+  snapshot.list(member.name, member.pin) is some(list) and list.parts.has(part)
 }
 
-spec fn Holding.is_among(self, view: Snapshot, members: [Member], wanted: Set<Text>) -> Bool {
-  wanted.has(@part) and members.has(@holder) and holds(view, @holder, @part)
+spec fn Holding.is_among(self, snapshot: Snapshot, members: [Member], wanted: Set<Text>) -> Bool {
+  wanted.has(@part) and members.has(@holder) and holds(snapshot, @holder, @part)
 }
 
-spec fn Swap.is_exact(self, view: Snapshot, old_part: Str, new_part: Str) -> Bool {
-  view.list(@list, none)?.parts.get(old_part) == @moved
-    and @sum == joined(view, @list, old_part, new_part)
+spec fn Swap.is_exact(self, snapshot: Snapshot, old_part: Str, new_part: Str) -> Bool {
+  snapshot.list(@list, none)?.parts.get(old_part) == @moved
+    and @sum == joined(snapshot, @list, old_part, new_part)
 }
 
 // A swap for each list that has the old part, sorted by name.
-pub fn plan(view: Snapshot, board: Str, old_part: Str, new_part: Str) -> List<Swap> {
-  spec assembly = expansion.members_of(view, board)
+pub fn plan(snapshot: Snapshot, board: Str, old_part: Str, new_part: Str) -> List<Swap> {
+  spec assembly = expansion.members_of(snapshot, board)
   claim succeeds
     == (old_part != new_part
-      and (any member in assembly { holds(view, member, old_part) })
+      and (any member in assembly { holds(snapshot, member, old_part) })
       and every member in assembly {
-        if holds(view, member, old_part) {
-          member.pin is none and joined(view, member.name, old_part, new_part) <= Int.max_value()
+        if holds(snapshot, member, old_part) {
+          member.pin is none
+            and joined(snapshot, member.name, old_part, new_part) <= Int.max_value()
         }
       })
 
   claim if succeeds {
     every member in assembly {
-      if holds(view, member, old_part) {
+      if holds(snapshot, member, old_part) {
         any planned in result { planned.list == member.name }
       }
     }
   }
 
   claim if succeeds {
-    every planned in result { planned.is_exact(view, old_part, new_part) }
+    every planned in result { planned.is_exact(snapshot, old_part, new_part) }
   }
 
   if old_part == new_part { fail ReplaceError.same_part(old_part) }
 
-  members = expansion.members_of(view, board)
-  holders = members.filter(member => contents(view, member).parts.has(old_part))
+  members = expansion.members_of(snapshot, board)
+  holders = members.filter(member => contents(snapshot, member).parts.has(old_part))
   prove every member: Member {
-    holders.has(member) == (assembly.has(member) and holds(view, member, old_part))
+    holders.has(member) == (assembly.has(member) and holds(snapshot, member, old_part))
   }
 
   if holders.is_empty() { fail ReplaceError.absent(board, old_part) }
@@ -80,7 +81,7 @@ pub fn plan(view: Snapshot, board: Str, old_part: Str, new_part: Str) -> List<Sw
     followed.has(name) == holders.has(Member { name, pin: none })
   }
 
-  swaps = swaps_in(view, followed, old_part, new_part)
+  swaps = swaps_in(snapshot, followed, old_part, new_part)
   prove every name in followed {
     any planned in swaps { planned.list == name }
   }
@@ -89,7 +90,7 @@ pub fn plan(view: Snapshot, board: Str, old_part: Str, new_part: Str) -> List<Sw
   frozen = holders.filter(member => member.pin is not none)
   if not frozen.is_empty() {
     prove holders.has(frozen[0])
-    fail ReplaceError.frozen(old_part, frozen, pins_above(view, members, frozen))
+    fail ReplaceError.frozen(old_part, frozen, pins_above(snapshot, members, frozen))
   }
 
   swaps
@@ -119,36 +120,38 @@ pub fn still_held(catalog: Catalog, proposal: Proposal) -> List<Holding> {
   // The search covers the whole assembly, which most commits don't need.
   if proposal.replaced.parts.is_empty() { return [] }
 
-  view = proposed(catalog, proposal)
-  members = expansion.members_of(view, proposal.board)
-  held = holdings_in(view, members, proposal.replaced.parts)
+  snapshot = proposed(catalog, proposal)
+  members = expansion.members_of(snapshot, proposal.board)
+  held = holdings_in(snapshot, members, proposal.replaced.parts)
   prove every part in proposal.replaced.parts {
     every holder in members {
-      held.has(Holding { part, holder }) == holds(view, holder, part)
+      held.has(Holding { part, holder }) == holds(snapshot, holder, part)
     }
   }
 
   prove every part in proposal.replaced.parts {
     every levels: Size {
-      if held.is_empty() { view.amount(part, proposal.board, none, levels) == 0 }
+      if held.is_empty() { snapshot.amount(part, proposal.board, none, levels) == 0 }
     }
   } by {
-    conservation.none_is_held(view, members, part, proposal.board, none, levels)
+    conservation.none_is_held(snapshot, members, part, proposal.board, none, levels)
   }
 
   held
 }
 
-fn holdings_in(view: Snapshot, members: [Member], wanted: Set<Text>) -> List<Holding> {
-  claim every found: Holding { result.has(found) == found.is_among(view, members, wanted) }
+fn holdings_in(snapshot: Snapshot, members: [Member], wanted: Set<Text>) -> List<Holding> {
+  claim every found: Holding {
+    result.has(found) == found.is_among(snapshot, members, wanted)
+  }
 
   var held = List<Holding>()
   for done, holder in members {
     invariant every found: Holding {
-      held.has(found) == found.is_among(view, members[..done], wanted)
+      held.has(found) == found.is_among(snapshot, members[..done], wanted)
     }
 
-    names = contents(view, holder).parts.keys().filter(part => wanted.has(part))
+    names = contents(snapshot, holder).parts.keys().filter(part => wanted.has(part))
     more = names.map(part => Holding { part, holder })
     prove every found: Holding {
       more.has(found) == (found.holder == holder and names.has(found.part))
@@ -160,17 +163,19 @@ fn holdings_in(view: Snapshot, members: [Member], wanted: Set<Text>) -> List<Hol
   held
 }
 
-fn swaps_in(view: Snapshot, lists: [Text], old_part: Str, new_part: Str) -> List<Swap> {
-  claim succeeds
-    == every name in lists { joined(view, name, old_part, new_part) <= Int.max_value() }
+fn swaps_in(snapshot: Snapshot, lists: [Text], old_part: Str, new_part: Str) -> List<Swap> {
+  claim succeeds == every name in lists {
+    joined(snapshot, name, old_part, new_part) <= Int.max_value()
+  }
+
   claim if succeeds {
     result.size == lists.size and every i, name in lists {
-      result[i].list == name and result[i].is_exact(view, old_part, new_part)
+      result[i].list == name and result[i].is_exact(snapshot, old_part, new_part)
     }
   }
 
   lists.map(name => {
-    held = contents(view, Member { name, pin: none }).parts
+    held = contents(snapshot, Member { name, pin: none }).parts
     moved = held[old_part]
     sum = moved.checked_add(held.get(new_part) else 0)
       else fail ReplaceError.too_many(name, new_part)
@@ -178,10 +183,12 @@ fn swaps_in(view: Snapshot, lists: [Text], old_part: Str, new_part: Str) -> List
   })
 }
 
-fn pins_above(view: Snapshot, members: [Member], frozen: [Member]) -> List<Pin> {
+fn pins_above(snapshot: Snapshot, members: [Member], frozen: [Member]) -> List<Pin> {
   var parents = Map<Member, List<Member>>()
   for member in members {
-    for child in expansion.children(view, member) { parents.get_or_insert(child, []).push(member) }
+    for child in expansion.children(snapshot, member) {
+      parents.get_or_insert(child, []).push(member)
+    }
   }
 
   above = graph.reachable(frozen, child => parents[child].filter(parent => parent.pin is not none))

@@ -56,7 +56,7 @@ pub spec fn Session.sees(self, catalog: Catalog, name: Str) -> PartsList? {
   @drafts.get(name) else catalog.versions.at(name, @opened_at)
 }
 
-pub fn Session.view(self, catalog: Catalog) -> Snapshot {
+pub fn Session.snapshot(self, catalog: Catalog) -> Snapshot {
   Snapshot { catalog, stamp: @opened_at, drafts: @drafts }
 }
 

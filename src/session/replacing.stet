@@ -23,7 +23,7 @@ spec fn Session.has_swapped(
 
 // Swaps a part for another in every list of the board, or in none.
 pub fn Session.replace(edit self, catalog: Catalog, old_part: Str, new_part: Str) -> List<Swap> {
-  claim fails == (replacement.plan((old self).view(catalog), @board, old_part, new_part) fails)
+  claim fails == (replacement.plan((old self).snapshot(catalog), @board, old_part, new_part) fails)
   claim if fails { identical(self, old self) }
 
   // It changes just the lists that it returns, and says how many of the old part each had.
@@ -39,8 +39,8 @@ pub fn Session.replace(edit self, catalog: Catalog, old_part: Str, new_part: Str
     every levels: Size {
       every other: Text {
         Move {
-          before: (old self).view(catalog),
-          after: @view(catalog),
+          before: (old self).snapshot(catalog),
+          after: @snapshot(catalog),
           old_part,
           new_part,
         }.conserves(other, @board, none, levels)
@@ -48,7 +48,7 @@ pub fn Session.replace(edit self, catalog: Catalog, old_part: Str, new_part: Str
     }
   }
 
-  swaps = replacement.plan(@view(catalog), @board, old_part, new_part)
+  swaps = replacement.plan(@snapshot(catalog), @board, old_part, new_part)
   for done, planned in swaps {
     invariant @has_swapped(old self, catalog, swaps[..done], old_part, new_part)
 
@@ -59,7 +59,13 @@ pub fn Session.replace(edit self, catalog: Catalog, old_part: Str, new_part: Str
 
   @replaced.add(swaps, old_part, new_part)
 
-  spec move = Move { before: (old self).view(catalog), after: @view(catalog), old_part, new_part }
+  spec move = Move {
+    before: (old self).snapshot(catalog),
+    after: @snapshot(catalog),
+    old_part,
+    new_part,
+  }
+
   spec members = expansion.members_of(move.before, @board)
   prove move.covers(members)
   prove every levels: Size {
