@@ -1,11 +1,6 @@
-// What an expansion means: how many of a part an assembly holds. The definitions here are
+// What an expansion means: how many of a part a snapshot's assembly holds. The definitions here are
 // for proofs, and are kept apart from the code that works the totals out.
-import ./catalog { Catalog, is_steady }
-import ./parts { PartsList, Stamp }
-
-// The lists as commit `stamp` left them. Drafts stand in for the lists of their names, except
-// beneath a pin.
-pub data Snapshot { catalog: read Catalog, stamp: Stamp, drafts: read Map<Text, PartsList> }
+part of snapshot
 
 // `pin` is the nearest pin above the list.
 pub spec fn Snapshot.list(self, name: Str, pin: Stamp?) -> PartsList? {

@@ -1,8 +1,8 @@
 // Why replacing a part list by list moves the whole of its total to the new part. All of this is
 // for proofs.
-import ./amounts { Snapshot, drafts_are_unread }
 import ./expansion { Member, beneath, is_closed }
 import ./parts { Link, PartsList, Stamp }
+import ./snapshot { Snapshot, drafts_are_unread }
 
 // An engineer's lists on either side of a replacement.
 pub data Move { before: Snapshot, after: Snapshot, old_part: Str, new_part: Str }

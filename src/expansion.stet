@@ -1,10 +1,9 @@
 // Flattens an assembly into the total quantity of each part.
 import big { Nat }
 import graph
-import ./amounts { Snapshot }
-import ./catalog { Catalog }
 import ./integrity { Flaw }
 import ./parts { Link, PartsList, Quantity, Stamp }
+import ./snapshot { Snapshot }
 
 // Quantities multiply at each level, so a total has no upper bound.
 pub type Totals = Map<Text, Nat>
@@ -50,18 +49,11 @@ pub spec fn counted(totals: Totals, part: Str) -> Int {
 }
 
 // Only drafts can make this fail, by forming a cycle.
-pub fn expand(
-  catalog: Catalog,
-  root: Str,
-  stamp: Stamp,
-  drafts: Map<Text, PartsList> = Map(),
-) -> Totals {
-  require drafts.has(root) or catalog.versions.at(root, stamp) is not none
-  claim if succeeds {
-    are_totals_of(result, Snapshot { catalog, stamp, drafts }, root)
-  }
+pub fn expand(snapshot: Snapshot, root: Str) -> Totals {
+  require snapshot.drafts.has(root)
+    or snapshot.catalog.versions.at(root, snapshot.stamp) is not none
+  claim if succeeds { are_totals_of(result, snapshot, root) }
 
-  snapshot = Snapshot { catalog, stamp, drafts }
   count_in_order(snapshot, root, top_down(snapshot, root))
 }
 

@@ -1,7 +1,6 @@
 // SPEC.md's three rules, which lists a commit may change, and what an update or a replacement
 // keeps. Those about conflicts are in terms of links and edits alone, and don't mention the stamps
 // or the index that the engine decides by.
-import ./amounts { Snapshot, drafts_are_saved, has_none_of, later_commits_are_unread }
 import ./catalog { Catalog }
 import ./conflicts { is_stale }
 import ./conservation { Move }
@@ -11,6 +10,7 @@ import ./proposal { Proposal }
 import ./replacement { proposed }
 import ./session { Session, is_carried_over }
 import ./shifts { is_clash }
+import ./snapshot { Snapshot, drafts_are_saved, has_none_of, later_commits_are_unread }
 import ./ties { Ties }
 import ./trails { View }
 import ./versions { Versions }
@@ -182,11 +182,8 @@ pub proof fn a_replacement_moves_every_piece(
 
 // Whether the board's latest revision has none of the parts that the engineer has replaced.
 pub spec fn is_rid_of_replaced(catalog: Catalog, proposal: Proposal) -> Bool {
-  has_none_of(
-    Snapshot { catalog, stamp: catalog.versions.last_commit(), drafts: Map() },
-    proposal.board,
-    proposal.replaced.parts,
-  )
+  latest = Snapshot.committed(catalog, catalog.versions.last_commit())
+  has_none_of(latest, proposal.board, proposal.replaced.parts)
 }
 
 // A part that the board was found not to have isn't in the revision that's then committed.
@@ -197,7 +194,7 @@ pub proof fn no_replaced_part_is_committed(catalog: Catalog, proposal: Proposal,
     or (identical(after, catalog) and proposal.commit.lists.is_empty())
   claim is_rid_of_replaced(after, proposal)
 
-  spec saved = Snapshot { catalog: after, stamp: after.versions.last_commit(), drafts: Map() }
+  spec saved = Snapshot.committed(after, after.versions.last_commit())
   prove every part in proposal.replaced.parts {
     every levels: Size { saved.amount(part, proposal.board, none, levels) == 0 }
   } by {
@@ -213,22 +210,18 @@ pub proof fn a_revision_always_expands_the_same(
   name: Text,
   revision: Stamp,
 ) {
+  spec before = Snapshot.committed(earlier, revision)
+  spec after = Snapshot.committed(later, revision)
+
   require later.extends(earlier) and earlier.revisions.has(name, revision)
+
   claim later.revisions.has(name, revision)
-  claim if expand(earlier, name, revision) returns first {
-    if expand(later, name, revision) returns second { first == second }
+  claim if expand(before, name) returns first {
+    if expand(after, name) returns second { first == second }
   }
 
-  if expand(earlier, name, revision) returns first {
-    if expand(later, name, revision) returns second {
-      same_totals(
-        Snapshot { catalog: earlier, stamp: revision, drafts: Map() },
-        Snapshot { catalog: later, stamp: revision, drafts: Map() },
-        name,
-        first,
-        second,
-      )
-    }
+  if expand(before, name) returns first {
+    if expand(after, name) returns second { same_totals(before, after, name, first, second) }
   }
 }
 

@@ -1,11 +1,11 @@
 // Decides whether a proposal becomes a commit. It reads no file, and saves nothing.
-import ./amounts { has_none_of }
 import ./catalog { Catalog }
 import ./conflicts { Conflict }
 import ./guarantees
 import ./integrity { Flaw }
 import ./proposal { Proposal }
 import ./replacement { Holding }
+import ./snapshot { has_none_of }
 import ./trails { Trails, View }
 
 // Why a proposal isn't saved.

@@ -5,6 +5,7 @@ import ./integrity { Flaw }
 import ./parts { Stamp }
 import ./reports
 import ./script { Reference }
+import ./snapshot { Snapshot }
 
 // Each list's latest revision.
 pub fn list(catalog: Catalog) -> Text {
@@ -14,17 +15,17 @@ pub fn list(catalog: Catalog) -> Text {
 pub fn expand(catalog: Catalog, wanted: Reference) -> Text {
   // It expands the revision that's asked for, with no drafts, and prints those totals.
   claim if succeeds {
-    any expansion.expand(source, root, stamp, drafts) returned totals {
-      identical(source, catalog)
+    any expansion.expand(snapshot, root) returned totals {
+      identical(snapshot.catalog, catalog)
         and root == wanted.name
-        and drafts.is_empty()
-        and stamp == (wanted.revision else catalog.revisions.stamp(root))
-        and result == reports.totals("{root}@{stamp}", totals)
+        and snapshot.drafts.is_empty()
+        and snapshot.stamp == (wanted.revision else catalog.revisions.stamp(root))
+        and result == reports.totals("{root}@{snapshot.stamp}", totals)
     }
   }
 
   revision = resolve(catalog, wanted)
-  totals = expansion.expand(catalog, wanted.name, revision)
+  totals = expansion.expand(Snapshot.committed(catalog, revision), wanted.name)
   reports.totals("{wanted.name}@{revision}", totals)
 }
 
@@ -32,8 +33,8 @@ pub fn expand(catalog: Catalog, wanted: Reference) -> Text {
 pub fn diff(catalog: Catalog, first: Reference, second: Reference) -> Text {
   from = resolve(catalog, first)
   to = resolve(catalog, second)
-  before = expansion.expand(catalog, first.name, from)
-  after = expansion.expand(catalog, second.name, to)
+  before = expansion.expand(Snapshot.committed(catalog, from), first.name)
+  after = expansion.expand(Snapshot.committed(catalog, to), second.name)
   reports.changed_totals("{first.name}@{from} -> {second.name}@{to}", before, after)
 }
 

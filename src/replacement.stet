@@ -1,12 +1,12 @@
 // Works out what it takes to swap one part for another throughout an assembly, and whether
 // the old part has come back.
 import graph
-import ./amounts { Snapshot, has_none_of }
 import ./catalog { Catalog }
 import ./conservation
 import ./expansion { Member, contents }
 import ./parts { Quantity }
 import ./proposal { Proposal }
+import ./snapshot { Snapshot, has_none_of }
 
 // A list that held `moved` of the old part, and is to hold `sum` of the new one.
 pub data Swap { list: Text, moved: Quantity, sum: Quantity }

@@ -103,15 +103,15 @@ fn Runner.close(edit self, engineer: Str) -> Session {
 
 fn Runner.review(self, engineer: Str) -> Text {
   // A review is of the board as it was opened, with this engineer's drafts.
-  claim before expansion.expand(_, root, stamp, drafts) {
+  claim before expansion.expand(snapshot, root) {
     @sessions.get(engineer) is some(work)
       and root == work.board
-      and stamp == work.opened_at
-      and identical(drafts, work.drafts)
+      and snapshot.stamp == work.opened_at
+      and identical(snapshot.drafts, work.drafts)
   }
 
   work = @sessions.get(engineer) else fail OrderError.nothing_open(engineer)
-  totals = expansion.expand(@store.catalog, work.board, work.opened_at, work.drafts)
+  totals = expansion.expand(work.snapshot(@store.catalog), work.board)
   reports.totals("{engineer}: reviewed {work.board}", totals)
 }
 

@@ -2,7 +2,6 @@
 // along with its own drafts, and nobody else sees those until they're committed. This file opens a
 // session and makes its proposal, and each part in session/ is one thing that it can do meanwhile.
 import graph
-import ./amounts { Snapshot }
 import ./catalog { Catalog }
 import ./conservation { Move, is_swapped }
 import ./entries { is_merge }
@@ -13,6 +12,7 @@ import ./proposal { Proposal }
 import ./replaced { Replaced }
 import ./replacement { Swap }
 import ./shifts { Shift, clashes_in, is_clash }
+import ./snapshot { Snapshot }
 import ./versions { Versions }
 
 part session/editing, session/moments, session/replacing, session/updating
