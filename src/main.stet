@@ -38,7 +38,7 @@ claim never uses io.Appender.cut_to except [Store.take_turn]
 claim never uses io.save_with except [repair.rewrite_journal]
 claim never uses mark.save except [Store.save, Store.take_turn]
 
-const refused_code: u8 = 1
+const refusal_or_clash_code: u8 = 1
 const mistake_code: u8 = 2
 const io_failure_code: u8 = 3
 
@@ -96,7 +96,7 @@ fn run_script(folder: Path, take input: io.Reader) -> u8 {
     fail Mistake { message: "the script ended while {left_open.sorted().join(" and ")}" }
   }
 
-  if player.has_refusals { refused_code } else { 0 }
+  if player.has_refusal_or_clash { refusal_or_clash_code } else { 0 }
 }
 
 fn play_line(edit player: Runner, line: [u8]) -> Text {

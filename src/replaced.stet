@@ -34,7 +34,7 @@ spec fn are_tied(
 ) -> Bool {
   every name: Text {
     if any made in swaps { made.list == name } {
-      ties.get(name) is some(now) and now.links(earlier.get(name) else Ties(), old_part, new_part)
+      ties.get(name) is some(now) and now.adds(earlier.get(name) else Ties(), old_part, new_part)
     } else {
       identical(ties.get(name), earlier.get(name))
     }

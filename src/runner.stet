@@ -9,7 +9,7 @@ import ./store { Store }
 pub type Runner {
   store: Store,
   pub readonly sessions: Map<Text, Session> = Map(),  // by engineer
-  pub readonly has_refusals: Bool = false,            // of commits, or of updates that clashed
+  pub readonly has_refusal_or_clash: Bool = false,
 }
 
 pub type OrderError = already_open(engineer: Text, board: Text) | nothing_open(engineer: Text)
@@ -134,7 +134,7 @@ fn Runner.update(edit self, engineer: Str, revision: Stamp?) -> Text {
           and is_last_moment(catalog, work.board, revision, moment)
           and if found.moved is some(moved) {
             identical(@sessions.get(engineer), some(moved))
-              and @has_refusals == old @has_refusals
+              and @has_refusal_or_clash == old @has_refusal_or_clash
               and result == reports.updated(
                 engineer,
                 work.board,
@@ -144,7 +144,7 @@ fn Runner.update(edit self, engineer: Str, revision: Stamp?) -> Text {
               )
           } else {
             identical(@sessions, old @sessions)
-              and @has_refusals
+              and @has_refusal_or_clash
               and result == reports.clashed(engineer, work.board, found.shown, catalog.versions)
           }
       }
@@ -157,7 +157,7 @@ fn Runner.update(edit self, engineer: Str, revision: Stamp?) -> Text {
   moment = work.moment_of(catalog, revision)
   Update { shown, moved: next } = work.update(catalog, moment)
   moved = next else {
-    @has_refusals = true
+    @has_refusal_or_clash = true
     return reports.clashed(engineer, work.board, shown, catalog.versions)
   }
 
@@ -177,7 +177,8 @@ fn Runner.commit(edit self, engineer: Str) -> Text {
 
   claim if succeeds { Store.commit.calls.size == 1 }
   claim if succeeds {
-    @has_refusals == (old @has_refusals or Store.commit returned :unsaved(:refused(_)))
+    @has_refusal_or_clash
+      == (old @has_refusal_or_clash or Store.commit returned :unsaved(:refused(_)))
   }
 
   proposal = @close(engineer).into_proposal(@store.catalog, engineer)
@@ -192,7 +193,7 @@ fn Runner.commit(edit self, engineer: Str) -> Text {
     }
     :unsaved(:unchanged) => reports.unchanged(engineer, board)
     :unsaved(:refused(conflicts)) => {
-      @has_refusals = true
+      @has_refusal_or_clash = true
       reports.refused(engineer, board, conflicts, @store.catalog.versions)
     }
     :unsaved(:invalid(error)) => fail error

@@ -13,7 +13,7 @@ pub spec fn Ties.joins(self, one: Str, other: Str) -> Bool {
 }
 
 // Whether these are the `earlier` ties, with the two parts and all that's tied to either as one.
-pub spec fn Ties.links(self, earlier: Ties, old_part: Str, new_part: Str) -> Bool {
+pub spec fn Ties.adds(self, earlier: Ties, old_part: Str, new_part: Str) -> Bool {
   every one: Text {
     every other: Text {
       @joins(one, other)
@@ -54,7 +54,7 @@ pub fn Ties.new() -> Ties {
 }
 
 pub fn Ties.add(edit self, old_part: Str, new_part: Str) {
-  claim @links(old self, old_part, new_part)
+  claim @adds(old self, old_part, new_part)
 
   group = @groups.get(old_part) else @groups.get(new_part) else @groups.size
   if @groups.get(new_part) is some(joined) and joined != group {

@@ -9,14 +9,14 @@ pub type Side = opened | drafted
 pub data View { versions: read Versions, proposal: read Proposal, side: Side }
 
 // How a list was first found. A top has no parent.
-data Step { parent: Text?, depth: Size }
+data Visit { parent: Text?, depth: Size }
 
 // All that `tops` lead to, each at its least depth.
-pub type Trails { pub readonly view: View, pub readonly tops: [Text], steps: Map<Text, Step> }
-  claim is_tree(@steps, @view, @tops)
-  claim every name, _ in @steps { has_children(@steps, @view, name) }
+pub type Trails { pub readonly view: View, pub readonly tops: [Text], visits: Map<Text, Visit> }
+  claim is_tree(@visits, @view, @tops)
+  claim every name, _ in @visits { has_children(@visits, @view, name) }
   // No path is too long for a List.
-  claim every _, step in @steps { step.depth < @steps.size }
+  claim every _, visit in @visits { visit.depth < @visits.size }
 
 pub spec fn View.follows(self, parent: Str, child: Str) -> Bool {
   if @side is :drafted and @proposal.commit.lists.get(parent) is some(draft) {
@@ -37,24 +37,24 @@ pub spec fn View.reaches(self, name: Str) -> Bool {
 }
 
 // Whether the tops are at depth 0, and each other list is one below a parent that follows it.
-spec fn is_tree(steps: Map<Text, Step>, view: View, tops: [Text]) -> Bool {
-  (every top in tops { steps.get(top) is some(step) and step.depth == 0 })
-    and every name, step in steps {
-      if step.parent is some(parent) {
-        steps.get(parent) is some(above)
-          and step.depth == above.depth + 1
+spec fn is_tree(visits: Map<Text, Visit>, view: View, tops: [Text]) -> Bool {
+  (every top in tops { visits.get(top) is some(visit) and visit.depth == 0 })
+    and every name, visit in visits {
+      if visit.parent is some(parent) {
+        visits.get(parent) is some(above)
+          and visit.depth == above.depth + 1
           and view.follows(parent, name)
       } else {
-        step.depth == 0 and tops.has(name)
+        visit.depth == 0 and tops.has(name)
       }
     }
 }
 
 // Whether all that a list follows has been found, at most one level below it.
-spec fn has_children(steps: Map<Text, Step>, view: View, parent: Str) -> Bool {
-  steps.get(parent) is some(above) and every child: Text {
+spec fn has_children(visits: Map<Text, Visit>, view: View, parent: Str) -> Bool {
+  visits.get(parent) is some(above) and every child: Text {
     if view.follows(parent, child) {
-      steps.get(child) is some(step) and step.depth <= above.depth + 1
+      visits.get(child) is some(visit) and visit.depth <= above.depth + 1
     }
   }
 }
@@ -63,59 +63,59 @@ spec fn has_children(steps: Map<Text, Step>, view: View, parent: Str) -> Bool {
 pub fn Trails.search(view: View, tops: [Text]) -> Trails {
   claim identical(result.view, view) and result.tops == tops
 
-  var steps = Map.of(tops, top => (top, Step { parent: none, depth: 0 }))
+  var visits = Map.of(tops, top => (top, Visit { parent: none, depth: 0 }))
   var level = copy tops, depth: Size = 0
   while not level.is_empty() {
-    invariant is_tree(steps, view, tops)
-    invariant every _, step in steps { step.depth < steps.size }
-    invariant every name in level { steps.get(name)?.depth == depth }
-    invariant every name, step in steps {
-      step.depth <= depth and (level.has(name) or has_children(steps, view, name))
+    invariant is_tree(visits, view, tops)
+    invariant every _, visit in visits { visit.depth < visits.size }
+    invariant every name in level { visits.get(name)?.depth == depth }
+    invariant every name, visit in visits {
+      visit.depth <= depth and (level.has(name) or has_children(visits, view, name))
     }
 
     depth += 1
     var next_level = List<Text>()
     for done, parent in level {
-      invariant is_tree(steps, view, tops)
-      invariant every name in level { steps.get(name)?.depth == depth - 1 }
-      invariant every name in next_level { steps.get(name)?.depth == depth }
-      invariant every _, step in steps { step.depth <= depth and step.depth < steps.size }
-      invariant every name, _ in steps {
-        level[done..].has(name) or next_level.has(name) or has_children(steps, view, name)
+      invariant is_tree(visits, view, tops)
+      invariant every name in level { visits.get(name)?.depth == depth - 1 }
+      invariant every name in next_level { visits.get(name)?.depth == depth }
+      invariant every _, visit in visits { visit.depth <= depth and visit.depth < visits.size }
+      invariant every name, _ in visits {
+        level[done..].has(name) or next_level.has(name) or has_children(visits, view, name)
       }
 
-      add_new(edit steps, edit next_level, view.followed(parent), Step { parent, depth })
+      add_new(edit visits, edit next_level, view.followed(parent), Visit { parent, depth })
     }
 
     level = next_level
   }
 
-  Trails { view, tops, steps }
+  Trails { view, tops, visits }
 }
 
-fn add_new(edit steps: Map<Text, Step>, edit level: List<Text>, names: [Text], step: Step) {
-  claim steps.size > (old steps).size or identical(steps, old steps)
+fn add_new(edit visits: Map<Text, Visit>, edit level: List<Text>, names: [Text], visit: Visit) {
+  claim visits.size > (old visits).size or identical(visits, old visits)
   claim every name: Text {
-    if names.has(name) and not (old steps).has(name) {
-      steps.get(name) == step and level.has(name)
+    if names.has(name) and not (old visits).has(name) {
+      visits.get(name) == visit and level.has(name)
     } else {
-      steps.get(name) == (old steps).get(name) and level.has(name) == (old level).has(name)
+      visits.get(name) == (old visits).get(name) and level.has(name) == (old level).has(name)
     }
   }
 
   for name in names {
-    if steps.has(name) { continue }
-    steps[name] = step
+    if visits.has(name) { continue }
+    visits[name] = visit
     level.push(name)
   }
 }
 
-pub fn Trails.has(self, name: Str) -> Bool { @steps.has(name) }
+pub fn Trails.has(self, name: Str) -> Bool { @visits.has(name) }
 
-pub fn Trails.names(self) -> List<Text> { @steps.keys() }
+pub fn Trails.names(self) -> List<Text> { @visits.keys() }
 
 // The number of lists in a shortest path to this one.
-pub spec fn Trails.distance(self, name: Str) -> Int { (@steps.get(name)?.depth else 0) + 1 }
+pub spec fn Trails.distance(self, name: Str) -> Int { (@visits.get(name)?.depth else 0) + 1 }
 
 // From a top down to this list.
 pub fn Trails.path_to(self, name: Str) -> List<Text> {
@@ -123,7 +123,7 @@ pub fn Trails.path_to(self, name: Str) -> List<Text> {
   claim @view.has_path(result, name) and @tops.has(result[0]) and result.size == @distance(name)
 
   var upward: List<Text> = [name]
-  while @steps[upward[upward.size - 1]].parent is some(parent) {
+  while @visits[upward[upward.size - 1]].parent is some(parent) {
     invariant upward.size + @distance(upward[upward.size - 1]) == @distance(name) + 1
     invariant every i in 1..upward.size { @view.follows(upward[i], upward[i - 1]) }
 
@@ -142,7 +142,7 @@ pub proof fn Trails.is_closed(self) {
   }
 }
 
-pub spec fn Trails.group(self) -> SpecSet<Text> { SpecSet.of(@steps.keys()) }
+pub spec fn Trails.group(self) -> SpecSet<Text> { SpecSet.of(@visits.keys()) }
 
 pub proof fn Trails.holds_path(self, path: [Text], name: Text) {
   require @view.has_path(path, name) and @has(path[0])
@@ -178,7 +178,7 @@ proof fn Trails.has_path_to(self, name: Text) {
   claim any path: List<Text> { @leads_to(path, name) }
   decreases @distance(name)
 
-  if @steps[name].parent is some(parent) {
+  if @visits[name].parent is some(parent) {
     @has_path_to(parent)
     prove every path: List<Text> {
       if @leads_to(path, parent) { @leads_to(path + [name], name) }
