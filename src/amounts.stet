@@ -115,97 +115,46 @@ pub proof fn Snapshot.more_levels(self, part: Str, name: Str, pin: Stamp?, level
   }
 }
 
-// A revision's assembly reads nothing that's later than the revision, since each pin leads back.
-pub proof fn later_commits_are_unread(
-  earlier: Snapshot,
-  later: Snapshot,
-  part: Str,
-  name: Str,
-  pin: Stamp?,
-  levels: Int,
-) {
-  require earlier.stamp == later.stamp and earlier.drafts.is_empty() and later.drafts.is_empty()
-  require earlier.catalog.versions.has_pins_in_past()
-    and later.catalog.versions.agrees_with(earlier.catalog.versions, earlier.stamp)
-  require (pin else 0) <= earlier.stamp <= earlier.catalog.versions.last_commit()
-  decreases levels
-  claim later.ends_within(name, pin, levels) == earlier.ends_within(name, pin, levels)
-  claim later.amount(part, name, pin, levels) == earlier.amount(part, name, pin, levels)
-
-  prove identical(later.list(name, pin), earlier.list(name, pin))
-
-  if levels > 0 and earlier.list(name, pin) is some(list) {
-    prove every child, link in list.links {
-      later.ends_within(child, link.pin else pin, levels - 1)
-          == earlier.ends_within(child, link.pin else pin, levels - 1)
-        and later.amount(part, child, link.pin else pin, levels - 1)
-          == earlier.amount(part, child, link.pin else pin, levels - 1)
-    } by {
-      later_commits_are_unread(earlier, later, part, child, link.pin else pin, levels - 1)
-    }
+// Whether each list reads the same in both beneath this pin, and has no pin that's after `last`.
+pub spec fn Snapshot.reads_as(self, other: Snapshot, pin: Stamp?, last: Int) -> Bool {
+  every name: Text {
+    identical(other.list(name, pin), @list(name, pin))
+      and if @list(name, pin) is some(list) {
+        every _, link in list.links { (link.pin else 0) <= last }
+      }
   }
 }
 
-// Once drafts of the latest lists are committed, each assembly has the amounts that it had with
-// those drafts.
-pub proof fn drafts_are_saved(
-  drafted: Snapshot,
-  saved: Snapshot,
-  part: Str,
-  name: Str,
-  pin: Stamp?,
-  levels: Int,
-) {
-  spec last = drafted.catalog.versions.last_commit()
-
-  require drafted.stamp == last and (pin else 0) <= last
-  require saved.catalog.versions.keeps(drafted.catalog.versions)
-  require every other: Text {
-    identical(saved.list(other, none), drafted.list(other, none))
-  }
-
-  require drafted.catalog.versions.has_pins_in_past() and every _, list in drafted.drafts {
-    every _, link in list.links { (link.pin else 0) <= last }
-  }
-
-  decreases levels
-
-  claim saved.amount(part, name, pin, levels) == drafted.amount(part, name, pin, levels)
-
-  prove identical(saved.list(name, pin), drafted.list(name, pin))
-
-  if levels > 0 and drafted.list(name, pin) is some(list) {
-    prove every child, link in list.links {
-      saved.amount(part, child, link.pin else pin, levels - 1)
-        == drafted.amount(part, child, link.pin else pin, levels - 1)
-    } by {
-      drafts_are_saved(drafted, saved, part, child, link.pin else pin, levels - 1)
-    }
-  }
-}
-
-// No draft changes what's beneath a pin.
-pub proof fn drafts_are_unread(
-  one: Snapshot,
+// Two snapshots that read the same lists have the same amounts. They only have to agree beneath
+// `pin`, and beneath the pins up to `last`, which are all that those lists lead to.
+pub proof fn Snapshot.has_same_amounts(
+  self,
   other: Snapshot,
+  last: Int,
   part: Str,
   name: Str,
-  pin: Stamp,
+  pin: Stamp?,
   levels: Int,
 ) {
-  require identical(one.catalog, other.catalog)
-  decreases levels
-  claim other.ends_within(name, pin, levels) == one.ends_within(name, pin, levels)
-  claim other.amount(part, name, pin, levels) == one.amount(part, name, pin, levels)
+  require @reads_as(other, pin, last)
+  require every revision: Stamp {
+    if revision <= last { @reads_as(other, revision, last) }
+  }
 
-  if levels > 0 and one.list(name, pin) is some(list) {
+  decreases levels
+  claim other.ends_within(name, pin, levels) == @ends_within(name, pin, levels)
+  claim other.amount(part, name, pin, levels) == @amount(part, name, pin, levels)
+
+  prove identical(other.list(name, pin), @list(name, pin))
+
+  if levels > 0 and @list(name, pin) is some(list) {
     prove every child, link in list.links {
       other.ends_within(child, link.pin else pin, levels - 1)
-          == one.ends_within(child, link.pin else pin, levels - 1)
+          == @ends_within(child, link.pin else pin, levels - 1)
         and other.amount(part, child, link.pin else pin, levels - 1)
-          == one.amount(part, child, link.pin else pin, levels - 1)
+          == @amount(part, child, link.pin else pin, levels - 1)
     } by {
-      drafts_are_unread(one, other, part, child, link.pin else pin, levels - 1)
+      @has_same_amounts(other, last, part, child, link.pin else pin, levels - 1)
     }
   }
 }

@@ -2,7 +2,7 @@
 // for proofs.
 import ./expansion { Member, beneath, is_closed }
 import ./parts { Link, PartsList, Stamp }
-import ./snapshot { Snapshot, drafts_are_unread }
+import ./snapshot { Snapshot }
 
 // An engineer's lists on either side of a replacement.
 pub data Move { before: Snapshot, after: Snapshot, old_part: Str, new_part: Str }
@@ -53,9 +53,11 @@ pub proof fn Move.adds_up(self, members: [Member], other: Str, name: Text, level
   if levels > 0 and @before.list(name, none) is some(list) {
     prove every child, link in list.links { @conserves(other, child, link.pin, levels - 1) } by {
       if link.pin is some(pin) {
-        drafts_are_unread(@before, @after, @old_part, child, pin, levels - 1)
-        drafts_are_unread(@before, @after, @new_part, child, pin, levels - 1)
-        drafts_are_unread(@before, @after, other, child, pin, levels - 1)
+        // No draft changes what's beneath a pin, whichever commit that names.
+        spec any_commit = Int.max_value()
+        @before.has_same_amounts(@after, any_commit, @old_part, child, pin, levels - 1)
+        @before.has_same_amounts(@after, any_commit, @new_part, child, pin, levels - 1)
+        @before.has_same_amounts(@after, any_commit, other, child, pin, levels - 1)
         @none_is_frozen(members, child, pin, levels - 1)
       } else {
         @adds_up(members, other, child, levels - 1)

@@ -10,7 +10,7 @@ import ./proposal { Proposal }
 import ./replacement { proposed }
 import ./session { Session, is_carried_over }
 import ./shifts { is_clash }
-import ./snapshot { Snapshot, drafts_are_saved, has_none_of, later_commits_are_unread }
+import ./snapshot { Snapshot, has_none_of }
 import ./ties { Ties }
 import ./trails { View }
 import ./versions { Versions }
@@ -198,7 +198,9 @@ pub proof fn no_replaced_part_is_committed(catalog: Catalog, proposal: Proposal,
   prove every part in proposal.replaced.parts {
     every levels: Size { saved.amount(part, proposal.board, none, levels) == 0 }
   } by {
-    drafts_are_saved(proposed(catalog, proposal), saved, part, proposal.board, none, levels)
+    // The commit saves the drafts as they are, and their pins lead to earlier commits.
+    proposed(catalog, proposal)
+      .has_same_amounts(saved, catalog.versions.last_commit(), part, proposal.board, none, levels)
   }
 }
 
@@ -250,7 +252,9 @@ proof fn same_totals(
       if earlier.ends_within(name, none, levels) { counted(first, part) == counted(second, part) }
     }
   } by {
-    later_commits_are_unread(earlier, later, part, name, none, levels)
+    // A revision's assembly reads nothing that's later than the revision, since each pin leads
+    // back.
+    earlier.has_same_amounts(later, earlier.stamp, part, name, none, levels)
   }
 
   prove every part: Text { first.get(part) == second.get(part) } by {
