@@ -53,12 +53,7 @@ pub proof fn Move.adds_up(self, members: [Member], other: Str, name: Text, level
   if levels > 0 and @before.list(name, none) is some(list) {
     prove every child, link in list.links { @conserves(other, child, link.pin, levels - 1) } by {
       if link.pin is some(pin) {
-        // No draft changes what's beneath a pin, whichever commit that names.
-        spec any_commit = Int.max_value()
-        @before.has_same_amounts(@after, any_commit, @old_part, child, pin, levels - 1)
-        @before.has_same_amounts(@after, any_commit, @new_part, child, pin, levels - 1)
-        @before.has_same_amounts(@after, any_commit, other, child, pin, levels - 1)
-        @none_is_frozen(members, child, pin, levels - 1)
+        @leaves_pinned_alone(members, other, child, pin, levels - 1)
       } else {
         @adds_up(members, other, child, levels - 1)
       }
@@ -68,6 +63,27 @@ pub proof fn Move.adds_up(self, members: [Member], other: Str, name: Text, level
     one_level(@before, name, levels)
     one_level(@after, name, levels)
   }
+}
+
+// There's none of the old part beneath a pin, and no draft changes what's there.
+proof fn Move.leaves_pinned_alone(
+  self,
+  members: [Member],
+  other: Str,
+  name: Str,
+  pin: Stamp,
+  levels: Size,
+) {
+  require identical(@before.catalog, @after.catalog)
+  require is_closed(@before, members) and @covers(members)
+  require any member in members { member.stands_for(@before, name, pin) }
+  claim @conserves(other, name, pin, levels)
+
+  none_is_held(@before, members, @old_part, name, pin, levels)
+  spec any_commit = Int.max_value()
+  @before.has_same_amounts(@after, any_commit, @old_part, name, pin, levels)
+  @before.has_same_amounts(@after, any_commit, @new_part, name, pin, levels)
+  @before.has_same_amounts(@after, any_commit, other, name, pin, levels)
 }
 
 proof fn one_level(snapshot: Snapshot, name: Str, levels: Size) {
@@ -93,28 +109,8 @@ proof fn Move.links_add_up(self, links: [MapEntry<Text, Link>], other: Str, leve
   if links.size > 0 { @links_add_up(links[..links.size - 1], other, levels) }
 }
 
-proof fn Move.none_is_frozen(self, members: [Member], name: Str, pin: Stamp, levels: Size) {
-  require is_closed(@before, members) and @covers(members)
-  require any member in members { member.stands_for(@before, name, pin) }
-  decreases levels
-  claim @before.amount(@old_part, name, pin, levels) == 0
-
-  prove every member in members {
-    member.pin is none or @before.amount(@old_part, member.name, member.pin, levels) == 0
-  } by {
-    if levels > 0
-        and member.pin is some(revision)
-        and @before.list(member.name, revision) is some(list) {
-      prove every child, link in list.links {
-        @before.amount(@old_part, child, link.pin else revision, levels - 1) == 0
-      } by {
-        @none_is_frozen(members, child, link.pin else revision, levels - 1)
-      }
-    }
-  }
-}
-
-// An assembly has none of a part that none of its members has.
+// An assembly has none of a part that none of its members has. Beneath a pin, it only has frozen
+// members, so the others may have the part.
 pub proof fn none_is_held(
   snapshot: Snapshot,
   members: [Member],
@@ -125,14 +121,16 @@ pub proof fn none_is_held(
 ) {
   require is_closed(snapshot, members)
   require every member in members {
-    snapshot.list(member.name, member.pin) is some(list) and not list.parts.has(part)
+    if pin is none or member.pin is not none {
+      snapshot.list(member.name, member.pin) is some(list) and not list.parts.has(part)
+    }
   }
 
   require any member in members { member.stands_for(snapshot, name, pin) }
   decreases levels
   claim snapshot.amount(part, name, pin, levels) == 0
 
-  prove every member in members { snapshot.amount(part, member.name, member.pin, levels) == 0 } by {
+  if members.first_where(found => found.stands_for(snapshot, name, pin)) is some(member) {
     if levels > 0 and snapshot.list(member.name, member.pin) is some(list) {
       prove every child, link in list.links {
         snapshot.amount(part, child, link.pin else member.pin, levels - 1) == 0
@@ -140,5 +138,8 @@ pub proof fn none_is_held(
         none_is_held(snapshot, members, part, child, link.pin else member.pin, levels - 1)
       }
     }
+
+    prove snapshot.amount(part, name, member.pin, levels) == 0
+    prove snapshot.is_alike(name, member.pin, pin)
   }
 }

@@ -148,7 +148,6 @@ pub fn Versions.edits_after(self, name: Str, since: Stamp, until: Stamp) -> List
 }
 
 pub fn Versions.add(edit self, commit: Commit) {
-  claim @keeps(old self)
   claim @adds(commit, old self)
 
   @engineers.push(commit.engineer)
@@ -167,6 +166,9 @@ pub fn Versions.add(edit self, commit: Commit) {
 
     @by_name.get_or_insert(name, []).push(Version { stamp, list })
   }
+
+  // `adds` includes this, but the prover only finds it when it's asked for alone.
+  prove @keeps(old self)
 }
 
 pub proof fn Versions.unedited_is_latest(self, since: Stamp) {
