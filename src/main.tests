@@ -8,9 +8,12 @@ import server/scenarios {
 const boards: [u8] = embed "../examples/boards.txt"
 const conflict: [u8] = embed "../examples/conflict.txt"
 
+// Runs a scene on a machine where the folder db doesn't exist yet.
+fn with_no_store(scene: fn()) { scenarios.run(main, autostart: false, scene) }
+
 // Runs a scene on a store that holds the three example boards.
 fn with_boards(scene: fn()) {
-  scenarios.run(main, autostart: false, () => {
+  with_no_store(() => {
     expect play(boards).exit_code == 0
     scene()
   })
@@ -19,11 +22,16 @@ fn with_boards(scene: fn()) {
 fn play(lines: [u8]) -> CommandResult { run_command("db run", input: lines) }
 
 fn printed(lines: [Str], exit_code: Int = 0) -> CommandResult {
-  CommandResult { exit_code, stdout: lines.join("\n") + "\n" }
+  CommandResult { exit_code, stdout: lines.map(line => "{line}\n").join("") }
 }
 
 fn failed(exit_code: Int, message: Str) -> CommandResult {
   CommandResult { exit_code, stderr: "assemblies: {message}\n" }
+}
+
+// A script printed these lines, and then stopped at a mistake.
+fn stopped(lines: [Str], mistake: Str) -> CommandResult {
+  CommandResult { ..failed(2, mistake), stdout: printed(lines).stdout }
 }
 
 test "a shared change refuses the board that follows it, and not the pinned one" with scenarios {
@@ -314,32 +322,27 @@ test "links and new names clash too, and what others link becomes editable" with
       ann: update
       ann: commit
       """)
-      == CommandResult {
-        ..printed(
-          [
-            "ann: updated atlas@10",
-            "  atlas: changed by bob in commit 10",
-            "    link fan: none -> 3 following",
-            "    link power: 1 following -> 1 pinned at 8",
-            "ann: updated atlas@11",
-            "  atlas: changed by cy in commit 11",
-            "    part led: none -> 1",
-            "  atlas -> fan: changed by cy in commit 11",
-            "    part blade: 7 -> 9",
-          ],
-          exit_code: 2,
-        ),
-        stderr: "assemblies: line 5: atlas no longer follows these edited lists: vrm\n",
-      }
+      == stopped(
+        [
+          "ann: updated atlas@10",
+          "  atlas: changed by bob in commit 10",
+          "    link fan: none -> 3 following",
+          "    link power: 1 following -> 1 pinned at 8",
+          "ann: updated atlas@11",
+          "  atlas: changed by cy in commit 11",
+          "    part led: none -> 1",
+          "  atlas -> fan: changed by cy in commit 11",
+          "    part blade: 7 -> 9",
+        ],
+        "line 5: atlas no longer follows these edited lists: vrm",
+      )
   })
 }
 
 test "an update can stay at the revision that's open, and can't go back" with scenarios {
   with_nine_commits(() => {
-    expect play("ann: open atlas@5\nann: update 5\nann: update 4\nann: abort") == CommandResult {
-      ..failed(2, "line 3: atlas@4 is older than the open atlas@5"),
-      stdout: "ann: updated atlas@5\n",
-    }
+    expect play("ann: open atlas@5\nann: update 5\nann: update 4\nann: abort")
+      == stopped(["ann: updated atlas@5"], "line 3: atlas@4 is older than the open atlas@5")
   })
 }
 
@@ -355,15 +358,15 @@ test "a cycle doesn't stop an update, and is a mistake to review or commit" with
       ann: update
       ann: {verb}
       """)
-    expect outcome == CommandResult {
-      ..failed(2, "line 7: atlas would contain itself: atlas -> legacy -> atlas"),
-      stdout: printed([
+    expect outcome == stopped(
+      [
         "bob: committed legacy@4",
         "ann: updated atlas@1",
         "  atlas -> legacy: changed by bob in commit 4",
         "    link atlas: none -> 1 following",
-      ]).stdout,
-    }
+      ],
+      "line 7: atlas would contain itself: atlas -> legacy -> atlas",
+    )
   })
 }
 
@@ -386,7 +389,7 @@ test "a new board clashes once its name is taken, with or without a revision" wi
 
 // Ann replaces a capacitor throughout atlas, whose power section borealis shares, in commit 3.
 fn with_replaced_capacitor(scene: fn()) {
-  scenarios.run(main, autostart: false, () => {
+  with_no_store(() => {
     outcome = play("""
       ann: create atlas
       ann: part atlas socket-am5 1
@@ -515,10 +518,10 @@ test "a sum may reach the largest quantity, and the first list to pass it is nam
       ann: replace cap-22uF choke
       ann: commit
       """)
-    expect outcome == CommandResult {
-      ..failed(2, "line 5: {first} would hold more than 9223372036854775807 of choke"),
-      stdout: "ann: replaced mosfet with choke\n  in vrm: 2\n",
-    }
+    expect outcome == stopped(
+      ["ann: replaced mosfet with choke", "  in vrm: 2"],
+      "line 5: {first} would hold more than 9223372036854775807 of choke",
+    )
   })
 }
 
@@ -560,7 +563,7 @@ test "a replacement names the pins that hold its part, and works once they're go
 
 // Atlas follows vrm, which has `old 4`, in commit 1.
 fn with_old_part(scene: fn()) {
-  scenarios.run(main, autostart: false, () => {
+  with_no_store(() => {
     expect play("ann: create atlas\nann: subassembly atlas vrm 1\nann: part vrm old 4\nann: commit")
       == printed(["ann: committed atlas@1 vrm@1"])
     scene()
@@ -684,9 +687,8 @@ test "a replaced part that an update or a pin brings back can't be committed" wi
       ann: update
       ann: commit
       """)
-      == CommandResult {
-        ..failed(2, "line 8: atlas still holds these replaced parts: old in filter"),
-        stdout: printed([
+      == stopped(
+        [
           "ann: replaced old with new",
           "  in vrm: 4",
           "bob: committed atlas@2 filter@2 vrm@2",
@@ -694,8 +696,9 @@ test "a replaced part that an update or a pin brings back can't be committed" wi
           "ann: updated atlas@2",
           "  atlas -> vrm: changed by bob in commit 2",
           "    link filter: none -> 1 following",
-        ]).stdout,
-      }
+        ],
+        "line 8: atlas still holds these replaced parts: old in filter",
+      )
 
     expect play("""
       ann: open atlas
@@ -705,10 +708,10 @@ test "a replaced part that an update or a pin brings back can't be committed" wi
       ann: pin power filter
       ann: commit
       """)
-      == CommandResult {
-        ..failed(2, "line 6: atlas still holds these replaced parts: old in filter@2"),
-        stdout: "ann: replaced old with new\n  in filter: 2\n  in vrm: 4\n",
-      }
+      == stopped(
+        ["ann: replaced old with new", "  in filter: 2", "  in vrm: 4"],
+        "line 6: atlas still holds these replaced parts: old in filter@2",
+      )
 
     // Replacing it again settles that, and a part that I put back myself may stay.
     outcome = play("""
@@ -842,11 +845,10 @@ test "an edit that a pin hid from the review isn't given to other boards" with s
       cy: create later
       cy: commit
       """)
-    expect outcome == CommandResult {
-      exit_code: 2,
-      stdout: "ann: reviewed atlas\n  atx-24pin 1\n  cap-10uF 8\n  mosfet 4\n  socket-am5 1\n",
-      stderr: "assemblies: line 5: atlas no longer follows these edited lists: vrm\n",
-    }
+    expect outcome == stopped(
+      ["ann: reviewed atlas", "  atx-24pin 1", "  cap-10uF 8", "  mosfet 4", "  socket-am5 1"],
+      "line 5: atlas no longer follows these edited lists: vrm",
+    )
 
     expect run_command("db list")
       == printed(["atlas@1", "borealis@2", "legacy@3", "power@1", "vrm@1"])
@@ -932,7 +934,7 @@ const no_break_space = "\u{a0}"
 
 test "a pasted invisible character is a mistake, and a part that has one can be replaced"
     with scenarios {
-  scenarios.run(main, autostart: false, () => {
+  with_no_store(() => {
     // An earlier build wrote this.
     write_file(
       "db/journal",
@@ -953,22 +955,22 @@ test "a pasted invisible character is a mistake, and a part that has one can be 
       ann: part vrm cap{no_break_space} 4
       ann: commit
       """)
-    expect outcome == CommandResult {
-      ..failed(2, "line 7: the name cap{no_break_space} has an invisible character, U+00A0"),
-      stdout: printed([
+    expect outcome == stopped(
+      [
         "ann: replaced cap{no_break_space} with cap",
         "  in vrm: 4",
         "ann: reviewed atlas",
         "  cap 5",
         "  cap-10µF 2",
         "ann: committed atlas@2 vrm@2",
-      ]).stdout,
-    }
+      ],
+      "line 7: the name cap{no_break_space} has an invisible character, U+00A0",
+    )
   })
 }
 
 test "a comment doesn't swallow the actions after a CR" with scenarios {
-  scenarios.run(main, autostart: false, () => {
+  with_no_store(() => {
     expect play("# a new board\rann: create atlas\rann: commit\r")
       == failed(2, "line 1: the line has a CR inside it")
 
@@ -976,11 +978,7 @@ test "a comment doesn't swallow the actions after a CR" with scenarios {
       "# a new board\r\nann: create atlas\r\nann: commit\r\nann: open atlas\n"
         + "ann: part atlas fuse 1 # for safety\rann: part atlas fan 2\nann: commit\n"
     )
-    expect outcome == CommandResult {
-      exit_code: 2,
-      stdout: "ann: committed atlas@1\n",
-      stderr: "assemblies: line 5: the line has a CR inside it\n",
-    }
+    expect outcome == stopped(["ann: committed atlas@1"], "line 5: the line has a CR inside it")
 
     expect run_command("db show atlas") == printed(["atlas@1"])
   })
@@ -988,7 +986,7 @@ test "a comment doesn't swallow the actions after a CR" with scenarios {
 
 test "a comment runs past a form feed or a Unicode separator" with scenarios {
   separator = Char.of(each(u32(0x0c), 0x85, 0x2028, 0x2029)) else panic("those are characters")
-  scenarios.run(main, autostart: false, () => {
+  with_no_store(() => {
     expect play("ann: create atlas # new{separator}ann: abort\nann: commit")
       == printed(["ann: committed atlas@1"])
   })
@@ -996,7 +994,7 @@ test "a comment runs past a form feed or a Unicode separator" with scenarios {
 
 test "CRs at the end of a line are ignored, even with no LF after them" with scenarios {
   crs = each("\r", "\r\r\r")
-  scenarios.run(main, autostart: false, () => {
+  with_no_store(() => {
     expect play("{crs}\n# a new board{crs}\nann: create atlas {crs}\nann: commit{crs}")
       == printed(["ann: committed atlas@1"])
   })
@@ -1026,25 +1024,21 @@ test "however its lines end, each action is played or its line is reported" (
   }
 
   text.add("\nann: abort")
-  scenarios.run(main, autostart: false, () => {
+  with_no_store(() => {
     outcome = play(text)
     if outcome.exit_code == 0 { expect outcome.stdout.count("reviewed") == reviews }
 
-    var expected = CommandResult { exit_code: 0 }
+    var shown = List<Str>()
     for i, line in text.split('\n').list() {
       if line.split('\r').list()[1..].any(rest => not rest.is_empty()) {
-        expected = CommandResult {
-          ..failed(2, "line {i + 1}: the line has a CR inside it"),
-          stdout: expected.stdout,
-        }
-
-        break
+        expect outcome == stopped(shown, "line {i + 1}: the line has a CR inside it")
+        return
       }
 
-      if line.starts_with("ann: review") { expected.stdout.add("ann: reviewed atlas\n") }
+      if line.starts_with("ann: review") { shown.push("ann: reviewed atlas") }
     }
 
-    expect outcome == expected
+    expect outcome == printed(shown)
   })
 }
 
@@ -1147,7 +1141,7 @@ test "diff shows the totals that differ between any two revisions" with scenario
 }
 
 test "diff compares totals exactly, at any size" with scenarios {
-  scenarios.run(main, autostart: false, () => {
+  with_no_store(() => {
     _ = play("""
       ann: create a
       ann: subassembly a b 4294967296
@@ -1242,7 +1236,7 @@ test "whatever fails, a commit is saved whole or not at all" with scenarios {
 }
 
 test "whatever fails, a new store keeps a first commit that it reported" with scenarios {
-  scenarios.run(main, autostart: false, () => {
+  with_no_store(() => {
     outcome = simulate(() => play("ann: create atlas\nann: commit"))
     power_loss()
     expect play("").exit_code == 0
@@ -1291,7 +1285,7 @@ test "a commit that spans many disk blocks is saved whole or not at all" with sc
 // Legacy pins the power section and follows the regulator beneath it, which bob changes in
 // commit 3.
 fn with_regulator_pinned_and_followed(scene: fn()) {
-  scenarios.run(main, autostart: false, () => {
+  with_no_store(() => {
     write_file(
       "boards.txt",
       """
@@ -1335,17 +1329,17 @@ test "committing a cycle is a mistake, and so is ending with a board open" with 
   with_regulator_pinned_and_followed(() => {
     expect play("ann: open atlas\nann: link vrm atlas 1\nann: commit\n")
       == failed(2, "line 3: vrm would contain itself: vrm -> atlas -> power -> vrm")
-    expect play("ann: open atlas@1\nann: review\n") == CommandResult {
-      ..failed(2, "the script ended while ann has atlas open"),
-      stdout: "ann: reviewed atlas\n  LT3045#PBF 2\n  cap 24\n",
-    }
+    expect play("ann: open atlas@1\nann: review\n") == stopped(
+      ["ann: reviewed atlas", "  LT3045#PBF 2", "  cap 24"],
+      "the script ended while ann has atlas open",
+    )
   })
 }
 
 fn has_store() -> Bool { main_host().edit_disk(disk => disk.folders.has("db")) }
 
 test "a query doesn't create a store that's missing, and a run does" with scenarios {
-  scenarios.run(main, autostart: false, () => {
+  with_no_store(() => {
     expect run_command("db expand atlas") == failed(3, "\"db/journal\": no such file or folder")
     expect not has_store()
     expect play("").exit_code == 0 and has_store()
@@ -1360,7 +1354,7 @@ test "two whole commits past last-commit are damage, and both files are left alo
   ]
     .map(start => start + `"links":{}}}},"needs_mark":true}` + "\n")
     .join("")
-  scenarios.run(main, autostart: false, () => {
+  with_no_store(() => {
     write_file("db/journal", journal)
     write_file("db/last-commit", "1 90f599e3\n")
     expect play("cy: open vrm\ncy: part vrm cap 7\ncy: commit\n")
