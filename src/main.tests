@@ -5,19 +5,22 @@ import server/scenarios {
   read_file, run_command, start_command, write_file,
 }
 
+// Scripts that several tests play.
+
 const boards: [u8] = embed "../examples/boards.txt"
 const conflict: [u8] = embed "../examples/conflict.txt"
 
-// Runs a scene on a machine where the folder db doesn't exist yet.
-fn with_no_store(scene: fn()) { scenarios.run(main, autostart: false, scene) }
+// Bob changes the power section that atlas@1 has, in commit 4.
+const change_power = """
+  bob: open borealis
+  bob: part vrm cap-10uF 6
+  bob: part power fuse 1
+  bob: commit
+  """
 
-// Runs a scene on a store that holds the three example boards.
-fn with_boards(scene: fn()) {
-  with_no_store(() => {
-    expect play(boards).exit_code == 0
-    scene()
-  })
-}
+const edit_two_lists = "ann: open atlas\nann: part vrm mosfet 3\nann: part atlas led 1\nann: commit"
+
+// Running the command, and what it can answer.
 
 fn play(lines: [u8]) -> CommandResult { run_command("db run", input: lines) }
 
@@ -32,6 +35,143 @@ fn failed(exit_code: Int, message: Str) -> CommandResult {
 // A script printed these lines, and then stopped at a mistake.
 fn stopped(lines: [Str], mistake: Str) -> CommandResult {
   CommandResult { ..failed(2, mistake), stdout: printed(lines).stdout }
+}
+
+// The stores that scenes start from, each in the folder db.
+
+// Runs a scene on a machine where the folder db doesn't exist yet.
+fn with_no_store(scene: fn()) { scenarios.run(main, autostart: false, scene) }
+
+// Runs a scene on a store that holds the three example boards.
+fn with_boards(scene: fn()) {
+  with_no_store(() => {
+    expect play(boards).exit_code == 0
+    scene()
+  })
+}
+
+// For updates that stop between two changes. Bob changes vrm in commit 4, and ann does in commit 5.
+fn with_regulator_changed_twice(scene: fn()) {
+  with_boards(() => {
+    expect play(change_power + "\nann: open atlas\nann: part vrm mosfet 3\nann: commit").exit_code
+      == 0
+    scene()
+  })
+}
+
+// For opening atlas at one old revision and updating to another. It has 1, 4, 5, 6, 8 and 9.
+fn with_many_atlas_revisions(scene: fn()) {
+  with_regulator_changed_twice(() => {
+    outcome = play("""
+      bob: open vrm
+      bob: part vrm choke 1
+      bob: commit
+      cy: open legacy
+      cy: link legacy vrm@5 1
+      cy: commit
+      bob: open vrm
+      bob: remove vrm choke
+      bob: commit
+      ann: open atlas
+      ann: part atlas fan-header 2
+      ann: commit
+      """)
+    expect outcome.exit_code == 0
+    scene()
+  })
+}
+
+// Ann replaces a capacitor throughout atlas, whose power section borealis shares, in commit 3.
+fn with_replaced_capacitor(scene: fn()) {
+  with_no_store(() => {
+    outcome = play("""
+      ann: create atlas
+      ann: part atlas socket-am5 1
+      ann: part atlas cap-10uF 3
+      ann: subassembly atlas vrm 1
+      ann: part vrm cap-10uF 4
+      ann: part vrm mosfet 2
+      ann: subassembly atlas power 1
+      ann: part power cap-10uF 1
+      ann: part power cap-22uF 2
+      ann: link power vrm 2
+      ann: commit
+      bob: create borealis
+      bob: part borealis cap-10uF 5
+      bob: link borealis power 2
+      bob: commit
+      ann: open atlas
+      ann: replace cap-10uF cap-22uF
+      ann: review
+      ann: commit
+      """)
+    expect outcome == printed([
+      "ann: committed atlas@1 power@1 vrm@1",
+      "bob: committed borealis@2",
+      "ann: replaced cap-10uF with cap-22uF",
+      "  in atlas: 3",
+      "  in power: 1",
+      "  in vrm: 4",
+      "ann: reviewed atlas",
+      "  cap-22uF 18",
+      "  mosfet 6",
+      "  socket-am5 1",
+      "ann: committed atlas@3 borealis@3 power@3 vrm@3",
+    ])
+    scene()
+  })
+}
+
+// Atlas follows vrm, which has `old 4`, in commit 1.
+fn with_old_part(scene: fn()) {
+  with_no_store(() => {
+    expect play("ann: create atlas\nann: subassembly atlas vrm 1\nann: part vrm old 4\nann: commit")
+      == printed(["ann: committed atlas@1 vrm@1"])
+    scene()
+  })
+}
+
+// Bob commits `old 5` as vrm@2, and then the earlier last-commit is restored.
+fn with_restored_mark(scene: fn()) {
+  with_old_part(() => {
+    earlier = read_file("db/last-commit") else panic("the store has a mark")
+    expect play("bob: open vrm\nbob: part vrm old 5\nbob: commit").exit_code == 0
+    write_file("db/last-commit", earlier)
+    scene()
+  })
+}
+
+// Legacy pins the power section and follows the regulator beneath it, which bob changes in
+// commit 3.
+fn with_regulator_pinned_and_followed(scene: fn()) {
+  with_no_store(() => {
+    write_file(
+      "boards.txt",
+      """
+        # Legacy pins the power section, and follows the regulator.
+        ann: create atlas
+        ann: subassembly atlas power 2
+        ann: part power LT3045#PBF 1 # a part number may hold a #
+        ann: subassembly power vrm 3
+        ann: part vrm cap 4
+        ann: commit
+        cy: create legacy
+        cy: link legacy power 1
+        cy: pin legacy power
+        cy: link legacy vrm 1
+        cy: commit
+        bob: open vrm
+        bob: part vrm cap 5
+        bob: commit
+        """,
+    )
+    expect run_command("db run boards.txt") == printed([
+      "ann: committed atlas@1 power@1 vrm@1",
+      "cy: committed legacy@2",
+      "bob: committed atlas@3 legacy@3 power@3 vrm@3",
+    ])
+    scene()
+  })
 }
 
 test "a shared change refuses the board that follows it, and not the pinned one" with scenarios {
@@ -114,14 +254,6 @@ test "an engineer reviews their own edits, and nobody else's" with scenarios {
   })
 }
 
-// Bob changes the power section that atlas@1 has, in commit 4.
-const change_power = """
-  bob: open borealis
-  bob: part vrm cap-10uF 6
-  bob: part power fuse 1
-  bob: commit
-  """
-
 test "an old revision is reviewed as it was, and can't be committed over" with scenarios {
   with_boards(() => {
     expect play(change_power) == printed(["bob: committed atlas@4 borealis@4 power@4 vrm@4"])
@@ -173,17 +305,8 @@ test "an update shows what shifted, and keeps my edits" with scenarios {
   })
 }
 
-// The store goes on to commit 5, in which ann has changed the regulator too.
-fn with_five_commits(scene: fn()) {
-  with_boards(() => {
-    expect play(change_power + "\nann: open atlas\nann: part vrm mosfet 3\nann: commit").exit_code
-      == 0
-    scene()
-  })
-}
-
 test "a clash moves nothing, and undoing the edit settles it" with scenarios {
-  with_five_commits(() => {
+  with_regulator_changed_twice(() => {
     outcome = play("""
       cy: open vrm@1
       cy: part vrm cap-10uF 5
@@ -217,7 +340,7 @@ test "a clash moves nothing, and undoing the edit settles it" with scenarios {
 }
 
 test "an update shows no change behind a pin, and no entry for one that was undone" with scenarios {
-  with_five_commits(() => {
+  with_regulator_changed_twice(() => {
     outcome = play("""
       cy: open legacy@3
       cy: link legacy vrm@5 1
@@ -247,30 +370,8 @@ test "an update shows no change behind a pin, and no entry for one that was undo
   })
 }
 
-// And on to commit 9, in which ann has added a fan header to atlas.
-fn with_nine_commits(scene: fn()) {
-  with_five_commits(() => {
-    outcome = play("""
-      bob: open vrm
-      bob: part vrm choke 1
-      bob: commit
-      cy: open legacy
-      cy: link legacy vrm@5 1
-      cy: commit
-      bob: open vrm
-      bob: remove vrm choke
-      bob: commit
-      ann: open atlas
-      ann: part atlas fan-header 2
-      ann: commit
-      """)
-    expect outcome.exit_code == 0
-    scene()
-  })
-}
-
 test "links and new names clash too, and what others link becomes editable" with scenarios {
-  with_nine_commits(() => {
+  with_many_atlas_revisions(() => {
     outcome = play("""
       ann: open atlas
       ann: subassembly atlas fan 1
@@ -340,7 +441,7 @@ test "links and new names clash too, and what others link becomes editable" with
 }
 
 test "an update can stay at the revision that's open, and can't go back" with scenarios {
-  with_nine_commits(() => {
+  with_many_atlas_revisions(() => {
     expect play("ann: open atlas@5\nann: update 5\nann: update 4\nann: abort")
       == stopped(["ann: updated atlas@5"], "line 3: atlas@4 is older than the open atlas@5")
   })
@@ -384,47 +485,6 @@ test "a new board clashes once its name is taken, with or without a revision" wi
         ],
         exit_code: 1,
       )
-  })
-}
-
-// Ann replaces a capacitor throughout atlas, whose power section borealis shares, in commit 3.
-fn with_replaced_capacitor(scene: fn()) {
-  with_no_store(() => {
-    outcome = play("""
-      ann: create atlas
-      ann: part atlas socket-am5 1
-      ann: part atlas cap-10uF 3
-      ann: subassembly atlas vrm 1
-      ann: part vrm cap-10uF 4
-      ann: part vrm mosfet 2
-      ann: subassembly atlas power 1
-      ann: part power cap-10uF 1
-      ann: part power cap-22uF 2
-      ann: link power vrm 2
-      ann: commit
-      bob: create borealis
-      bob: part borealis cap-10uF 5
-      bob: link borealis power 2
-      bob: commit
-      ann: open atlas
-      ann: replace cap-10uF cap-22uF
-      ann: review
-      ann: commit
-      """)
-    expect outcome == printed([
-      "ann: committed atlas@1 power@1 vrm@1",
-      "bob: committed borealis@2",
-      "ann: replaced cap-10uF with cap-22uF",
-      "  in atlas: 3",
-      "  in power: 1",
-      "  in vrm: 4",
-      "ann: reviewed atlas",
-      "  cap-22uF 18",
-      "  mosfet 6",
-      "  socket-am5 1",
-      "ann: committed atlas@3 borealis@3 power@3 vrm@3",
-    ])
-    scene()
   })
 }
 
@@ -558,15 +618,6 @@ test "a replacement names the pins that hold its part, and works once they're go
       "  fet 7",
       "  socket-am5 1",
     ])
-  })
-}
-
-// Atlas follows vrm, which has `old 4`, in commit 1.
-fn with_old_part(scene: fn()) {
-  with_no_store(() => {
-    expect play("ann: create atlas\nann: subassembly atlas vrm 1\nann: part vrm old 4\nann: commit")
-      == printed(["ann: committed atlas@1 vrm@1"])
-    scene()
   })
 }
 
@@ -1062,16 +1113,6 @@ test "a revision at a damaged end of the journal isn't replaced by another" with
   })
 }
 
-// Bob commits `old 5` as vrm@2, and then the earlier last-commit is restored.
-fn with_restored_mark(scene: fn()) {
-  with_old_part(() => {
-    earlier = read_file("db/last-commit") else panic("the store has a mark")
-    expect play("bob: open vrm\nbob: part vrm old 5\nbob: commit").exit_code == 0
-    write_file("db/last-commit", earlier)
-    scene()
-  })
-}
-
 test "a run keeps the commit that a restored last-commit leaves out" with scenarios {
   with_restored_mark(() => {
     expect play("cy: open vrm\ncy: review\ncy: part vrm old 6\ncy: commit")
@@ -1179,8 +1220,6 @@ test "a query for what isn't there says so" with scenarios {
   })
 }
 
-const edit_two_lists = "ann: open atlas\nann: part vrm mosfet 3\nann: part atlas led 1\nann: commit"
-
 test "a board that's open in one process is shifted by a commit in another" with scenarios {
   with_boards(() => {
     bob = start_command("db run")
@@ -1279,39 +1318,6 @@ test "a commit that spans many disk blocks is saved whole or not at all" with sc
   edits = List.filled_by(600, i => "ann: part vrm resistor-{i} 1\n").join("")
   with_boards(() => {
     check_all_or_nothing("db run", input: "ann: open vrm\n{edits}ann: commit", reads: ["db list"])
-  })
-}
-
-// Legacy pins the power section and follows the regulator beneath it, which bob changes in
-// commit 3.
-fn with_regulator_pinned_and_followed(scene: fn()) {
-  with_no_store(() => {
-    write_file(
-      "boards.txt",
-      """
-        # Legacy pins the power section, and follows the regulator.
-        ann: create atlas
-        ann: subassembly atlas power 2
-        ann: part power LT3045#PBF 1 # a part number may hold a #
-        ann: subassembly power vrm 3
-        ann: part vrm cap 4
-        ann: commit
-        cy: create legacy
-        cy: link legacy power 1
-        cy: pin legacy power
-        cy: link legacy vrm 1
-        cy: commit
-        bob: open vrm
-        bob: part vrm cap 5
-        bob: commit
-        """,
-    )
-    expect run_command("db run boards.txt") == printed([
-      "ann: committed atlas@1 power@1 vrm@1",
-      "cy: committed legacy@2",
-      "bob: committed atlas@3 legacy@3 power@3 vrm@3",
-    ])
-    scene()
   })
 }
 
