@@ -18,6 +18,25 @@ fn two_commits() -> Store {
   store
 }
 
+// Writes the store in db by hand. With no `marked`, its mark is left as it is.
+fn write_store(contents: [u8], marked: Stamp? = none) {
+  io.make_folders("db")
+  io.save("db/journal", contents)
+  if marked is some(number) { mark.save("db", number) }
+}
+
+// The journal's line for a commit that gives vrm these contents, without its seal.
+fn line_for(number: Stamp, list: PartsList, needs_mark: Bool) -> Text {
+  journal.encode(Record { number, commit: commit_of([("vrm", list)]), needs_mark })
+}
+
+// The two lines that `two_commits` saved, with their seals.
+fn saved_lines() -> (List<u8>, List<u8>) {
+  saved = io.read("db/journal")
+  second = (saved.find(journal.seal) else panic("there are two lines")) + 1
+  (copy saved[..second], copy saved[second..])
+}
+
 test "commits survive a power cut" {
   _ = two_commits()
   Disk.restart(each(0..10))
@@ -35,8 +54,7 @@ const first_release: List<Text> = [
 ]
 
 test "a journal that the first release wrote still reads the same" {
-  io.make_folders("db")
-  io.save("db/journal", first_release.join("\n") + "\n")
+  write_store(first_release.join("\n") + "\n")
   versions = load("db").versions
   var atlas = following(["audio"], 3)
   atlas.links["vrm"] = Link { quantity: 2, pin: 1 }
@@ -55,9 +73,7 @@ const unfollowed_edits: List<Text> = [
 ]
 
 test "a saved commit still counts, even if its board didn't follow what it edited" {
-  io.make_folders("db")
-  io.save("db/journal", unfollowed_edits.join("\n") + "\n")
-  mark.save("db", 2)
+  write_store(unfollowed_edits.join("\n") + "\n", marked: 2)
   versions = load("db").versions
   expect versions.at("atlas", 2) == pinning("vrm", 1) and versions.at("vrm", 2) == holding("cap", 6)
 
@@ -76,11 +92,10 @@ test "a commit is judged against what other processes saved, and a refused one s
 
 test "a line that was cut short is ignored, and the next commit replaces it" {
   _ = two_commits()
-  saved = io.read("db/journal")
-  second_line = (saved.find('\n') else panic("there are two lines")) + 1
-  for size in second_line..saved.size {
-    io.save("db/journal", concat([saved[..size], List.filled(size % 3, u8(0))]))
-    mark.save("db", 1)
+  (first, second) = saved_lines()
+  for size in 0..second.size {
+    zeros = List.filled((first.size + size) % 3, u8(0))
+    write_store(concat([first, second[..size], zeros]), marked: 1)
     var store = Store.open("db"), other = Store.open("db")
     expect store.put("vrm", holding("fet", 1), 1) is :committed(2, _)
     other.refresh()
@@ -90,18 +105,11 @@ test "a line that was cut short is ignored, and the next commit replaces it" {
 
 test "a whole commit past the mark is kept, and what's torn beside it is dropped" {
   store = two_commits()
-  saved = io.read("db/journal")
-  second_line = (saved.find('\n') else panic("there are two lines")) + 1
-  mark.save("db", 1)
-  io.save("db/journal", concat([
-    saved[..second_line],
-    each("", "x\n"),
-    saved[second_line..],
-    each("", "x", "x\ny"),
-  ]))
+  (first, second) = saved_lines()
+  write_store(concat([first, each("", "x\n"), second, each("", "x", "x\ny")]), marked: 1)
   expect load("db").versions.last_commit() == 1
   expect Store.open("db").catalog == store.catalog
-  expect io.read("db/journal") == saved and mark.load("db") == 2
+  expect io.read("db/journal") == first + second and mark.load("db") == 2
 }
 
 test "a store that's open carries on after another process has kept a commit" {
@@ -119,8 +127,7 @@ test "a commit past the mark is damage if it makes no sense, or another has its 
   _ = two_commits()
   lists: List<PartsList> = each([following(["missing"])], [holding("cap", 8), holding("cap", 9)])
   for list in lists {
-    record = Record { number: 3, commit: commit_of([("vrm", list)]), needs_mark: true }
-    io.append_lines("db/journal", "{journal.encode(record)}\n")
+    io.append_lines("db/journal", line_for(3, list, needs_mark: true) + "\n")
   }
 
   saved = io.read("db/journal")
@@ -130,9 +137,9 @@ test "a commit past the mark is damage if it makes no sense, or another has its 
 
 test "a write that a power cut left with stray bytes in it doesn't lock the store" {
   _ = two_commits()
-  record = journal.encode(Record { number: 3, commit: commit_of([("vrm", holding("cap", 9))]) })
+  record = line_for(3, holding("cap", 9), needs_mark: false)
   torn = each("{record[..20]}old\nbytes{record[29..]}", "{record}x")
-  io.save("db/journal", concat([io.read("db/journal"), torn]))
+  write_store(concat([io.read("db/journal"), torn]))
   expect load("db").versions.last_commit() == 2
 
   var store = Store.open("db")
@@ -206,7 +213,7 @@ test "a flipped bit anywhere is reported, even in the last commit" {
   for at in 0..saved.size {
     var damaged = copy saved
     damaged[at] ^= bit
-    io.save("db/journal", damaged)
+    write_store(damaged)
     expect load("db") fails Damage.unreadable(_)
   }
 }
@@ -228,7 +235,7 @@ test "any harm to what was committed is reported, and is left as it is" (harm: H
   damaged = harm.done_to(saved, place % saved.size)
   if damaged.starts_with(saved) { return }
 
-  io.save("db/journal", damaged)
+  write_store(damaged)
   expect load("db") fails Damage.unreadable(_)
   expect Store.open("db") fails Damage.unreadable(_)
   expect io.read("db/journal") == damaged
@@ -236,24 +243,20 @@ test "any harm to what was committed is reported, and is left as it is" (harm: H
 
 test "a line that's out of place or makes no sense is damage, whatever its checksum" {
   _ = two_commits()
-  record = each(
-    Record { number: 2, commit: commit_of([("vrm", holding("cap", 6))]) },
-    Record { number: 4, commit: commit_of([("vrm", holding("cap", 6))]) },
-    Record { number: 3, commit: commit_of([("vrm", following(["missing"]))]) },
-  )
-  io.append_lines("db/journal", "{journal.encode(record)}\n")
+  (number, list): (Stamp, PartsList) =
+    each((2, holding("cap", 6)), (4, holding("cap", 6)), (3, following(["missing"])))
+  io.append_lines("db/journal", line_for(number, list, needs_mark: false) + "\n")
   expect Store.open("db") fails Damage.unreadable(3)
 }
 
 test "a journal that's replaced under an open store isn't added to" {
   var store = two_commits()
-  io.save("db/journal", "")
+  write_store("")
   expect store.put("vrm", holding("fet", 1), 2) fails Damage.rewritten
 }
 
 test "a file that only has the journal's name is left alone" {
-  io.make_folders("db")
-  io.save("db/journal", "Dear diary")
+  write_store("Dear diary")
   expect Store.open("db") fails Damage.unreadable(1)
   expect io.read_text("db/journal") == "Dear diary" and io.list_names("db").size == 1
 }
@@ -266,9 +269,7 @@ test "a journal that was removed isn't begun again" {
 
 test "the first release's commits count, though it saves no mark" {
   saved = first_release.join("\n") + "\n"
-  io.make_folders("db")
-  io.save("db/journal", saved + each("", "dea78899 "))
-  if each(true, false) { mark.save("db", each(0, 1)) }
+  write_store(saved + each("", "dea78899 "), marked: each(none, 0, 1))
   expect load("db").versions.last_commit() == 2
 
   var store = Store.open("db")
@@ -286,8 +287,7 @@ test "a store whose mark was removed is read as far as its journal goes" {
 
 test "what's past the mark isn't dropped, if there's a commit after it" {
   _ = two_commits()
-  mark.save("db", 0)
-  io.save("db/journal", concat([each("", "x", "x\n"), io.read("db/journal")]))
+  write_store(concat([each("", "x", "x\n"), io.read("db/journal")]), marked: 0)
   expect Store.open("db") fails Damage.unreadable(1)
 }
 
@@ -356,11 +356,10 @@ test "whatever fails as a commit past the mark is kept, a later run still has it
 test "a whole commit whose sync failed survives a power cut, once a run has shown it" {
   var running = two_commits()
   list = filling_journal_to(each(1000, 4096, 4097, 10_000))
-  record = Record { number: 3, commit: commit_of([("vrm", list)]), needs_mark: true }
 
   // Its writer is killed before it can take the line back.
   file = io.open_to_write("db/journal")
-  file.write_at(file.size(), "{journal.encode(record)}\n")
+  file.write_at(file.size(), line_for(3, list, needs_mark: true) + "\n")
   Disk.failing_syncs = 1
   expect file.sync() fails io.Error { .. }
 
@@ -379,9 +378,7 @@ test "a mark that can't be read is reported" {
 }
 
 test "a new store opens after a kill as its mark was saved, and then a power cut" {
-  io.make_folders("db")
-  io.save("db/journal", "")
-  mark.save("db", 0)
+  write_store("", marked: 0)
   io.rename("db/last-commit", "db/next")
   io.rename("db/next", "db/last-commit", durable: false)
 
