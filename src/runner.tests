@@ -468,29 +468,24 @@ fn run_trial(seed: u64) -> Trial {
 
 test "the engine agrees with a plain model" (seed: u64) { _ = run_trial(seed) }
 
+// The test above would still pass if trials stopped reaching the hard cases, so the two below see
+// that they do. No one trial reaches them all, and a seed is only here because its trial happens to
+// reach those beside it. If a change to the drawing of steps loses one, look for another seed.
+
 test "a trial has plenty of commits and of refusals, and every kind of step" {
   trial = run_trial(1)
   expect trial.model.now() >= 10 and trial.counts["refusal"] >= 10 and trial.counts.has("shift")
   expect script.Verb.all.filter(verb => not trial.counts.has(verb.name)) == []
 }
 
-test "a trial tries to commit an edit that its board no longer follows" {
-  expect run_trial(2).counts.has("unfollowed")
-}
-
-test "a trial has updates that clash, and ones that merge two engineers' edits of a list" {
-  counts = run_trial(1).counts
-  expect counts.has("clash") and counts.has("merge")
-}
-
-test "a trial tries to replace a part that's beneath a pin" {
-  expect run_trial(1).counts.has("frozen")
-}
-
-test "a trial has an update that clashes with a replacement" {
-  expect run_trial(4).counts.has("tied")
-}
-
-test "a trial tries to commit a board that a replaced part has come back to" {
-  expect run_trial(3).counts.has("brought back")
+test "trials reach each of the rare outcomes" {
+  (seed, outcomes): (u64, List<Text>) = each(
+    // An update clashes, one merges two engineers' edits of a list, and a pin stops a replacement.
+    (1, ["clash", "merge", "frozen"]),
+    (2, ["unfollowed"]),    // A commit has an edit that its board no longer follows.
+    (3, ["brought back"]),  // A commit's board holds a replaced part.
+    (4, ["tied"]),          // An update clashes with a replacement.
+  )
+  counts = run_trial(seed).counts
+  expect outcomes.filter(outcome => not counts.has(outcome)) == []
 }

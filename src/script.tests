@@ -38,7 +38,7 @@ test "other mistakes are told apart" {
   expect parse_line(concat(["ann: open a", [each(u8(0x1b), u8(0xff))]])) fails :not_text
 }
 
-// The ticket's characters, as a message gives them.
+// The invisible characters that README.md lists, as a message gives them.
 const invisible_codes = "U+00A0 U+00AD U+2000 U+2001 U+2002 U+2003 U+2004 U+2005 U+2006 U+2007 "
   + "U+2008 U+2009 U+200A U+200B U+202F U+205F U+2060 U+3000 U+FEFF"
 
