@@ -10,6 +10,15 @@ revisions=3000
 # For a command that takes a fraction of a second. The limit is on CPU time.
 quickly() { (ulimit -t $((3 * ${SCALE:-1})); exec "$PROGRAM" "$@"); }
 
+# Runs a command, and fails unless it exits with this code.
+exits_with() {
+  wanted=$1
+  shift
+  code=0
+  "$@" || code=$?
+  [ $code = "$wanted" ]
+}
+
 # Half of the boards follow a power section of 100 parts, and half pin it.
 awk -v boards=$boards -v edits=$edits 'BEGIN {
   print "e: create power"
@@ -30,28 +39,24 @@ awk -v boards=$boards -v edits=$edits 'BEGIN {
 [ "$("$PROGRAM" wide show all | grep -c following)" = $boards ]
 
 # A change at the bottom of a long chain shifts the top.
-code=0
 awk -v depth=$depth 'BEGIN {
   print "e: create n0"
   for (n = 1; n <= depth; n++) print "e: subassembly n" (n - 1) " n" n " 1"
   print "e: commit\ntop: open n0\ne: open n" depth "\ne: part n" depth " cap 7"
   print "e: commit\ntop: commit"
-}' | "$PROGRAM" deep run > out || code=$?
+}' | exits_with 1 "$PROGRAM" deep run > out
 
-[ $code = 1 ]
 [ "$(tail -n 1 out | tr ' ' '\n' | grep -c '>')" = $depth ]
 [ "$("$PROGRAM" deep expand n0 | grep cap)" = "  cap 7" ]
 [ "$("$PROGRAM" deep list | grep -c @2)" = $((depth + 1)) ]
 
 # A pin at the top cuts off an edit of every list in the chain, and the mistake names them all.
-code=0
 awk -v depth=$depth 'BEGIN {
   print "e: open n0"
   for (n = 1; n <= depth; n++) print "e: part n" n " fuse 1"
   print "e: pin n0 n1\ne: commit"
-}' | quickly deep run 2> out || code=$?
+}' | exits_with 2 quickly deep run 2> out
 
-[ $code = 2 ]
 names=$(seq $depth | sed 's/^/n/' | LC_ALL=C sort | paste -sd , - | sed 's/,/, /g')
 [ "$(cat out)" = "assemblies: line $((depth + 3)): n0 no longer follows these edited lists: $names" ]
 
@@ -73,19 +78,15 @@ printf 'e: open n0\ne: replace fuse cap\ne: commit\n' | quickly deep run > out
 [ "$(quickly deep expand n0 | paste -sd ,)" = "n0@4,  cap $((depth + 7))" ]
 
 # That ties two parts in every list, and someone else's replacement clashes at the bottom.
-code=0
 printf 'mine: open n0\nmine: replace cap mlcc\ne: open n%s\ne: replace cap film\ne: commit
-mine: update\nmine: abort\n' $depth | quickly deep run > out || code=$?
+mine: update\nmine: abort\n' $depth | exits_with 1 quickly deep run > out
 
-[ $code = 1 ]
 [ "$(tail -n 2 out | head -n 1)" = "    part cap: 8 -> none, clashes with my replacement" ]
 
 # A pin brings a replaced part back in every list, and the mistake names them all.
-code=0
 printf 'e: create top\ne: part top cap 1\ne: replace cap mlcc\ne: link top n0@4 1\ne: commit\n' \
-  | quickly deep run > /dev/null 2> out || code=$?
+  | exits_with 2 quickly deep run > /dev/null 2> out
 
-[ $code = 2 ]
 [ "$(tr , '\n' < out | grep -c ' n[0-9]*@4$')" = $depth ]
 
 # Each board is pinned at a commit of its own, and all follow one library, which never changes.
@@ -102,9 +103,7 @@ awk -v size=$pinned 'BEGIN {
 [ "$(quickly pinned expand all | grep cap)" = "  cap $((pinned * pinned))" ]
 
 # Every one of those pins stops a replacement.
-code=0
-printf 'e: open all\ne: replace cap fuse\n' | quickly pinned run 2> out || code=$?
-[ $code = 2 ]
+printf 'e: open all\ne: replace cap fuse\n' | exits_with 2 quickly pinned run 2> out
 [ "$(tr , '\n' < out | grep -c 'all -> b')" = $pinned ]
 
 # A board with many parts and links follows one small list through many revisions.
@@ -127,14 +126,12 @@ awk -v revisions=$revisions 'BEGIN {
 [ "$(grep -c '^    part cap' out)" = $revisions ]
 
 # Every one of the board's parts clashes.
-code=0
 awk 'BEGIN {
   print "mine: open board\ne: open board"
   for (s = 0; s < 20000; s++) print "mine: part board p" s " 2\ne: part board p" s " 3"
   print "e: commit\nmine: update\nmine: abort"
-}' | quickly busy run > out || code=$?
+}' | exits_with 1 quickly busy run > out
 
-[ $code = 1 ]
 [ "$(grep -c ': 1 -> 3, clashes with my 2$' out)" = 20000 ]
 [ "$(quickly busy diff board@1 board | grep -c ': 1 -> 3$')" = 20000 ]
 
