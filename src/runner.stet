@@ -3,7 +3,7 @@ import ./expansion
 import ./parts { Stamp }
 import ./reports
 import ./script { Step }
-import ./session { Session, Update, is_last_moment }
+import ./session { Session, is_last_moment }
 import ./store { Store }
 
 pub type Runner {
@@ -155,14 +155,14 @@ fn Runner.update(edit self, engineer: Str, revision: Stamp?) -> Text {
 
   catalog = @store.catalog
   moment = work.moment_of(catalog, revision)
-  Update { shown, moved: next } = work.update(catalog, moment)
-  moved = next else {
+  found = work.update(catalog, moment)
+  moved = take found.moved else {
     @has_refusal_or_clash = true
-    return reports.clashed(engineer, work.board, shown, catalog.versions)
+    return reports.clashed(engineer, work.board, found.shown, catalog.versions)
   }
 
   reached = catalog.revisions.as_of(moved.board, moment)
-  report = reports.updated(engineer, moved.board, reached, shown, catalog.versions)
+  report = reports.updated(engineer, moved.board, reached, found.shown, catalog.versions)
   @sessions[engineer] = moved
   report
 }
