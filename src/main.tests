@@ -5,6 +5,7 @@ import server/scenarios { CommandResult, read_file, run_command, write_file }
 
 const boards: [u8] = embed "../examples/boards.txt"
 pub const conflict: [u8] = embed "../examples/conflict.txt"
+pub const retry: [u8] = embed "../examples/retry.txt"
 
 // Bob changes the power section that atlas@1 has, in commit 4.
 pub const change_power = """

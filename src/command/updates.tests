@@ -1,8 +1,20 @@
 // What an update shows, what it keeps, and when it clashes.
 import server/scenarios
 import ../main {
-  change_power, play, printed, stopped, with_boards, with_many_atlas_revisions,
+  change_power, conflict, play, printed, retry, stopped, with_boards, with_many_atlas_revisions,
   with_regulator_changed_twice,
+}
+
+test "README.md's example gets past its refusal by updating" with scenarios {
+  with_boards(() => {
+    expect play(conflict).exit_code == 1
+    expect play(retry) == printed([
+      "bob: updated borealis@4",
+      "  borealis -> power -> vrm: changed by ann in commit 4",
+      "    part cap-10uF: 4 -> 6",
+      "bob: committed borealis@6",
+    ])
+  })
 }
 
 test "an update shows what shifted, and keeps my edits" with scenarios {
