@@ -145,8 +145,6 @@ pub proof fn Snapshot.has_same_amounts(
   claim other.ends_within(name, pin, levels) == @ends_within(name, pin, levels)
   claim other.amount(part, name, pin, levels) == @amount(part, name, pin, levels)
 
-  prove identical(other.list(name, pin), @list(name, pin))
-
   if levels > 0 and @list(name, pin) is some(list) {
     prove every child, link in list.links {
       other.ends_within(child, link.pin else pin, levels - 1)

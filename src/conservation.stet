@@ -140,6 +140,5 @@ pub proof fn none_is_held(
     }
 
     prove snapshot.amount(part, name, member.pin, levels) == 0
-    prove snapshot.is_alike(name, member.pin, pin)
   }
 }
