@@ -98,7 +98,7 @@ fn unfollowed_edits(catalog: Catalog, proposal: Proposal) -> List<Text> {
       == (proposal.commit.lists.has(name) and not drafted(catalog, proposal).reaches(name))
   }
 
-  view = drafted(catalog, proposal)
+  view = View { versions: catalog.versions, proposal, side: :drafted }
   board: List<Text> = [proposal.board]
   edited = proposal.commit.lists.keys()
 
@@ -114,6 +114,7 @@ fn unfollowed_edits(catalog: Catalog, proposal: Proposal) -> List<Text> {
   edited.filter(name => not beneath.has(name)).sorted()
 }
 
-fn drafted(catalog: Catalog, proposal: Proposal) -> View {
+// For the claims, which mustn't share it with the search that they check.
+spec fn drafted(catalog: Catalog, proposal: Proposal) -> View {
   View { versions: catalog.versions, proposal, side: :drafted }
 }
